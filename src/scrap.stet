@@ -1,0 +1,159 @@
+// What survives of one line of a label, and whether a listed line fits it.
+import ./look_alikes
+
+pub type Mark =
+  | certain(u8)
+  | doubtful(u8)
+  // Exactly one character.
+  | unreadable
+  // Any number of characters, or none.
+  | gap
+
+// How unlikely a reading is. It's 0 if nothing speaks against it, and each point makes it about a
+// quarter as likely.
+pub type Penalty = Int where it >= 0
+
+pub spec fn allows(mark: Mark, printed: u8) -> Bool {
+  match mark {
+    :certain(seen) => printed == seen
+    :doubtful(seen) => printed == seen or look_alikes.distance(seen, printed) is not none
+    :unreadable | :gap => true
+  }
+}
+
+// Whether the marks account for the whole line, from its first character to its last.
+pub spec fn fits(marks: [Mark], line: [u8]) -> Bool { fits_to(marks, line, marks.size, line.size) }
+
+// Whether the first `used` marks account for the line's first `length` characters.
+spec fn fits_to(marks: [Mark], line: [u8], used: Int, length: Int) -> Bool {
+  decreases (max(used, 0), max(length, 0))
+
+  if not (0 <= used <= marks.size and 0 <= length <= line.size) { return false }
+  if used == 0 { return length == 0 }
+  if marks[used - 1] is :gap {
+    return fits_to(marks, line, used - 1, length)
+      or (length > 0 and fits_to(marks, line, used, length - 1))
+  }
+
+  length > 0
+    and allows(marks[used - 1], line[length - 1])
+    and fits_to(marks, line, used - 1, length - 1)
+}
+
+// The penalty for reading a printed character as this mark, or none if the mark rules it out.
+pub fn Mark.penalty(self, printed: u8) -> Penalty? {
+  claim (result is not none) == allows(self, printed)
+
+  match self {
+    :certain(seen) => if printed == seen { 0 } else { none }
+    :doubtful(seen) => Int(try look_alikes.distance(seen, printed))
+    :unreadable | :gap => 0
+  }
+}
+
+// The penalty for the best way to lay the marks over the line, or none if there's no way.
+pub fn penalty(marks: [Mark], line: [u8]) -> Penalty? {
+  claim (result is not none) == fits(marks, line)
+
+  // best[n] is the penalty for laying the marks so far over the line's first n characters.
+  var best: List<Penalty?> = List.filled(line.size + 1, none)
+  best[0] = 0
+  for used in 0..marks.size {
+    invariant best.size == line.size + 1
+    invariant every n in 0..best.size { (best[n] is not none) == fits_to(marks, line, used, n) }
+
+    best = with_next_mark(marks, line, used, best)
+  }
+
+  best[line.size]
+}
+
+fn with_next_mark(marks: [Mark], line: [u8], used: Size, best: [Penalty?]) -> List<Penalty?> {
+  require used < marks.size, best.size == line.size + 1
+  proved require every n in 0..best.size { (best[n] is not none) == fits_to(marks, line, used, n) }
+  claim result.size == best.size
+  claim every n in 0..result.size { (result[n] is not none) == fits_to(marks, line, used + 1, n) }
+
+  mark = marks[used]
+  var next: List<Penalty?> = [if mark is :gap { best[0] } else { none }]
+  for at in 0..line.size {
+    invariant next.size == at + 1
+    invariant every n in 0..next.size { (next[n] is not none) == fits_to(marks, line, used + 1, n) }
+
+    next.push(
+      if mark is :gap {
+        lower(best[at + 1], next[at])
+      } else {
+        add(best[at], mark.penalty(line[at]))
+      }
+    )
+  }
+
+  next
+}
+
+fn lower(a: Penalty?, b: Penalty?) -> Penalty? {
+  if a is some(first) and b is some(second) { min(first, second) } else { a else b }
+}
+
+// The penalty for two readings together, which is none if either is ruled out.
+pub fn add(a: Penalty?, b: Penalty?) -> Penalty? { (try a) + (try b) }
+
+// The harm that `fits` mustn't allow, stated without its recursion: each mark has a place of its
+// own in the line, and a certain one finds its character there. That place is at least as far from
+// each end as the marks on that side need, and exactly that far if there's no gap among them.
+pub proof fn keeps_certain_marks(marks: [Mark], line: [u8], index: Int) {
+  require fits(marks, line), 0 <= index < marks.size
+  claim if marks[index] is :certain(seen) {
+    any at in 0..line.size {
+      line[at] == seen
+        and has_room(marks, 0, index, at)
+        and has_room(marks, index + 1, marks.size, line.size - at - 1)
+    }
+  }
+
+  if marks[index] is :certain(_) {
+    covers_its_length(marks, line, index, place_of(marks, line, marks.size, line.size, index))
+  }
+}
+
+// Whether the marks in `start..end` can stand for this many characters.
+pub spec fn has_room(marks: [Mark], start: Int, end: Int, characters: Int) -> Bool {
+  if not (0 <= start <= end <= marks.size) { return false }
+
+  needed = marks[start..end].count(mark => mark is not :gap)
+  if needed == end - start { characters == needed } else { characters >= needed }
+}
+
+proof fn covers_its_length(marks: [Mark], line: [u8], used: Int, length: Int) {
+  require fits_to(marks, line, used, length)
+  claim has_room(marks, 0, used, length)
+  decreases (used, length)
+
+  if used > 0 {
+    if marks[used - 1] is not :gap {
+      covers_its_length(marks, line, used - 1, length - 1)
+    } else if fits_to(marks, line, used - 1, length) {
+      covers_its_length(marks, line, used - 1, length)
+    } else {
+      covers_its_length(marks, line, used, length - 1)
+    }
+  }
+}
+
+// Where the mark at `index` lies in one way of fitting.
+spec fn place_of(marks: [Mark], line: [u8], used: Int, length: Int, index: Int) -> Int {
+  require fits_to(marks, line, used, length), 0 <= index < used, marks[index] is not :gap
+  claim 0 <= result < length and allows(marks[index], line[result])
+  claim fits_to(marks, line, index, result)
+  claim has_room(marks, index + 1, used, length - result - 1)
+  decreases (used, length)
+
+  if index == used - 1 { return length - 1 }
+  if marks[used - 1] is not :gap { return place_of(marks, line, used - 1, length - 1, index) }
+  if fits_to(marks, line, used - 1, length) {
+    return place_of(marks, line, used - 1, length, index)
+  }
+
+  place_of(marks, line, used, length - 1, index)
+}
