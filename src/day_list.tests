@@ -1,0 +1,23 @@
+import ./shipment { Line }
+
+const thursday = Date { year: 2027, month: 1, day: 7 }
+
+test "a day always has the same list, and the next has another" {
+  expect made_up(thursday) == made_up(thursday)
+  expect made_up(thursday) != made_up(Date { ..thursday, day: 8 })
+}
+
+test "a day has 300 shipments, with different numbers" (day: Date) {
+  shipments = made_up(day)
+  expect shipments.size == 300
+  expect Set.of(shipments.map(listed => listed.tracking.text())).size == 300
+}
+
+test "every line fits its width, and has only capitals, digits and spaces" (day: Date) {
+  for listed in made_up(day) {
+    for line in Line.all {
+      expect listed.printed(line).size <= line.width
+      expect listed.printed(line).all(byte => byte is 'A'..='Z' | '0'..='9' | ' ')
+    }
+  }
+}
