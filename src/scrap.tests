@@ -1,4 +1,4 @@
-import ./notation { marks_of }
+import ./samples { marks_of }
 
 fn penalty_of(typed: Str, line: Str) -> Penalty? { penalty(marks_of(typed), line) }
 

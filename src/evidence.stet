@@ -1,0 +1,69 @@
+// All that the clerk has found out about one parcel, and the shipments that it could be.
+import ./scrap { Mark, Penalty, fits }
+import ./shipment { Grams, Line, Shipment }
+
+pub data Evidence {
+  // One for each Line. A line that's a single gap says nothing.
+  scraps: [List<Mark>; 4] = [[:gap], [:gap], [:gap], [:gap]],
+  weight: Grams? = none,
+}
+
+pub data Candidate { shipment: Shipment, penalty: Penalty }
+
+// Two scales can differ by this many grams, or by this share of the weight if that's more.
+const scale_error = 20
+const scale_error_share = 50
+
+const max_weight_penalty = 5
+
+// The weight has no part in this, since a damaged parcel may have leaked or got wet.
+pub spec fn agrees(evidence: Evidence, listed: Shipment) -> Bool {
+  every line: Line { fits(evidence.scraps[Int(line)], listed.printed(line)) }
+}
+
+// The shipments that agree with the evidence, with the likeliest first.
+pub fn Evidence.candidates(self, shipments: [Shipment]) -> List<Candidate> {
+  claim every found in result {
+    shipments.has(found.shipment) and agrees(self, found.shipment)
+  }
+
+  claim every listed in shipments {
+    if agrees(self, listed) {
+      any found in result { found.shipment == listed }
+    }
+  }
+
+  claim every at in 1..result.size { result[at - 1].penalty <= result[at].penalty }
+
+  var found = shipments.filter_map(listed => {
+    Candidate { shipment: listed, penalty: try @penalty(listed) }
+  })
+
+  found.sort_by(candidate => (candidate.penalty, @weight_difference(candidate.shipment)))
+  found
+}
+
+fn Evidence.penalty(self, listed: Shipment) -> Penalty? {
+  claim (result is not none) == agrees(self, listed)
+
+  var total = weight_penalty(@weight_difference(listed), listed.weight)
+  for line in Line.all {
+    total += try scrap.penalty(@scraps[Int(line)], listed.printed(line))
+  }
+
+  total
+}
+
+fn Evidence.weight_difference(self, listed: Shipment) -> Int {
+  if @weight is some(weighed) { (weighed - listed.weight).abs() } else { 0 }
+}
+
+// Nothing within the scales' error, and a point for each doubling of that.
+fn weight_penalty(difference: Int, listed: Grams) -> Penalty {
+  tolerance = max(scale_error, listed / scale_error_share)
+  for points in 0..max_weight_penalty {
+    if difference <= tolerance << points { return points }
+  }
+
+  max_weight_penalty
+}

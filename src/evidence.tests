@@ -1,0 +1,74 @@
+import time { Date }
+import ./day_list
+import ./samples { evidence_of, four_shipments }
+
+fn ranked(evidence: Evidence) -> List<Text> {
+  evidence.candidates(four_shipments()).map(found => "{found.shipment.name} {found.penalty}")
+}
+
+test "with nothing typed, every shipment is a candidate, in the list's order" {
+  expect ranked(Evidence {}) == ["ANNA HALL 0", "ANNA HILL 0", "BEN COLE 0", "BEN COLES 0"]
+}
+
+test "every line narrows the list" {
+  expect ranked(evidence_of("*5GB")) == ["ANNA HALL 0", "BEN COLE 0"]
+  expect ranked(evidence_of(name: "*H?LL")) == ["ANNA HALL 0", "ANNA HILL 0"]
+  expect ranked(evidence_of("*5GB", name: "B*", street: "*LANE")) == ["BEN COLE 0"]
+  expect ranked(evidence_of(town: "6*")).is_empty()
+}
+
+test "a look-alike ranks below the character that was typed" {
+  expect ranked(evidence_of("RB12345673~*")) == ["ANNA HILL 0", "ANNA HALL 1", "BEN COLES 2"]
+}
+
+test "the weight ranks, the nearest first, and rules nothing out" {
+  expect ranked(evidence_of(weight: 5008))
+    == ["BEN COLES 0", "BEN COLE 0", "ANNA HILL 5", "ANNA HALL 5"]
+  expect ranked(evidence_of(weight: each(1, Int.max_value()))).size == 4
+}
+
+test "the penalties of the lines and the weight add up" {
+  expect ranked(evidence_of("RB12345673~*", name: "A*", street: "7~*", weight: 1030))
+    == ["ANNA HILL 3", "ANNA HALL 4"]
+}
+
+test "the weight's penalty rises with each doubling of the scales' error" {
+  expect [0, 20, 21, 40, 41, 320, 321].map(grams => weight_penalty(grams, 500))
+    == [0, 0, 1, 1, 2, 4, 5]
+  expect [200, 201].map(grams => weight_penalty(grams, 10_000)) == [0, 1]
+}
+
+type Damage = intact | smudged | misread | torn_off
+
+// Damages a line's characters in turn, repeating `damage` as needed.
+fn damaged(line: [u8], damage: [Damage], offset: Size) -> List<Mark> {
+  var marks = List<Mark>()
+  for at, printed in line {
+    marks.push(match damage[(offset + at) % damage.size] {
+      :intact => :certain(printed)
+      :smudged => :unreadable
+      :misread =>
+        :doubtful(if printed == '8' { 'B' } else if printed == 'O' { '0' } else { printed })
+      :torn_off => :gap
+    })
+  }
+
+  marks
+}
+
+test "however a label is damaged, its shipment is a candidate" (
+  day: Date,
+  which: u16,
+  first: Damage,
+  rest: List<Damage>,
+  weight: Grams?,
+) {
+  shipments = day_list.made_up(day)
+  parcel = shipments[which % shipments.size]
+  var evidence = Evidence { weight }
+  for line in Line.all {
+    evidence.scraps[Int(line)] = damaged(parcel.printed(line), rest + [first], Int(line))
+  }
+
+  expect evidence.candidates(shipments).any(found => found.shipment == parcel)
+}
