@@ -1,0 +1,23 @@
+// What each key does.
+import extra/tui { Event }
+import ./app { Action }
+
+pub fn action_for(event: Event) -> Action? {
+  match event {
+    :key(:char(typed), :plain) => :typed("{typed}")
+    :paste(text) => :typed(text.trim_chars(line_breaks))
+    :key(:backspace, _) => :change(:erase_left)
+    :key(:delete, _) => :change(:erase_right)
+    :key(:char('u'), :ctrl) => :change(:clear)
+    :key(:left, _) => :change(:move(:left))
+    :key(:right, _) => :change(:move(:right))
+    :key(:home, _) => :change(:move(:home))
+    :key(:end, _) => :change(:move(:end))
+    :key(:tab, :plain) => :next_field
+    :key(:tab, :shift) => :previous_field
+    :key(:char('n'), :ctrl) => :new_parcel
+    else => none
+  }
+}
+
+const line_breaks = ascii_set("\r\n")
