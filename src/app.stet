@@ -16,11 +16,16 @@ pub const fields: List<Field> = [
 ]
 
 pub type Action =
-  // A key, or a paste.
-  | typed(Text)
+  | typed(Char)
+  | pasted(Text)
   | change(Edit)
   | next_field
   | previous_field
+  // Up and down run through the fields and on into the candidates, which is how one is picked.
+  | up
+  | down
+  | enter
+  | back
   | new_parcel
 
 pub type Notice = done(Text) | refused(Text)
@@ -31,22 +36,77 @@ pub type App {
   pub readonly focus: Field = :scrap(:tracking),
   pub readonly cursor: Size = 0,
   pub readonly typed_weight: Text = "",
+  // The shipment whose label the clerk is being asked about.
+  pub readonly proposed: Shipment? = none,
   // This lasts until the next action.
   pub readonly notice: Notice? = none,
 }
+  claim if @proposed is some(parcel) { @recovery.shipments.has(parcel) }
 
 pub fn App.new(day: Date, take shipments: List<Shipment>) -> App {
   App { day, recovery: Recovery(shipments) }
 }
 
-pub fn App.apply(edit self, action: Action) {
+// Returns the shipment to write a label for, if the clerk has just confirmed one.
+pub fn App.apply(edit self, action: Action) -> Shipment? {
+  // Only the arrows pick a candidate. Anything else leaves the pick as it was, or drops it.
+  claim if action is not (:up | :down) and @recovery.picked is not none {
+    @recovery == old @recovery
+  }
+
+  // Only Enter proposes a label, and only for the pick or the only candidate.
+  claim if @proposed is not none {
+    @recovery == old @recovery
+      and (@proposed == old @proposed or action is :enter and @proposed == @recovery.choice())
+  }
+
+  // A label takes a yes, and is for the listed shipment that the question was about.
+  claim result == if action is :typed('y' | 'Y') { old @proposed } else { none }
+  claim if result is some(parcel) { @recovery.shipments.has(parcel) and @proposed is none }
+  claim @recovery.shipments == old @recovery.shipments
+
   @notice = none
+  if @proposed is not none { return @answer(action) }
+
   match action {
-    :typed(text) => @type_text(text)
+    :typed(key) => @type_text("{key}")
+    :pasted(text) => @type_text(text)
     :change(change) => @change_field([change])
     :next_field => @move_focus(1)
     :previous_field => @move_focus(-1)
+    :up => @move_up()
+    :down => @move_down()
+    :enter => @enter()
+    :back => @recovery.pick(none)
     :new_parcel => self = App(@day, @recovery.shipments)
+  }
+
+  none
+}
+
+pub fn App.label_was_written(edit self, file: Str) {
+  self = App(@day, @recovery.shipments)
+  @notice = :done("Wrote {file}. Ready for the next parcel.")
+}
+
+fn App.answer(edit self, action: Action) -> Shipment? {
+  if action is :typed('y' | 'Y') { return @proposed.take() }
+  if action is :typed('n' | 'N') | :back { @proposed = none }
+  none
+}
+
+// Whether Enter asks for a label. Earlier in the form it goes to the next field.
+pub fn App.is_past_the_scraps(self) -> Bool { @recovery.picked is not none or @focus is :weight }
+
+fn App.enter(edit self) {
+  if not @is_past_the_scraps() { return @move_focus(1) }
+
+  if @recovery.choice() is some(parcel) {
+    @proposed = parcel
+  } else if @recovery.candidates.is_empty() {
+    @refuse("No listed shipment fits, so there's no label to write.")
+  } else {
+    @refuse("Several candidates remain. Add a scrap, or pick one with ↓.")
   }
 }
 
@@ -67,6 +127,8 @@ fn App.type_text(edit self, text: Str) {
 }
 
 fn App.change_field(edit self, changes: [Edit]) {
+  if @recovery.picked is not none { return @refuse("Press Esc to go back to the form.") }
+
   match @focus {
     :scrap(line) => @change_scrap(line, changes)
     :weight => @change_weight(changes)
@@ -100,7 +162,23 @@ fn App.change_weight(edit self, changes: [Edit]) {
   @typed_weight = weight
 }
 
+fn App.move_up(edit self) {
+  if @recovery.picked is some(rank) {
+    @recovery.pick(Size.of(rank - 1))
+  } else if @focus != fields[0] {
+    @move_focus(-1)
+  }
+}
+
+fn App.move_down(edit self) {
+  if @recovery.picked is none and @focus != fields[fields.size - 1] { return @move_focus(1) }
+
+  below = if @recovery.picked is some(rank) { rank + 1 } else { 0 }
+  if below < @recovery.candidates.size { @recovery.pick(below) }
+}
+
 fn App.move_focus(edit self, steps: Int) {
+  @recovery.pick(none)
   position = fields.find(@focus) else panic("every field is in `fields`")
   @focus = fields[(position + steps).floor_mod(fields.size)]
   if @focus is :scrap(line) {
@@ -108,4 +186,4 @@ fn App.move_focus(edit self, steps: Int) {
   }
 }
 
-fn App.refuse(edit self, reason: Str) { @notice = :refused(reason) }
+pub fn App.refuse(edit self, reason: Str) { @notice = :refused(reason) }

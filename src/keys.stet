@@ -4,8 +4,8 @@ import ./app { Action }
 
 pub fn action_for(event: Event) -> Action? {
   match event {
-    :key(:char(typed), :plain) => :typed("{typed}")
-    :paste(text) => :typed(text.trim_chars(line_breaks))
+    :key(:char(typed), :plain) => :typed(typed)
+    :paste(text) => :pasted(text.trim_chars(line_breaks))
     :key(:backspace, _) => :change(:erase_left)
     :key(:delete, _) => :change(:erase_right)
     :key(:char('u'), :ctrl) => :change(:clear)
@@ -15,6 +15,10 @@ pub fn action_for(event: Event) -> Action? {
     :key(:end, _) => :change(:move(:end))
     :key(:tab, :plain) => :next_field
     :key(:tab, :shift) => :previous_field
+    :key(:up, _) => :up
+    :key(:down, _) => :down
+    :key(:enter, _) => :enter
+    :key(:escape, _) => :back
     :key(:char('n'), :ctrl) => :new_parcel
     else => none
   }

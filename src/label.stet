@@ -9,7 +9,7 @@ const inner_width = 36
 const other_desk_wait = 2s
 
 // Plain ASCII, so that any printer can take it.
-fn label_text(parcel: Shipment, day: Date) -> Text {
+pub fn label_text(parcel: Shipment, day: Date) -> Text {
   rule = "+{"-".repeat(inner_width + 2)}+\n"
   rule
     + boxed("REPLACEMENT LABEL         {day}")

@@ -1,4 +1,4 @@
-// torn-label [--day DATE]
+// torn-label [--day DATE] [--labels FOLDER]
 //
 // The recovery desk's form, on the whole terminal.
 import cli
@@ -11,25 +11,41 @@ import zone
 import extra/term_ui as ui
 import ./app { App }
 import ./day_list
+import ./label
+import ./shipment { Shipment }
 import ./view
 
 // Finds a parcel's shipment from the scraps of its label.
 data Options {
-  day: Date?,  // use this day's shipment list, and not today's
+  day: Date?,         // use this day's shipment list, and not today's
+  labels: cli.File?,  // write the labels here, and not in ./labels
 }
 
-Options is cli.Cli { day as "--day DATE" }
+Options is cli.Cli { day as "--day DATE", labels as "--labels FOLDER" }
 
 // How long the program has to finish after a signal such as SIGTERM.
 const time_to_stop = 5s
 
 fn today() -> Date { zone.local(system.time_zone()).to_local(Clock.now()).date }
 
-fn run_on_screen(edit state: App) -> ui.Ending {
+// The form is only cleared once the label is saved, so the clerk can try again.
+fn write_label(edit state: App, folder: Path, parcel: Shipment) {
+  outcome = label.write(folder, parcel, state.day) catch e {
+    return state.refuse("Can't write the label: {e.unquoted()}")
+  }
+
+  file = label.file_for(folder, parcel, state.day).display()
+  match outcome {
+    :written => state.label_was_written(file)
+    :already_there => state.refuse("Not written: this shipment already has a label, in {file}.")
+  }
+}
+
+fn run_on_screen(edit state: App, folder: Path) -> ui.Ending {
   options = ui.Options { uses_mouse: false, uses_alt: false }
   (ending, received) = terminal.full_screen(time_to_stop, screen => with ScreenIo = screen.io() {
     ui.run(edit state, options, (edit draft, edit provider) => with ui.View = edit provider {
-      view.show(edit draft)
+      if view.show(edit draft) is some(parcel) { write_label(edit draft, folder, parcel) }
     })
   })
 
@@ -45,7 +61,8 @@ fn main() -> u8 {
   }
 
   var state = App(day, day_list.made_up(day))
-  ending = run_on_screen(edit state) catch e {
+  folder: Path = options.labels?.path() else "labels"
+  ending = run_on_screen(edit state, folder) catch e {
     return io.report(1, "torn-label: can't use the terminal: {e}")
   }
 

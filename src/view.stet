@@ -4,27 +4,35 @@ import extra/tui { Frame, Run, Style }
 import ./app { App, Field, fields }
 import ./evidence { Candidate }
 import ./keys
+import ./label
 import ./scrap { Mark }
-import ./shipment { Line, weight_text }
+import ./shipment { Line, Shipment, weight_text }
 
 const plain = Style {}
 const muted = Style { dim: true }
 const strong = Style { bold: true }
 const alarming = Style { color: :red, bold: true }
 
-// This runs several times for each key, so it only changes the app inside a handler.
-pub fn show(edit state: App) {
+// This runs several times for each key, so it only changes the app inside a handler. It returns the
+// shipment to write a label for, once, when the clerk confirms it.
+pub fn show(edit state: App) -> Shipment? {
+  var confirmed: Shipment? = none
   ui.intercept_keys(event => {
-    state.apply(keys.action_for(event) else return false)
+    if event is :key(:char('q'), :ctrl) {
+      ui.quit()
+    } else {
+      confirmed = state.apply(keys.action_for(event) else return false)
+    }
+
     true
   })
-
-  if ui.is_pressed(:char('q'), mods: :ctrl) { ui.quit() }
 
   heading(state)
   form(state)
   candidate_list(state)
   status_line(state)
+  if state.proposed is some(parcel) { confirmation(state, parcel) }
+  confirmed
 }
 
 fn heading(state: App) {
@@ -58,7 +66,7 @@ fn draw_field(edit frame: Frame, state: App, field: Field) {
     :weight => ("Weight", weight_cells(state), state.typed_weight.size)
   }
 
-  has_focus = state.focus == field
+  has_focus = state.focus == field and state.recovery.picked is none and state.proposed is none
   frame.put(
     0,
     0,
@@ -104,20 +112,25 @@ fn candidate_list(state: App) {
     titles = Line.all.map(line => line.title.pad_end(line.width + 1)).join("")
     ui.label("  {titles}    kg Fit", style: muted)
     ui.with_size((_, rows) => {
-      for found in candidates.first_items(rows) {
-        ui.styled_text(candidate_row(found), wraps: false)
+      // The list turns a page at a time, to keep the pick in sight.
+      picked = state.recovery.picked
+      first = if picked is some(rank) and rows > 0 { rank - rank % rows } else { 0 }
+      for row, found in candidates[first..].first_items(rows) {
+        ui.styled_text(candidate_row(found, is_picked: picked == first + row), wraps: false)
       }
     })
   })
 }
 
-fn candidate_row(found: Candidate) -> List<Run> {
-  var runs: List<Run> = [Run { text: "  " }]
+fn candidate_row(found: Candidate, is_picked: Bool) -> List<Run> {
+  var runs: List<Run> = [Run { text: if is_picked { "› " } else { "  " } }]
   for line in Line.all {
     runs.push(Run { text: found.shipment.printed(line).utf8_lossy().pad_end(line.width + 1) })
   }
 
   runs.push(Run { text: "{weight_text(found.shipment.weight).pad_start(6)} " })
+  for edit run in runs { run.style.reverse = is_picked }
+
   runs.push(fit_meter(found))
   runs
 }
@@ -133,6 +146,40 @@ fn status_line(state: App) {
   match state.notice {
     some(:done(text)) => ui.text(" {text}", style: Style { color: :green, bold: true })
     some(:refused(text)) => ui.text(" {text}", style: alarming)
-    none => ui.label(" Tab next field   Ctrl-N new parcel   Ctrl-Q quit", style: muted)
+    none => ui.label(" {key_help(state)}   Ctrl-N new parcel   Ctrl-Q quit", style: muted)
   }
+}
+
+fn key_help(state: App) -> Str {
+  if state.recovery.picked is not none { return "↑↓ pick   Enter label it   Esc the form" }
+  if state.is_past_the_scraps() {
+    "↑ fields   ↓ candidates   Enter label it"
+  } else {
+    "↑↓ Tab Enter move"
+  }
+}
+
+fn confirmation(state: App, parcel: Shipment) {
+  others = state.recovery.candidates.size - 1
+  ui.dialog(
+    "confirm",
+    "Write this label?",
+    width: :fixed(46),
+    () => ui.column(padding: (2, 0), () => {
+      for line in label.label_text(parcel, state.day).lines() { ui.label(line) }
+
+      if state.recovery.evidence.weight is some(weighed) {
+        ui.label("The parcel weighs {weight_text(weighed)} kg.")
+      }
+
+      if others > 0 {
+        ui.label(
+          "{others.with_noun("other shipment fits", "other shipments fit")} too.",
+          style: alarming,
+        )
+      }
+
+      ui.label("Y write it   N go back", style: strong)
+    }),
+  )
 }

@@ -4,6 +4,9 @@ import ./samples { four_shipments }
 
 const backspace = "\x7f"
 const delete = "\x1b[3~"
+const up = "\x1b[A"
+const down = "\x1b[B"
+const escape = "\x1b"
 const shift_tab = "\x1b[Z"
 const ctrl_n = "\x0e"
 
@@ -13,7 +16,7 @@ fn frame_after(typed: Str, size: (Int, Int) = (80, 24)) -> Frame {
   var state = App(Date { year: 2027, month: 1, day: 7 }, four_shipments())
   var session = ui.Session.new(size)
   session.send_keys(typed, uses_alt: false)
-  session.render((edit provider) => with ui.View = edit provider { show(edit state) })
+  session.render((edit provider) => with ui.View = edit provider { _ = show(edit state) })
 }
 
 fn screen_after(typed: Str) -> Text { frame_after(typed).text() }
@@ -80,4 +83,46 @@ test "any size of screen can be drawn" {
   size = (each(1, 13, 40, 300), each(1, 12, 100))
   frame = frame_after("rb1\tanna", size)
   expect (frame.columns, frame.rows) == size
+}
+
+// From the first field, this goes down to the first candidate.
+fn to_the_list() -> Text { down.repeat(fields.size) }
+
+fn picked_after(typed: Str) -> Text { ui.highlighted_text(frame_after(typed)) }
+
+test "no row is picked until the clerk goes down into the list" {
+  expect picked_after("\t\t\t\t1") == ""
+  expect picked_after(to_the_list()).contains("ANNA HALL")
+  expect picked_after(to_the_list() + down.repeat(9) + up).contains("BEN COLE ")
+  expect picked_after(to_the_list() + each(up, escape, "\t")) == ""
+}
+
+test "the pick stays in sight on a short screen" {
+  expect ui.highlighted_text(frame_after(to_the_list() + down.repeat(3), (80, 17)))
+    .contains("COLES")
+}
+
+test "Enter asks for no label while several candidates remain, or none" {
+  expect screen_after("\r\r\r\r1\r").contains("Several candidates remain")
+  expect screen_after("x\r\r\r\r\r").contains("No listed shipment fits")
+}
+
+test "the only candidate is shown as a label, beside the parcel's weight" {
+  screen = screen_after("\r*hill\r\r\r1.19\r")
+  expect screen.contains("Write this label?") and screen.contains("| TO  ANNA HILL")
+  expect screen.contains("The parcel weighs 1.190 kg.") and not screen.contains("too.")
+}
+
+test "a picked candidate's label warns of the others" {
+  screen = screen_after(to_the_list() + down + "\r")
+  expect screen.contains("| TO  ANNA HILL") and screen.contains("3 other shipments fit too.")
+}
+
+test "N or Esc closes the question, and keeps the pick" {
+  expect screen_after(to_the_list() + "\r" + each("n", escape)) == screen_after(to_the_list())
+}
+
+test "typing in the list changes no field" {
+  screen = screen_after(to_the_list() + "5")
+  expect screen.contains("Press Esc") and not screen.contains("5 kg")
 }

@@ -1,0 +1,63 @@
+// Whole runs of the program, on a simulated machine.
+import extra/tui
+import server/scenarios { HostProcess, becomes_true, main_host, read_file, start_command }
+import ./main
+
+// These keys find the only shipment with this number on 2027-01-07, and ask for its label.
+const find_parcel = "RB95062367\r\r\r\r\r"
+const label_file = "2027-01-07-RB950623674SE.txt"
+
+fn screen(desk: HostProcess) -> Text {
+  var pane = tui.Pane.new(80, 24, 0)
+  _ = pane.push(desk.terminal_output().bytes)
+  pane.frame(0).text()
+}
+
+fn press(desk: HostProcess, keys: Str, expected: Str) {
+  desk.type_text(keys)
+  expect becomes_true(5s, () => screen(desk).contains(expected))
+}
+
+fn open_desk(options: Str = "") -> HostProcess {
+  desk = start_command("--day 2027-01-07 {options}", has_terminal: true)
+  press(desk, "", "300 candidates")
+  desk
+}
+
+test "a label is written at Y and not before, and the form is cleared" with scenarios {
+  scenarios.run(main.main, autostart: false, () => {
+    desk = open_desk("--labels out")
+    press(desk, find_parcel, "Write this label?")
+    press(desk, "\r \x1b[200~y\x1b[201~n", "Enter label it")
+    expect read_file("out/{label_file}") is none
+
+    press(desk, "\ry", "Wrote out/{label_file}")
+    expect read_file("out/{label_file}") is some(text) and text.contains("DAN PATEL")
+    expect screen(desk).contains("300 candidates")
+  })
+}
+
+test "of two desks that confirm one shipment at once, one is refused" with scenarios {
+  scenarios.run(main.main, autostart: false, () => {
+    desks = [open_desk(), open_desk()]
+    for desk in desks { press(desk, find_parcel, "Write this label?") }
+    for desk in desks { desk.type_text("y") }
+
+    expect becomes_true(5s, () => {
+      desks.count(desk => screen(desk).contains("Wrote labels/")) == 1
+        and desks.count(desk => screen(desk).contains("already has a label")) == 1
+    })
+  })
+}
+
+test "a full disk loses nothing that was typed" with scenarios {
+  scenarios.run(main.main, autostart: false, () => {
+    desk = open_desk()
+    main_host().edit_disk(disk => disk.free_bytes = 0)
+    press(desk, find_parcel + "y", "Can't write the label")
+    expect read_file("labels/{label_file}") is none
+
+    main_host().edit_disk(disk => disk.free_bytes = 1 << 20)
+    press(desk, "\ry", "Wrote labels/")
+  })
+}
