@@ -1,12 +1,16 @@
 // All that the clerk has found out about one parcel, and the shipments that it could be.
-import ./scrap { Mark, Penalty, fits }
-import ./shipment { Grams, Line, Shipment }
+import ./scrap { Mark, Penalty, allows, fits }
+import ./shipment { Grams, Line, Shipment, Spot }
 
 pub data Evidence {
   // One for each Line. A line that's a single gap says nothing.
   scraps: [List<Mark>; 4] = [[:gap], [:gap], [:gap], [:gap]],
   weight: Grams? = none,
+  looks: List<Look> = [],
 }
+
+// What the clerk found at a position that the form pointed to. A gap means that the line is gone.
+pub data Look { spot: Spot, mark: Mark }
 
 pub data Candidate { shipment: Shipment, penalty: Penalty }
 
@@ -19,6 +23,12 @@ const max_weight_penalty = 5
 // The weight has no part in this, since a damaged parcel may have leaked or got wet.
 pub spec fn agrees(evidence: Evidence, listed: Shipment) -> Bool {
   every line: Line { fits(evidence.scraps[Int(line)], listed.printed(line)) }
+    and every look in evidence.looks { allows(look.mark, listed.character_at(look.spot)) }
+}
+
+// Whether it's still worth asking the clerk to look at this spot.
+pub fn Evidence.is_open(self, spot: Spot) -> Bool {
+  not @looks.any(look => look.spot == spot or look.mark is :gap and look.spot.line == spot.line)
 }
 
 // The shipments that agree with the evidence, with the likeliest first.
@@ -49,6 +59,10 @@ fn Evidence.penalty(self, listed: Shipment) -> Penalty? {
   var total = weight_penalty(@weight_difference(listed), listed.weight)
   for line in Line.all {
     total += try scrap.penalty(@scraps[Int(line)], listed.printed(line))
+  }
+
+  for look in @looks {
+    total += try look.mark.penalty(listed.character_at(look.spot))
   }
 
   total

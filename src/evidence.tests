@@ -21,6 +21,13 @@ test "a look-alike ranks below the character that was typed" {
   expect ranked(evidence_of("RB12345673~*")) == ["ANNA HILL 0", "ANNA HALL 1", "BEN COLES 2"]
 }
 
+test "a look narrows the list as a scrap does, and may find a blank" {
+  ninth = Spot { line: :name, position: 8 }
+  expect ranked(Evidence { looks: [Look { spot: ninth, mark: :certain(' ') }] }) == ["BEN COLE 0"]
+  expect ranked(Evidence { looks: [Look { spot: ninth, mark: :doubtful('5') }] }) == ["BEN COLES 1"]
+  expect ranked(Evidence { looks: [Look { spot: ninth, mark: each(:unreadable, :gap) }] }).size == 4
+}
+
 test "the weight ranks, the nearest first, and rules nothing out" {
   expect ranked(evidence_of(weight: 5008))
     == ["BEN COLES 0", "BEN COLE 0", "ANNA HILL 5", "ANNA HALL 5"]

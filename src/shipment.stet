@@ -24,6 +24,14 @@ pub fn Shipment.printed(self, line: Line) -> [u8] {
   }
 }
 
+// A position in a line, from 0.
+pub data Spot { line: Line, position: Size }
+
+// Past the end of a line, the label is as blank as it is between words.
+pub fn Shipment.character_at(self, spot: Spot) -> u8 {
+  @printed(spot.line).get(spot.position) else ' '
+}
+
 // Reads a weight in kilograms, to the gram.
 pub fn parse_weight(text: Str) -> Grams? { Grams.of((try Kilograms.read(text)).units) }
 
