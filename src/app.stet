@@ -1,11 +1,11 @@
 // The state of the form, and what the clerk can do to it. It knows nothing about the terminal.
 import time { Date }
-import ./editor { Edit, Editor, edit_for }
-import ./evidence { Evidence }
+import ./editor { Edit, Editor, edit_for, with_doubt_toggled }
+import ./evidence { Evidence, Look }
 import ./recovery { Recovery }
 import ./shipment { Line, Shipment, parse_weight }
 
-pub type Field = scrap(Line) | weight
+pub type Field = scrap(Line) | weight | looks
 
 pub const fields: List<Field> = [
   :scrap(:tracking),
@@ -13,6 +13,7 @@ pub const fields: List<Field> = [
   :scrap(:street),
   :scrap(:town),
   :weight,
+  :looks,
 ]
 
 pub type Action =
@@ -96,7 +97,9 @@ fn App.answer(edit self, action: Action) -> Shipment? {
 }
 
 // Whether Enter asks for a label. Earlier in the form it goes to the next field.
-pub fn App.is_past_the_scraps(self) -> Bool { @recovery.picked is not none or @focus is :weight }
+pub fn App.is_past_the_scraps(self) -> Bool {
+  @recovery.picked is not none or @focus is :weight | :looks
+}
 
 fn App.enter(edit self) {
   if not @is_past_the_scraps() { return @move_focus(1) }
@@ -106,7 +109,8 @@ fn App.enter(edit self) {
   } else if @recovery.candidates.is_empty() {
     @refuse("No listed shipment fits, so there's no label to write.")
   } else {
-    @refuse("Several candidates remain. Add a scrap, or pick one with ↓.")
+    @focus = :looks
+    @refuse("Several candidates remain. Add what you can see, or pick one with ↓.")
   }
 }
 
@@ -132,6 +136,10 @@ fn App.change_field(edit self, changes: [Edit]) {
   match @focus {
     :scrap(line) => @change_scrap(line, changes)
     :weight => @change_weight(changes)
+    :looks => {
+      [change] = changes else return @refuse("Answer one position at a time.")
+      @change_looks(change)
+    }
   }
 }
 
@@ -160,6 +168,25 @@ fn App.change_weight(edit self, changes: [Edit]) {
 
   @recovery.revise(Evidence { ..@recovery.evidence, weight: parse_weight(weight) })
   @typed_weight = weight
+}
+
+// A mark that's written here answers for the position that the form is pointing to.
+fn App.change_looks(edit self, change: Edit) {
+  var looks = @recovery.evidence.looks
+  match change {
+    :write(mark) => {
+      spot = @recovery.next_spot else return @refuse("There's no position to look at.")
+      looks.push(Look { spot, mark })
+    }
+    :toggle_doubt => if looks.pop() is some(last) {
+      looks.push(Look { ..last, mark: with_doubt_toggled(last.mark) })
+    }
+    :erase_left => _ = looks.pop()
+    :clear => looks.clear()
+    :erase_right | :move(_) => {}
+  }
+
+  @recovery.revise(Evidence { ..@recovery.evidence, looks })
 }
 
 fn App.move_up(edit self) {

@@ -28,6 +28,7 @@ pub fn Editor.new(take marks: List<Mark>) -> Editor {
 pub fn Editor.apply(edit self, change: Edit) {
   var marks = @marks, cursor = @cursor
   match change {
+    :write(:gap) if cursor > 0 and marks[cursor - 1] is :gap => {}
     :write(mark) => {
       marks.insert(cursor, mark)
       cursor += 1

@@ -21,6 +21,8 @@ test "a second ~ takes the doubt back, and one with no character before it does 
   expect after_typing("~?~*~") == marks_of("?**")
 }
 
+test "a gap straight after a gap adds nothing" { expect after_typing("A***B") == marks_of("A*B*") }
+
 test "erasing the closing gap says that the line ends there" {
   expect after_typing("*GB", [:erase_right]) == marks_of("*GB")
 }

@@ -1,5 +1,6 @@
 // Which position on the label to look at next.
 import ./evidence { Candidate, Evidence }
+import ./scrap
 import ./shipment { Line, Spot }
 
 // Candidates that are further than this behind the best all count the same, so each counts a
@@ -58,6 +59,22 @@ fn separation(candidates: [Candidate], spot: Spot) -> Int {
 }
 
 fn likelihood(points_behind: Int) -> Int { 4.pow(max(points_that_count - points_behind, 0)) }
+
+// Which of the marks typed for that line hides the spot. Beside a gap, that can depend on the
+// candidate, and the likeliest decides.
+pub fn mark_hiding(candidates: [Candidate], known: Evidence, spot: Spot) -> Size? {
+  marks = known.scraps[Int(spot.line)]
+  for found in candidates {
+    printed = found.shipment.printed(spot.line)
+    for index, mark in marks {
+      if mark is not :certain(_) and scrap.can_cover(marks, index, printed, spot.position) {
+        return index
+      }
+    }
+  }
+
+  none
+}
 
 // What the clerk may find at a spot, and how many candidates each would leave. The likeliest
 // candidate's character is first.

@@ -1,12 +1,14 @@
 // The search for one parcel's shipment: the evidence, the candidates that it leaves, and the one
 // that the clerk has picked.
 import ./evidence { Candidate, Evidence, agrees }
-import ./shipment { Shipment }
+import ./next_look { best_spot }
+import ./shipment { Shipment, Spot }
 
 pub type Recovery {
   pub readonly shipments: List<Shipment>,
   pub readonly evidence: Evidence,
   pub readonly candidates: List<Candidate>,
+  pub readonly next_spot: Spot?,
   pub readonly picked: Size? = none,
 }
   // The candidates are never stale: they're just the listed shipments that agree with the evidence.
@@ -24,7 +26,8 @@ pub fn Recovery.new(take shipments: List<Shipment>) -> Recovery {
   claim result.shipments == shipments and result.picked is none
 
   candidates = Evidence {}.candidates(shipments)
-  Recovery { shipments, evidence: Evidence {}, candidates }
+  next_spot = best_spot(candidates, Evidence {})
+  Recovery { shipments, evidence: Evidence {}, candidates, next_spot }
 }
 
 // New evidence drops the pick, since another shipment may now be in its row.
@@ -32,6 +35,7 @@ pub fn Recovery.revise(edit self, take revised: Evidence) {
   claim @evidence == revised and @picked is none and @shipments == old @shipments
 
   @candidates = revised.candidates(@shipments)
+  @next_spot = best_spot(@candidates, revised)
   (@evidence, @picked) = (revised, none)
 }
 

@@ -99,6 +99,18 @@ fn lower(a: Penalty?, b: Penalty?) -> Penalty? {
 // The penalty for two readings together, which is none if either is ruled out.
 pub fn add(a: Penalty?, b: Penalty?) -> Penalty? { (try a) + (try b) }
 
+// Whether there's a way to fit the marks in which the one at `index` lies over this position.
+pub fn can_cover(marks: [Mark], index: Size, line: [u8], position: Size) -> Bool {
+  require index < marks.size
+
+  if position >= line.size or marks[index].penalty(line[position]) is none { return false }
+
+  // A gap can go on to either side of the position.
+  (before, after) = if marks[index] is :gap { (index + 1, index) } else { (index, index + 1) }
+  penalty(marks[..before], line[..position]) is not none
+    and penalty(marks[after..], line[position + 1..]) is not none
+}
+
 // The harm that `fits` mustn't allow, stated without its recursion: each mark has a place of its
 // own in the line, and a certain one finds its character there. That place is at least as far from
 // each end as the marks on that side need, and exactly that far if there's no gap among them.

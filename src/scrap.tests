@@ -39,6 +39,15 @@ test "the best place for a scrap counts, and not the first" {
   expect penalty_of("*8~1*", "B1 81") == 0
 }
 
+test "a position is covered by the marks that can lie over it" {
+  marks = marks_of("A*?D*")
+  covering = [0, 1, 2, 3, 4].map(position => {
+    [0, 1, 2, 3, 4].filter(index => can_cover(marks, index, "ABCD", position))
+  })
+
+  expect covering == [[0], [1], [2], [3], []]
+}
+
 // Tries every length for every gap.
 fn slow_penalties(marks: [Mark], line: [u8]) -> List<Int> {
   mark = marks.first() else return if line.is_empty() { [0] } else { [] }

@@ -5,13 +5,18 @@ import ./app { App, Field, fields }
 import ./evidence { Candidate }
 import ./keys
 import ./label
+import ./next_look
+import ./recovery { Recovery }
 import ./scrap { Mark }
-import ./shipment { Line, Shipment, weight_text }
+import ./shipment { Line, Shipment, Spot, weight_text }
 
 const plain = Style {}
 const muted = Style { dim: true }
 const strong = Style { bold: true }
 const alarming = Style { color: :red, bold: true }
+
+// For the position to look at. It's reversed, so that it still shows without colors.
+const spotlight = Style { color: :magenta, reverse: true, bold: true }
 
 // This runs several times for each key, so it only changes the app inside a handler. It returns the
 // shipment to write a label for, once, when the clerk confirms it.
@@ -29,6 +34,7 @@ pub fn show(edit state: App) -> Shipment? {
 
   heading(state)
   form(state)
+  next_step(state.recovery)
   candidate_list(state)
   status_line(state)
   if state.proposed is some(parcel) { confirmation(state, parcel) }
@@ -52,18 +58,24 @@ fn form(state: App) {
       ui.canvas(height: :fixed(1), (edit frame) => draw_field(edit frame, state, field))
     }
 
-    ui.label(
-      "  ? unreadable   ~ doubt the last one   * gap of any length   Del erases a gap",
-      style: muted,
-    )
+    ui.label("  {legend(state.focus)}", style: muted)
   })
+}
+
+table legend(field: Field) -> Str {
+  :scrap(_) => "? unreadable   ~ doubt the last   * gap of any length   Del erases a gap"
+  :weight   => "The weight ranks the candidates, and never rules one out."
+  :looks    => "Space blank   ? unreadable   ~ doubt the last   * line is gone   ⌫ undo"
 }
 
 fn draw_field(edit frame: Frame, state: App, field: Field) {
   (title, cells, cursor) = match field {
-    :scrap(line) =>
-      (line.title, state.recovery.evidence.scraps[Int(line)].map(mark_cell), state.cursor)
+    :scrap(line) => (line.title, scrap_cells(state.recovery, line), state.cursor)
     :weight => ("Weight", weight_cells(state), state.typed_weight.size)
+    :looks => {
+      answered = look_cells(state.recovery)
+      ("Look at", answered, answered.size)
+    }
   }
 
   has_focus = state.focus == field and state.recovery.picked is none and state.proposed is none
@@ -93,6 +105,36 @@ fn mark_cell(mark: Mark) -> Run {
   }
 }
 
+fn scrap_cells(search: Recovery, line: Line) -> List<Run> {
+  var cells = search.evidence.scraps[Int(line)].map(mark_cell)
+  if search.next_spot is some(spot)
+      and spot.line == line
+      and next_look.mark_hiding(search.candidates, search.evidence, spot) is some(index) {
+    cells[index].style = spotlight
+  }
+
+  cells
+}
+
+// The answers so far, and then the question.
+fn look_cells(search: Recovery) -> List<Run> {
+  var cells = List<Run>()
+  for look in search.evidence.looks {
+    cells.append(cells_of("{spot_name(look.spot)}: ", muted))
+    cells.push(mark_cell(if look.mark is :certain(' ') { :certain('_') } else { look.mark }))
+    cells.append(cells_of("  ", plain))
+  }
+
+  if search.next_spot is some(spot) { cells.append(cells_of("{spot_name(spot)}: ", plain)) }
+  cells
+}
+
+fn spot_name(spot: Spot) -> Text { "{spot.line.title} {spot.position + 1}" }
+
+fn cells_of(text: Str, style: Style) -> List<Run> {
+  text.char_list().map(each_char => Run { text: "{each_char}", style })
+}
+
 fn weight_cells(state: App) -> List<Run> {
   var cells = state.typed_weight.bytes.map(key => mark_cell(:certain(key)))
   cells.push(Run { text: " kg", style: muted })
@@ -106,6 +148,29 @@ fn weight_cells(state: App) -> List<Run> {
   cells
 }
 
+fn next_step(search: Recovery) {
+  var runs: List<Run> = [Run { text: " Next: ", style: muted }]
+  if search.next_spot is some(spot) {
+    shown = next_look.outcomes(search.candidates, spot).map((printed, count) => {
+      if printed == ' ' { "blank ×{count}" } else { "{Char(printed)} ×{count}" }
+    })
+
+    runs.push(Run { text: "look at " })
+    runs.push(Run { text: "{spot.line.title}, character {spot.position + 1}", style: spotlight })
+    runs.push(Run { text: "  {shown.join("  ")}", style: muted })
+  } else {
+    runs.push(Run { text: advice_without_a_spot(search.candidates.size) })
+  }
+
+  ui.styled_text(runs, wraps: false)
+}
+
+table advice_without_a_spot(candidates: Size) -> Str {
+  0    => "nothing fits. Doubt a character with ~, or check the gaps at the ends."
+  1    => "one shipment fits. Add the weight, and press Enter there to label it."
+  else => "nothing left on the label separates them. Pick one with ↓ if you're sure."
+}
+
 fn candidate_list(state: App) {
   candidates = state.recovery.candidates
   ui.panel(candidates.size.with_noun("candidate", "candidates"), height: :fill, () => {
@@ -116,20 +181,25 @@ fn candidate_list(state: App) {
       picked = state.recovery.picked
       first = if picked is some(rank) and rows > 0 { rank - rank % rows } else { 0 }
       for row, found in candidates[first..].first_items(rows) {
-        ui.styled_text(candidate_row(found, is_picked: picked == first + row), wraps: false)
+        ui.styled_text(
+          candidate_row(found, state.recovery.next_spot, is_picked: picked == first + row),
+          wraps: false,
+        )
       }
     })
   })
 }
 
-fn candidate_row(found: Candidate, is_picked: Bool) -> List<Run> {
+fn candidate_row(found: Candidate, next_spot: Spot?, is_picked: Bool) -> List<Run> {
   var runs: List<Run> = [Run { text: if is_picked { "› " } else { "  " } }]
   for line in Line.all {
-    runs.push(Run { text: found.shipment.printed(line).utf8_lossy().pad_end(line.width + 1) })
+    var cells = cells_of(found.shipment.printed(line).utf8_lossy().pad_end(line.width + 1), plain)
+    if next_spot is some(spot) and spot.line == line { cells[spot.position].style = spotlight }
+    runs.append(cells)
   }
 
   runs.push(Run { text: "{weight_text(found.shipment.weight).pad_start(6)} " })
-  for edit run in runs { run.style.reverse = is_picked }
+  for edit run in runs { run.style.reverse = run.style.reverse or is_picked }
 
   runs.push(fit_meter(found))
   runs

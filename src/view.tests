@@ -88,7 +88,11 @@ test "any size of screen can be drawn" {
 // From the first field, this goes down to the first candidate.
 fn to_the_list() -> Text { down.repeat(fields.size) }
 
-fn picked_after(typed: Str) -> Text { ui.highlighted_text(frame_after(typed)) }
+fn picked_after(typed: Str) -> Text { picked_row(frame_after(typed)) }
+
+fn picked_row(frame: Frame) -> Text {
+  frame.text().lines().filter(row => row.contains("› RB")).join("")
+}
 
 test "no row is picked until the clerk goes down into the list" {
   expect picked_after("\t\t\t\t1") == ""
@@ -98,8 +102,7 @@ test "no row is picked until the clerk goes down into the list" {
 }
 
 test "the pick stays in sight on a short screen" {
-  expect ui.highlighted_text(frame_after(to_the_list() + down.repeat(3), (80, 17)))
-    .contains("COLES")
+  expect picked_row(frame_after(to_the_list() + down.repeat(3), (80, 17))).contains("COLES")
 }
 
 test "Enter asks for no label while several candidates remain, or none" {
@@ -125,4 +128,39 @@ test "N or Esc closes the question, and keeps the pick" {
 test "typing in the list changes no field" {
   screen = screen_after(to_the_list() + "5")
   expect screen.contains("Press Esc") and not screen.contains("5 kg")
+}
+
+// The highlighted text, from the top of the screen down.
+fn spotlit_after(typed: Str) -> List<Text> {
+  frame_after(typed).runs().flat_map(row => {
+    row.filter(run => run.style == spotlight).map(run => run.text)
+  })
+}
+
+test "the position to look at is highlighted in the scrap and in each candidate" {
+  expect spotlit_after("*67?5gb") == ["?", "Tracking, character 10", "8", "4"]
+  expect spotlit_after("rb12") == ["*", "Tracking, character 10", "8", "3", "4", "6"]
+  expect screen_after("*5gb").contains("look at Tracking, character 10  8 ×1  4 ×1")
+}
+
+// With the whole form blank, this goes to the field for answers.
+const to_the_looks = "\r\r\r\r\r"
+
+test "an answer narrows the list, and can be doubted or taken back" {
+  expect screen_after(to_the_looks + "3").contains("one shipment fits")
+  expect screen_after(to_the_looks + "3~").contains("3 candidates")
+  expect screen_after(to_the_looks + "3{backspace}").contains("4 candidates")
+  expect screen_after(to_the_looks + "34").contains("There's no position to look at.")
+  expect screen_after(to_the_looks + pasted("?7")).contains("one position at a time")
+}
+
+test "? moves on to another position, and * to another line" {
+  expect screen_after(to_the_looks + "?").contains("Tracking 10: ?  Tracking 11:")
+  expect screen_after(to_the_looks + "*").contains("Tracking 10: *  Name ")
+  expect screen_after(to_the_looks + "***").contains("nothing left on the label separates them")
+}
+
+test "Space answers that the position is blank" {
+  screen = screen_after("\rben\r\r\r\r* ")
+  expect screen.contains("Name 9: _") and screen.contains("1 candidate ")
 }
