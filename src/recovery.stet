@@ -2,12 +2,14 @@
 // that the clerk has picked.
 import ./evidence { Candidate, Evidence, agrees }
 import ./next_look { best_spot }
+import ./readings { Verdict, verdict }
 import ./shipment { Shipment, Spot }
 
 pub type Recovery {
   pub readonly shipments: List<Shipment>,
   pub readonly evidence: Evidence,
   pub readonly candidates: List<Candidate>,
+  pub readonly check: Verdict,
   pub readonly next_spot: Spot?,
   pub readonly picked: Size? = none,
 }
@@ -27,7 +29,7 @@ pub fn Recovery.new(take shipments: List<Shipment>) -> Recovery {
 
   candidates = Evidence {}.candidates(shipments)
   next_spot = best_spot(candidates, Evidence {})
-  Recovery { shipments, evidence: Evidence {}, candidates, next_spot }
+  Recovery { shipments, evidence: Evidence {}, candidates, check: verdict(Evidence {}), next_spot }
 }
 
 // New evidence drops the pick, since another shipment may now be in its row.
@@ -35,6 +37,7 @@ pub fn Recovery.revise(edit self, take revised: Evidence) {
   claim @evidence == revised and @picked is none and @shipments == old @shipments
 
   @candidates = revised.candidates(@shipments)
+  @check = verdict(revised)
   @next_spot = best_spot(@candidates, revised)
   (@evidence, @picked) = (revised, none)
 }

@@ -6,6 +6,7 @@ import ./evidence { Candidate }
 import ./keys
 import ./label
 import ./next_look
+import ./readings { Verdict }
 import ./recovery { Recovery }
 import ./scrap { Mark }
 import ./shipment { Line, Shipment, Spot, weight_text }
@@ -34,6 +35,7 @@ pub fn show(edit state: App) -> Shipment? {
 
   heading(state)
   form(state)
+  check_digit_line(state.recovery.check)
   next_step(state.recovery)
   candidate_list(state)
   status_line(state)
@@ -146,6 +148,23 @@ fn weight_cells(state: App) -> List<Run> {
   }
 
   cells
+}
+
+fn check_digit_line(check: Verdict) {
+  finding = match check {
+    :wrong_shape => Run {
+      text: "a number has 2 letters, 9 digits and 2 letters, and this can't.",
+      style: alarming,
+    }
+    :none_pass => Run {
+      text: "no reading passes, so one of the digits is misread.",
+      style: alarming,
+    }
+    :one_passes(digits) => Run { text: "only {digits} passes.", style: Style { color: :green } }
+    :several_pass => Run { text: "several readings pass.", style: muted }
+  }
+
+  ui.styled_text([Run { text: " Check digit: ", style: muted }, finding], wraps: false)
 }
 
 fn next_step(search: Recovery) {

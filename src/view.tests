@@ -164,3 +164,11 @@ test "Space answers that the position is blank" {
   screen = screen_after("\rben\r\r\r\r* ")
   expect screen.contains("Name 9: _") and screen.contains("1 candidate ")
 }
+
+test "the check digit tells a misread number from one that isn't listed" {
+  misread = screen_after("RB473124828GB")
+  expect misread.contains("no reading passes") and misread.contains("0 candidates")
+  unlisted = screen_after("RB473?24829GB")
+  expect unlisted.contains("only 473124829 passes") and unlisted.contains("0 candidates")
+  expect screen_after("R8").contains("2 letters, 9 digits and 2 letters, and this can't.")
+}
