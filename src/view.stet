@@ -140,7 +140,10 @@ fn cells_of(text: Str, style: Style) -> List<Run> {
 fn weight_cells(state: App) -> List<Run> {
   var cells = state.typed_weight.bytes.map(key => mark_cell(:certain(key)))
   cells.push(Run { text: " kg", style: muted })
-  if state.recovery.evidence.weight is none and not state.typed_weight.is_empty() {
+
+  // A weight under a kilogram begins with zeros, which are no mistake while it's being typed.
+  is_begun = state.focus is :weight and "0.00".contains(state.typed_weight)
+  if state.recovery.evidence.weight is none and not state.typed_weight.is_empty() and not is_begun {
     cells.push(Run {
       text: "  ignored: it has to be above 0, with up to 3 decimals",
       style: alarming,
@@ -235,6 +238,7 @@ fn status_line(state: App) {
   match state.notice {
     some(:done(text)) => ui.text(" {text}", style: Style { color: :green, bold: true })
     some(:refused(text)) => ui.text(" {text}", style: alarming)
+    none if state.proposed is not none => ui.label(" Ctrl-Q quit", style: muted)
     none => ui.label(" {key_help(state)}   Ctrl-N new parcel   Ctrl-Q quit", style: muted)
   }
 }
@@ -253,7 +257,7 @@ fn confirmation(state: App, parcel: Shipment) {
   ui.dialog(
     "confirm",
     "Write this label?",
-    width: :fixed(46),
+    width: :fixed(48),
     () => ui.column(padding: (2, 0), () => {
       for line in label.label_text(parcel, state.day).lines() { ui.label(line) }
 

@@ -67,6 +67,8 @@ test "the weight moves the nearest shipment to the top" {
 test "a weight that can't be used says so" {
   expect screen_after("\t\t\t\t1.2.").contains("ignored")
   expect not screen_after("\t\t\t\t1.2.{backspace}").contains("ignored")
+  expect not screen_after("\t\t\t\t0.").contains("ignored")
+  expect screen_after("\t\t\t\t0.\t").contains("ignored")
   expect screen_after("\t\t\t\tx").contains("Type the weight in kilograms")
 }
 
@@ -113,6 +115,7 @@ test "Enter asks for no label while several candidates remain, or none" {
 test "the only candidate is shown as a label, beside the parcel's weight" {
   screen = screen_after("\r*hill\r\r\r1.19\r")
   expect screen.contains("Write this label?") and screen.contains("| TO  ANNA HILL")
+  expect screen.contains("| RB123456737GB               1.200 KG |")
   expect screen.contains("The parcel weighs 1.190 kg.") and not screen.contains("too.")
 }
 
