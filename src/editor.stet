@@ -26,28 +26,29 @@ pub fn Editor.new(take marks: List<Mark>) -> Editor {
 }
 
 pub fn Editor.apply(edit self, change: Edit) {
-  var marks = @marks, cursor = @cursor
   match change {
-    :write(:gap) if cursor > 0 and marks[cursor - 1] is :gap => {}
+    :write(:gap) if @cursor > 0 and @marks[@cursor - 1] is :gap => {}
     :write(mark) => {
-      marks.insert(cursor, mark)
-      cursor += 1
+      @marks.insert(@cursor, mark)
+      @cursor += 1
     }
-    :toggle_doubt => if cursor > 0 { marks[cursor - 1] = with_doubt_toggled(marks[cursor - 1]) }
-    :erase_left => if cursor > 0 {
-      cursor -= 1
-      _ = marks.remove(cursor)
+    :toggle_doubt => if @cursor > 0 {
+      @marks[@cursor - 1] = with_doubt_toggled(@marks[@cursor - 1])
     }
-    :erase_right => if cursor < marks.size { _ = marks.remove(cursor) }
-    :clear => marks.clear()
-    :move(:left) => if cursor > 0 { cursor -= 1 }
-    :move(:right) => if cursor < marks.size { cursor += 1 }
-    :move(:home) => cursor = 0
-    :move(:end) => cursor = marks.size
+    :erase_left => if @cursor > 0 {
+      @cursor -= 1
+      _ = @marks.remove(@cursor)
+    }
+    :erase_right => if @cursor < @marks.size { _ = @marks.remove(@cursor) }
+    :clear => self = Editor([:gap])
+    :move(:left) => if @cursor > 0 { @cursor -= 1 }
+    :move(:right) => if @cursor < @marks.size { @cursor += 1 }
+    :move(:home) => @cursor = 0
+    :move(:end) => @cursor = @marks.size
   }
 
   // An erased line means that nothing is known, and not that the label's line was blank.
-  self = if marks.is_empty() { Editor([:gap]) } else { Editor { marks, cursor } }
+  if @marks.is_empty() { self = Editor([:gap]) }
 }
 
 pub fn with_doubt_toggled(mark: Mark) -> Mark {

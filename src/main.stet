@@ -41,11 +41,18 @@ fn write_label(edit state: App, folder: Path, parcel: Shipment) {
   }
 }
 
+fn serve_clerk(edit state: App, folder: Path) {
+  // A label is only written for the shipment that the form has just returned as confirmed.
+  claim before label.write(_, parcel, _) { view.show returned some(parcel) }
+
+  if view.show(edit state) is some(parcel) { write_label(edit state, folder, parcel) }
+}
+
 fn run_on_screen(edit state: App, folder: Path) -> ui.Ending {
   options = ui.Options { uses_mouse: false, uses_alt: false }
   (ending, received) = terminal.full_screen(time_to_stop, screen => with ScreenIo = screen.io() {
     ui.run(edit state, options, (edit draft, edit provider) => with ui.View = edit provider {
-      if view.show(edit draft) is some(parcel) { write_label(edit draft, folder, parcel) }
+      serve_clerk(edit draft, folder)
     })
   })
 

@@ -55,6 +55,10 @@ pub fn Mark.penalty(self, printed: u8) -> Penalty? {
 pub fn penalty(marks: [Mark], line: [u8]) -> Penalty? {
   claim (result is not none) == fits(marks, line)
 
+  // More characters than the line has can't fit. Stopping here keeps a stray paste from being slow.
+  proof if fits(marks, line) { covers_its_length(marks, line, marks.size, line.size) }
+  if marks.count(mark => mark is not :gap) > line.size { return none }
+
   // best[n] is the penalty for laying the marks so far over the line's first n characters.
   var best: List<Penalty?> = List.filled(line.size + 1, none)
   best[0] = 0

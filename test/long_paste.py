@@ -1,0 +1,36 @@
+#!/usr/bin/env python3
+# Pastes far more than a label holds into each field of the built program, and checks that it keeps
+# answering.
+import os, pty, select, termios, time
+
+size = 200_000
+
+pid, terminal = pty.fork()
+if pid == 0:
+    termios.tcsetwinsize(0, (24, 80))
+    os.execve(os.environ["PROGRAM"], ["torn-label", "--day", "2027-01-07"], {"TERM": "xterm"})
+os.set_blocking(terminal, False)
+
+
+def press(keys, expected):
+    """Types the keys, and waits until the program has drawn the text."""
+    unsent, drawn, deadline = keys.encode(), b"", time.monotonic() + 20
+    while unsent or expected.encode() not in drawn:
+        if time.monotonic() > deadline:
+            os.kill(pid, 9)
+            raise SystemExit(f"it didn't show {expected!r}")
+        readable, writable, _ = select.select([terminal], [terminal] if unsent else [], [], 1)
+        if readable:
+            drawn += os.read(terminal, 65536)
+        if writable:
+            unsent = unsent[os.write(terminal, unsent[:1024]):]
+
+
+press("", "300 candidates")
+for tabs, piece in [(0, "*8~"), (1, "?"), (2, "A*"), (3, "*?"), (4, "9")]:
+    paste = "\x1b[200~" + piece * (size // len(piece)) + "\x1b[201~"
+    press("\t" * tabs + paste + "12345é", "plain ASCII")
+    press("\x0e", "Ctrl-N")
+
+press("\x11", "")
+assert os.waitpid(pid, 0)[1] == 0
