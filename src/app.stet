@@ -45,6 +45,8 @@ pub type App {
   claim if @proposed is some(parcel) { @recovery.shipments.has(parcel) }
 
 pub fn App.new(day: Date, take shipments: List<Shipment>) -> App {
+  claim result.recovery.picked is none and result.proposed is none
+
   App { day, recovery: Recovery(shipments) }
 }
 
@@ -86,6 +88,9 @@ pub fn App.apply(edit self, action: Action) -> Shipment? {
 }
 
 pub fn App.label_was_written(edit self, file: Str) {
+  claim @recovery.picked is none and @proposed is none
+  claim @recovery.shipments == old @recovery.shipments
+
   self = App(@day, @recovery.shipments)
   @notice = :done("Wrote {file}. Ready for the next parcel.")
 }

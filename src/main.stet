@@ -23,6 +23,8 @@ data Options {
 
 Options is cli.Cli { day as "--day DATE", labels as "--labels FOLDER" }
 
+claim never uses files except [label.write, today]
+
 // How long the program has to finish after a signal such as SIGTERM.
 const time_to_stop = 5s
 

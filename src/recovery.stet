@@ -22,6 +22,7 @@ pub type Recovery {
       any found in @candidates { found.shipment == listed }
     }
   }
+  claim @next_spot == best_spot(@candidates, @evidence)
   claim if @picked is some(rank) { rank < @candidates.size }
 
 pub fn Recovery.new(take shipments: List<Shipment>) -> Recovery {

@@ -2,6 +2,7 @@
 //
 // Keep this to starting, a key or two and quitting. Test whole screens with a ui.Session.
 import exec
+import io
 import net
 import settings
 import tasks
@@ -29,8 +30,14 @@ fn main() {
   terminal = Exec.stream(child, :input) else panic("it has no terminal")
   var screen = tui.Pane.new(80, 24, 0)
   wait_for(terminal, edit screen, "300 candidates")
-  terminal.add("xx".bytes)
-  wait_for(terminal, edit screen, " 0 candidates")
+
+  // Down through the six fields to the first candidate, and then confirm it.
+  terminal.add("{"\x1b[B".repeat(6)}\r".bytes)
+  wait_for(terminal, edit screen, "299 other shipments fit too.")
+  terminal.add("y".bytes)
+  wait_for(terminal, edit screen, "Wrote labels/")
+  if io.list_names("labels").size != 1 { panic("it didn't write one label") }
+
   terminal.add("\x11".bytes)
 
   // Read to the end, since it can't end while the terminal's buffer is full.

@@ -1,0 +1,53 @@
+import ./samples { four_shipments }
+
+// Few keys, so that random ones often fit a shipment and reach the question.
+table Press  | action: Action {
+  letter     | :typed('b')
+  digit      | :typed('3')
+  yes        | :typed('y')
+  unreadable | :typed('?')
+  gap        | :typed('*')
+  doubt      | :typed('~')
+  erase      | :change(:erase_left)
+  delete     | :change(:erase_right)
+  left       | :change(:move(:left))
+  previous   | :previous_field
+  up         | :up
+  down       | :down
+  enter      | :enter
+  back       | :back
+  new_parcel | :new_parcel
+}
+
+fn new_app() -> App { App(Date { year: 2027, month: 1, day: 7 }, four_shipments()) }
+
+test "without the arrows, a label is only ever for the last candidate" (presses: List<Press>) {
+  var state = new_app()
+  _ = state.apply(:previous_field)
+  for press in presses.filter(press => press is not (:up | :down)) + [:enter, :yes] {
+    if state.apply(press.action) is some(parcel) {
+      expect state.recovery.candidates.map(found => found.shipment) == [parcel]
+    }
+
+    expect state.recovery.picked is none
+  }
+}
+
+test "any actions keep the cursor in its line, and the weight as it's typed" (
+  actions: List<Action>,
+) {
+  var state = new_app()
+  for action in actions {
+    _ = state.apply(action)
+    expect state.recovery.evidence.weight == parse_weight(state.typed_weight)
+    if state.focus is :scrap(line) {
+      expect state.cursor <= state.recovery.evidence.scraps[Int(line)].size
+    }
+  }
+}
+
+test "a held Y writes one label" {
+  var state = new_app()
+  presses: List<Press> = [:previous, :digit, :enter, :yes, :yes, :yes]
+  expect presses.filter_map(press => state.apply(press.action)) == [four_shipments()[1]]
+}
