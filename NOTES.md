@@ -14,3 +14,16 @@
 4. While several candidates remain, the form never chooses one for me.
 5. No label is written until I confirm it, and it's for the shipment that I confirmed.
 6. The position that I'm sent to look at is the one that best separates the candidates.
+
+## Other rules
+- A doubtful character costs a candidate 1 point if it has a close look-alike there, and 2 for a loose one.
+- The weight costs nothing within 20 g or 2% of the listed weight, whichever is more, and a point for each doubling of that, up to 5. It's in kilograms, with a point or a comma and up to three decimals. One that can't be read is flagged and ignored.
+- Each point puts out one of the five dots under "Fit". Ties go to the nearer weight, and then to the list's order.
+- Every listed number passes its check digit, so a reading that fails it never becomes a candidate. The "Check digit" line judges the scrap without the list, which tells a misread number from an unlisted one.
+- The best position separates the most pairs of candidates, where each point makes a candidate count a quarter as much, down to 6 points behind the first. Ties go to the earliest position on the label.
+- Positions count from 1 at the start of a line, spaces included. Past its end, a line is blank.
+- Letters are taken as capitals, and spaces in a tracking number are skipped. A character outside ASCII is refused, with the whole of any paste that holds it. A paste never confirms a label.
+- While a candidate is picked, the fields can't be edited. Going back to them drops the pick.
+- A shipment gets one label in a folder. A second is refused, even from another desk, until the file is removed. The shipment stays a candidate, since the first label may have been the mistake.
+- The form is cleared once a label is saved, and kept if it can't be. Nothing else is saved at quitting.
+- Today is the local date when the program starts, and the list doesn't change at midnight.
