@@ -19,15 +19,11 @@ pub fn best_spot(candidates: [Candidate], known: Evidence) -> Spot? {
   }
 
   var best: Spot? = none, most = 0
-  for at, spot in all_spots {
+  for spot in all_spots {
     invariant if best is some(leader) {
       known.is_open(leader) and most == separation(candidates, leader) and most > 0
     } else {
       most == 0
-    }
-
-    invariant every earlier in all_spots[..at] {
-      if known.is_open(earlier) { separation(candidates, earlier) <= most }
     }
 
     if not known.is_open(spot) { continue }

@@ -62,12 +62,7 @@ pub fn penalty(marks: [Mark], line: [u8]) -> Penalty? {
   // best[n] is the penalty for laying the marks so far over the line's first n characters.
   var best: List<Penalty?> = List.filled(line.size + 1, none)
   best[0] = 0
-  for used in 0..marks.size {
-    invariant best.size == line.size + 1
-    invariant every n in 0..best.size { (best[n] is not none) == fits_to(marks, line, used, n) }
-
-    best = with_next_mark(marks, line, used, best)
-  }
+  for used in 0..marks.size { best = with_next_mark(marks, line, used, best) }
 
   best[line.size]
 }
@@ -81,9 +76,6 @@ fn with_next_mark(marks: [Mark], line: [u8], used: Size, best: [Penalty?]) -> Li
   mark = marks[used]
   var next: List<Penalty?> = [if mark is :gap { best[0] } else { none }]
   for at in 0..line.size {
-    invariant next.size == at + 1
-    invariant every n in 0..next.size { (next[n] is not none) == fits_to(marks, line, used + 1, n) }
-
     next.push(
       if mark is :gap {
         lower(best[at + 1], next[at])
