@@ -29,7 +29,7 @@ A line starts as one gap, and you type in front of it. So begin with `*` if the 
 Tab, Shift-Tab, ↑ and ↓ move between fields, and ↓ goes on into the candidates to pick one. Esc drops the pick. Enter goes to the next field, and from the weight on it asks to write the label. Ctrl-N starts a new parcel, and Ctrl-Q quits.
 
 ## What's proved
-- A candidate never contradicts a character that the form holds as certain, and every listed shipment that fits the marks and answers is a candidate. Turning keys into marks is only tested, and so is the table of look-alikes.
+- A candidate never contradicts a character that the form holds as certain, and every listed shipment that fits the marks and answers is a candidate. Turning keys into marks is only tested, and so are the table of look-alikes and looking up a shipment's lines.
 - Every shipment's number passes its check digit, and a shipment that's confirmed is on the list. Printing that number on the label is only tested.
 - While several shipments fit, one can only be proposed after you've picked it by moving up or down. It's confirmed only by a yes, and is the one that was proposed. Which key does what, and the screen's passing on that answer, are only tested.
 - Of the positions that you haven't answered, none scores higher at separating the candidates than the one that's suggested. The score itself is only tested, against a count of every pair.

@@ -189,7 +189,7 @@ fn next_step(search: Recovery) {
 
 table advice_without_a_spot(candidates: Size) -> Str {
   0    => "nothing fits. Doubt a character with ~, or check the gaps at the ends."
-  1    => "one shipment fits. Add the weight, and press Enter there to label it."
+  1    => "one shipment fits. Check its weight, then press Enter to label it."
   else => "nothing left on the label separates them. Pick one with ↓ if you're sure."
 }
 
