@@ -1,6 +1,6 @@
 // The state of the form, and what the clerk can do to it. It knows nothing about the terminal.
 import time { Date }
-import ./editor { Edit, Editor, edit_for, with_doubt_toggled }
+import ./editor { Edit, Editor, edit_for, edited, with_doubt_toggled }
 import ./evidence { Evidence, Look }
 import ./recovery { Recovery }
 import ./shipment { Line, Shipment, parse_weight }
@@ -43,6 +43,32 @@ pub type App {
   pub readonly notice: Notice? = none,
 }
   claim if @proposed is some(parcel) { @recovery.shipments.has(parcel) }
+  claim if @focus is :scrap(line) { @cursor <= @recovery.evidence.scraps[Int(line)].size }
+
+// The edit that a key makes in a field, if it makes any.
+spec fn edit_in(field: Field, key: Char) -> Edit? {
+  if key == ' ' and field is :scrap(:tracking) { none } else { edit_for(key) }
+}
+
+// Whether this edit leads to that evidence. In a line it's made at the cursor, and an answer is
+// added to the others, for the position that was asked about.
+spec fn App.leads_to(self, change: Edit, now: Evidence) -> Bool {
+  was = @recovery.evidence
+  match @focus {
+    :scrap(line) => now.scraps[Int(line)] == edited(was.scraps[Int(line)], @cursor, change)
+    :looks if change is :write(mark) and @recovery.next_spot is some(spot) =>
+      now.looks == was.looks + [Look { spot, mark }]
+    :looks | :weight => true
+  }
+}
+
+spec fn differ_only_in(field: Field, was: Evidence, now: Evidence) -> Bool {
+  every line: Line {
+    field == :scrap(line) or now.scraps[Int(line)] == was.scraps[Int(line)]
+  }
+    and (field is :weight or now.weight == was.weight)
+    and (field is :looks or now.looks == was.looks)
+}
 
 pub fn App.new(day: Date, take shipments: List<Shipment>) -> App {
   claim result.recovery.picked is none and result.proposed is none
@@ -68,12 +94,30 @@ pub fn App.apply(edit self, action: Action) -> Shipment? {
   claim if result is some(parcel) { @recovery.shipments.has(parcel) and @proposed is none }
   claim @recovery.shipments == old @recovery.shipments
 
+  // While the form is open, each key makes its edit in the field that has the focus.
+  claim if old @proposed is none and old @recovery.picked is none {
+    match action {
+      :typed(key) if edit_in(old @focus, key) is some(change) =>
+        (old self).leads_to(change, @recovery.evidence)
+      :change(change) => (old self).leads_to(change, @recovery.evidence)
+      else => true
+    }
+  }
+
+  // Nothing else that the clerk has typed is lost or altered, until they start a new parcel.
+  claim match action {
+    :typed(_) | :pasted(_) | :change(_) =>
+      differ_only_in(old @focus, old @recovery.evidence, @recovery.evidence)
+    :new_parcel => true
+    else => @recovery.evidence == old @recovery.evidence
+  }
+
   @notice = none
   if @proposed is not none { return @answer(action) }
 
   match action {
-    :typed(key) => @type_text("{key}")
-    :pasted(text) => @type_text(text)
+    :typed(key) => @type_keys([key])
+    :pasted(text) => @type_keys(text.char_list())
     :change(change) => @change_field([change])
     :next_field => @move_focus(1)
     :previous_field => @move_focus(-1)
@@ -120,9 +164,19 @@ fn App.enter(edit self) {
 }
 
 // A paste is taken whole or not at all, since a dropped character would shift the ones after it.
-fn App.type_text(edit self, text: Str) {
+fn App.type_keys(edit self, keys: [Char]) {
+  claim differ_only_in(old @focus, old @recovery.evidence, @recovery.evidence)
+  claim @recovery.picked is none or identical(@recovery, old @recovery)
+  claim if old @recovery.picked is none
+      and keys is [key]
+      and edit_in(old @focus, key) is some(change) {
+    (old self).leads_to(change, @recovery.evidence)
+  }
+
   var changes = List<Edit>()
-  for typed in text.chars {
+  for at, typed in keys {
+    invariant changes == keys[..at].filter_map(key => edit_in(@focus, key))
+
     // A tracking number is often written in groups.
     if typed == ' ' and @focus is :scrap(:tracking) { continue }
     changes.push(
@@ -136,6 +190,12 @@ fn App.type_text(edit self, text: Str) {
 }
 
 fn App.change_field(edit self, changes: [Edit]) {
+  claim differ_only_in(old @focus, old @recovery.evidence, @recovery.evidence)
+  claim @recovery.picked is none or identical(@recovery, old @recovery)
+  claim if old @recovery.picked is none and changes is [change] {
+    (old self).leads_to(change, @recovery.evidence)
+  }
+
   if @recovery.picked is not none { return @refuse("Press Esc to go back to the form.") }
 
   match @focus {
@@ -149,9 +209,22 @@ fn App.change_field(edit self, changes: [Edit]) {
 }
 
 fn App.change_scrap(edit self, line: Line, changes: [Edit]) {
+  proved require @focus == :scrap(line)
+
   var revised = @recovery.evidence
   var line_editor = Editor { marks: revised.scraps[Int(line)], cursor: @cursor }
-  for change in changes { line_editor.apply(change) }
+  for at, change in changes {
+    // The claims follow a single edit. The rest of a paste is only tested.
+    invariant if at == 0 {
+      line_editor.marks == revised.scraps[Int(line)] and line_editor.cursor == @cursor
+    }
+
+    invariant if at == 1 {
+      line_editor.marks == edited(revised.scraps[Int(line)], @cursor, changes[0])
+    }
+
+    line_editor.apply(change)
+  }
 
   @cursor = line_editor.cursor
   revised.scraps[Int(line)] = line_editor.marks

@@ -51,3 +51,26 @@ test "a held Y writes one label" {
   presses: List<Press> = [:previous, :digit, :enter, :yes, :yes, :yes]
   expect presses.filter_map(press => state.apply(press.action)) == [four_shipments()[1]]
 }
+
+// Each kind of character that a line takes.
+table Keystroke | character: Char {
+  small         | 'b'
+  capital       | 'R'
+  digit         | '8'
+  space         | ' '
+  comma         | ','
+  unreadable    | '?'
+  gap           | '*'
+  doubt         | '~'
+}
+
+test "a paste into a line does what typing it would" (line: Line, strokes: List<Keystroke>) {
+  var typing = new_app()
+  for _ in 0..Int(line) { _ = typing.apply(:next_field) }
+
+  var pasting = copy typing
+  for stroke in strokes { _ = typing.apply(:typed(stroke.character)) }
+
+  _ = pasting.apply(:pasted(strokes.map(stroke => "{stroke.character}").join("")))
+  expect pasting == typing
+}
