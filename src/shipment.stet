@@ -16,6 +16,12 @@ pub table Line | title: Str | width: Size {
 pub data Shipment { tracking: Tracking, name: Text, street: Text, town: Text, weight: Grams }
 
 pub fn Shipment.printed(self, line: Line) -> [u8] {
+  // The claims about candidates read a label through this, so they'd share a mix-up of its lines.
+  claim if line is :tracking { result == @tracking.printed[..] }
+  claim if line is :name { result == @name.bytes }
+  claim if line is :street { result == @street.bytes }
+  claim if line is :town { result == @town.bytes }
+
   match line {
     :tracking => @tracking.printed[..]
     :name => @name.bytes
@@ -29,6 +35,9 @@ pub data Spot { line: Line, position: Size }
 
 // Past the end of a line, the label is as blank as it is between words.
 pub fn Shipment.character_at(self, spot: Spot) -> u8 {
+  spec printed = @printed(spot.line)
+  claim result == if spot.position < printed.size { printed[spot.position] } else { ' ' }
+
   @printed(spot.line).get(spot.position) else ' '
 }
 
