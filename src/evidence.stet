@@ -1,6 +1,6 @@
 // All that the clerk has found out about one parcel, and the shipments that it could be.
 import ./scrap { Mark, Penalty, allows, fits }
-import ./shipment { Grams, Line, Shipment, Spot }
+import ./shipment { Grams, Line, Shipment, Spot, numbers_differ }
 
 pub data Evidence {
   // One for each Line. A line that's a single gap says nothing.
@@ -43,6 +43,7 @@ pub fn Evidence.candidates(self, shipments: [Shipment]) -> List<Candidate> {
     }
   }
 
+  claim if numbers_differ(shipments) { result.all_distinct(found => found.shipment.tracking) }
   claim every at in 1..result.size { result[at - 1].penalty <= result[at].penalty }
 
   var found = shipments.filter_map(listed => {

@@ -3,7 +3,7 @@
 import ./evidence { Candidate, Evidence, agrees }
 import ./next_look { best_spot }
 import ./readings { Verdict, verdict }
-import ./shipment { Shipment, Spot }
+import ./shipment { Shipment, Spot, numbers_differ }
 
 pub type Recovery {
   pub readonly shipments: List<Shipment>,
@@ -22,7 +22,12 @@ pub type Recovery {
       any found in @candidates { found.shipment == listed }
     }
   }
+  // Nor are their ranks, the check digit's verdict or the position to look at.
+  claim @candidates == @evidence.candidates(@shipments)
+  claim @check == verdict(@evidence)
   claim @next_spot == best_spot(@candidates, @evidence)
+  // A shipment that was a candidate twice would look like two, which nothing could separate.
+  claim if numbers_differ(@shipments) { @candidates.all_distinct(found => found.shipment.tracking) }
   claim if @picked is some(rank) { rank < @candidates.size }
 
 pub fn Recovery.new(take shipments: List<Shipment>) -> Recovery {

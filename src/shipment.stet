@@ -30,6 +30,10 @@ pub fn Shipment.printed(self, line: Line) -> [u8] {
   }
 }
 
+pub spec fn numbers_differ(shipments: [Shipment]) -> Bool {
+  shipments.all_distinct(listed => listed.tracking)
+}
+
 // A position in a line, from 0.
 pub data Spot { line: Line, position: Size }
 
