@@ -3,7 +3,7 @@ import time { Date }
 import ./editor { Edit, Editor, edit_for, edited, with_doubt_toggled }
 import ./evidence { Evidence, Look }
 import ./recovery { Recovery }
-import ./shipment { Line, Shipment, parse_weight }
+import ./shipment { Line, Shipment, numbers_differ, parse_weight }
 
 pub type Field = scrap(Line) | weight | looks
 
@@ -71,6 +71,7 @@ spec fn differ_only_in(field: Field, was: Evidence, now: Evidence) -> Bool {
 }
 
 pub fn App.new(day: Date, take shipments: List<Shipment>) -> App {
+  proved require numbers_differ(shipments)
   claim result.recovery.picked is none and result.proposed is none
 
   App { day, recovery: Recovery(shipments) }

@@ -1,8 +1,8 @@
 // Makes up a day's shipments. The date is the seed, so every desk has the same list.
 import random { Rng }
 import time { Date }
-import ./shipment { Grams, Shipment }
-import ./tracking { Digit, Serial, Tracking }
+import ./shipment { Grams, Shipment, numbers_differ }
+import ./tracking { Digit, Serial, Tracking, value_of }
 
 const shipments_per_day = 300
 const largest_batch = 12
@@ -48,8 +48,13 @@ const countries: [[u8; 2]; 5] = [['G', 'B'], ['G', 'R'], ['D', 'E'], ['B', 'E'],
 data Batch { service: [u8; 2], country: [u8; 2], first_serial: Int, usual_weight: Int }
 
 pub fn made_up(day: Date) -> List<Shipment> {
+  claim numbers_differ(result)
+
   var rng = random.new(day.day_number()), shipments = List<Shipment>(), used_blocks = Set<Int>()
   while shipments.size < shipments_per_day {
+    invariant numbers_differ(shipments)
+    invariant every listed in shipments { used_blocks.has(listed.tracking.serial_value() / 1000) }
+
     // Each batch stays inside a block of a thousand serials of its own, so no number is repeated.
     block = rng.below(100_000)
     if used_blocks.has(block) { continue }
@@ -63,13 +68,25 @@ pub fn made_up(day: Date) -> List<Shipment> {
     }
 
     size = min(rng.between(1, largest_batch), shipments_per_day - shipments.size)
-    for index in 0..size { shipments.push(shipment_in(batch, index, edit rng)) }
+    for index in 0..size {
+      invariant numbers_differ(shipments)
+      invariant every listed in shipments {
+        serial = listed.tracking.serial_value()
+        used_blocks.has(serial / 1000)
+          and (serial / 1000 != block or serial < batch.first_serial + index)
+      }
+
+      shipments.push(shipment_in(batch, index, edit rng))
+    }
   }
 
   shipments
 }
 
 fn shipment_in(batch: Batch, index: Int, edit rng: Rng) -> Shipment {
+  require 0 <= batch.first_serial + index < 100_000_000
+  claim result.tracking.serial_value() == batch.first_serial + index
+
   Shipment {
     tracking: Tracking(batch.service, digits_of(batch.first_serial + index), batch.country),
     name: "{one_of(first_names, edit rng)} {one_of(surnames, edit rng)}",
@@ -82,6 +99,9 @@ fn shipment_in(batch: Batch, index: Int, edit rng: Rng) -> Shipment {
 fn one_of(choices: [Text], edit rng: Rng) -> Text { choices[rng.below(choices.size)] }
 
 fn digits_of(number: Int) -> Serial {
+  require 0 <= number < 100_000_000
+  claim value_of(result) == number
+
   var serial: Serial = [0; 8], rest = number
   for at in reverse 0..8 {
     serial[at] = Digit(rest % 10)

@@ -27,10 +27,12 @@ pub type Recovery {
   claim @check == verdict(@evidence)
   claim @next_spot == best_spot(@candidates, @evidence)
   // A shipment that was a candidate twice would look like two, which nothing could separate.
-  claim if numbers_differ(@shipments) { @candidates.all_distinct(found => found.shipment.tracking) }
+  claim numbers_differ(@shipments)
+  claim @candidates.all_distinct(found => found.shipment.tracking)
   claim if @picked is some(rank) { rank < @candidates.size }
 
 pub fn Recovery.new(take shipments: List<Shipment>) -> Recovery {
+  proved require numbers_differ(shipments)
   claim result.shipments == shipments and result.picked is none
 
   candidates = Evidence {}.candidates(shipments)

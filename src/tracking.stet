@@ -33,6 +33,21 @@ pub spec fn passes_check(printed: [u8]) -> Bool {
 
 spec fn digit(byte: u8) -> Int { Int(byte) - 48 }
 
+pub spec fn value_of(serial: Serial) -> Int {
+  10_000_000 * serial[0]
+    + 1_000_000 * serial[1]
+    + 100_000 * serial[2]
+    + 10_000 * serial[3]
+    + 1000 * serial[4]
+    + 100 * serial[5]
+    + 10 * serial[6]
+    + serial[7]
+}
+
+pub spec fn Tracking.serial_value(self) -> Int {
+  value_of_digits(@printed[digits_start..digits_start + 8], 10)
+}
+
 pub fn check_digit(serial: Serial) -> Digit {
   var sum = 0
   for at in 0..8 { sum += serial[at] * weights[at] }
@@ -47,6 +62,8 @@ pub fn check_digit(serial: Serial) -> Digit {
 pub fn printed_digit(value: Digit) -> u8 { '0' + u8(value) }
 
 pub fn Tracking.new(service: [u8; 2], serial: Serial, country: [u8; 2]) -> Tracking {
+  claim result.serial_value() == value_of(serial)
+
   var printed: [u8; 13] = [0; 13]
   (printed[0], printed[1]) = (service[0], service[1])
   for at in 0..8 { printed[digits_start + at] = printed_digit(serial[at]) }
