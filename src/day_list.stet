@@ -2,7 +2,7 @@
 import random { Rng }
 import time { Date }
 import ./shipment { Grams, Shipment, numbers_differ }
-import ./tracking { Digit, Serial, Tracking, value_of }
+import ./tracking { Digit, Letter, Serial, Tracking, value_of }
 
 const shipments_per_day = 300
 const largest_batch = 12
@@ -32,7 +32,7 @@ const towns: List<Text> = [
   "8593 PENHOLT",
 ]
 
-const services: [[u8; 2]; 6] = [
+const services: [[Letter; 2]; 6] = [
   ['R', 'B'],
   ['R', 'R'],
   ['C', 'P'],
@@ -41,11 +41,11 @@ const services: [[u8; 2]; 6] = [
   ['L', 'Z'],
 ]
 
-const countries: [[u8; 2]; 5] = [['G', 'B'], ['G', 'R'], ['D', 'E'], ['B', 'E'], ['S', 'E']]
+const countries: [[Letter; 2]; 5] = [['G', 'B'], ['G', 'R'], ['D', 'E'], ['B', 'E'], ['S', 'E']]
 
 // A sender's parcels leave together, with consecutive serials and similar weights. That's what
 // makes a scrap of a tracking number ambiguous.
-data Batch { service: [u8; 2], country: [u8; 2], first_serial: Int, usual_weight: Int }
+data Batch { service: [Letter; 2], country: [Letter; 2], first_serial: Int, usual_weight: Int }
 
 pub fn made_up(day: Date) -> List<Shipment> {
   claim numbers_differ(result)

@@ -1,6 +1,7 @@
 // Tracking numbers in the postal standard UPU S10: two letters for the service, a serial of eight
 // digits, a check digit and two letters for the country, as in RB123456785GB.
 
+pub type Letter = u8 where 'A' <= it <= 'Z'
 pub type Digit = Int where 0 <= it <= 9
 pub type Serial = [Digit; 8]
 
@@ -14,6 +15,8 @@ const weights = [8, 6, 4, 2, 3, 5, 9, 7]
 
 pub type Tracking { pub readonly printed: [u8; 13] }
   claim passes_check(@printed)
+  // So it reads the same as text, and is safe in a file's name.
+  claim every character in @printed { character is 'A'..='Z' | '0'..='9' }
 
 // The standard's rule, as someone would apply it to a printed number.
 pub spec fn passes_check(printed: [u8]) -> Bool {
@@ -61,7 +64,7 @@ pub fn check_digit(serial: Serial) -> Digit {
 
 pub fn printed_digit(value: Digit) -> u8 { '0' + u8(value) }
 
-pub fn Tracking.new(service: [u8; 2], serial: Serial, country: [u8; 2]) -> Tracking {
+pub fn Tracking.new(service: [Letter; 2], serial: Serial, country: [Letter; 2]) -> Tracking {
   claim result.serial_value() == value_of(serial)
 
   var printed: [u8; 13] = [0; 13]
@@ -72,4 +75,8 @@ pub fn Tracking.new(service: [u8; 2], serial: Serial, country: [u8; 2]) -> Track
   Tracking { printed }
 }
 
-pub fn Tracking.text(self) -> Text { @printed.utf8_lossy() }
+pub fn Tracking.text(self) -> Text {
+  claim result.bytes == @printed[..]
+
+  @printed.utf8_lossy()
+}
