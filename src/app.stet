@@ -43,6 +43,8 @@ pub type App {
   pub readonly notice: Notice? = none,
 }
   claim if @proposed is some(parcel) { @recovery.shipments.has(parcel) }
+  // The question is about the pick or the only candidate, and the form is frozen while it's open.
+  claim if @proposed is some(parcel) { @recovery.choice() == parcel }
   claim if @focus is :scrap(line) { @cursor <= @recovery.evidence.scraps[Int(line)].size }
 
 // The edit that a key makes in a field, if it makes any.
@@ -90,6 +92,15 @@ pub fn App.apply(edit self, action: Action) -> Shipment? {
       and (@proposed == old @proposed or action is :enter and @proposed == @recovery.choice())
   }
 
+  // Enter does propose one when it may, and the question stays until it's answered.
+  claim if action is :enter and old @proposed is none and (old self).is_past_the_scraps() {
+    @proposed == (old @recovery).choice()
+  }
+
+  claim if old @proposed is not none {
+    (@proposed is none) == (action is :typed('y' | 'Y' | 'n' | 'N') | :back)
+  }
+
   // A label takes a yes, and is for the listed shipment that the question was about.
   claim result == if action is :typed('y' | 'Y') { old @proposed } else { none }
   claim if result is some(parcel) { @recovery.shipments.has(parcel) and @proposed is none }
@@ -109,7 +120,7 @@ pub fn App.apply(edit self, action: Action) -> Shipment? {
   claim match action {
     :typed(_) | :pasted(_) | :change(_) =>
       differ_only_in(old @focus, old @recovery.evidence, @recovery.evidence)
-    :new_parcel => true
+    :new_parcel if old @proposed is none => @recovery.evidence == Evidence {}
     else => @recovery.evidence == old @recovery.evidence
   }
 
@@ -133,7 +144,7 @@ pub fn App.apply(edit self, action: Action) -> Shipment? {
 }
 
 pub fn App.label_was_written(edit self, file: Str) {
-  claim @recovery.picked is none and @proposed is none
+  claim @recovery.picked is none and @proposed is none and @recovery.evidence == Evidence {}
   claim @recovery.shipments == old @recovery.shipments
 
   self = App(@day, @recovery.shipments)
@@ -152,6 +163,8 @@ pub fn App.is_past_the_scraps(self) -> Bool {
 }
 
 fn App.enter(edit self) {
+  proved require @proposed is none
+
   if not @is_past_the_scraps() { return @move_focus(1) }
 
   if @recovery.choice() is some(parcel) {
@@ -166,6 +179,7 @@ fn App.enter(edit self) {
 
 // A paste is taken whole or not at all, since a dropped character would shift the ones after it.
 fn App.type_keys(edit self, keys: [Char]) {
+  proved require @proposed is none
   claim differ_only_in(old @focus, old @recovery.evidence, @recovery.evidence)
   claim @recovery.picked is none or identical(@recovery, old @recovery)
   claim if old @recovery.picked is none
@@ -191,6 +205,7 @@ fn App.type_keys(edit self, keys: [Char]) {
 }
 
 fn App.change_field(edit self, changes: [Edit]) {
+  proved require @proposed is none
   claim differ_only_in(old @focus, old @recovery.evidence, @recovery.evidence)
   claim @recovery.picked is none or identical(@recovery, old @recovery)
   claim if old @recovery.picked is none and changes is [change] {
@@ -210,7 +225,7 @@ fn App.change_field(edit self, changes: [Edit]) {
 }
 
 fn App.change_scrap(edit self, line: Line, changes: [Edit]) {
-  proved require @focus == :scrap(line)
+  proved require @proposed is none, @focus == :scrap(line)
 
   var revised = @recovery.evidence
   var line_editor = Editor { marks: revised.scraps[Int(line)], cursor: @cursor }
@@ -233,6 +248,8 @@ fn App.change_scrap(edit self, line: Line, changes: [Edit]) {
 }
 
 fn App.change_weight(edit self, changes: [Edit]) {
+  proved require @proposed is none
+
   var weight = @typed_weight
   for change in changes {
     match change {
@@ -251,6 +268,8 @@ fn App.change_weight(edit self, changes: [Edit]) {
 
 // A mark that's written here answers for the position that the form is pointing to.
 fn App.change_looks(edit self, change: Edit) {
+  proved require @proposed is none
+
   var looks = @recovery.evidence.looks
   match change {
     :write(mark) => {
@@ -269,6 +288,8 @@ fn App.change_looks(edit self, change: Edit) {
 }
 
 fn App.move_up(edit self) {
+  proved require @proposed is none
+
   if @recovery.picked is some(rank) {
     @recovery.pick(Size.of(rank - 1))
   } else if @focus != fields[0] {
@@ -277,6 +298,8 @@ fn App.move_up(edit self) {
 }
 
 fn App.move_down(edit self) {
+  proved require @proposed is none
+
   if @recovery.picked is none and @focus != fields[fields.size - 1] { return @move_focus(1) }
 
   below = if @recovery.picked is some(rank) { rank + 1 } else { 0 }
@@ -284,6 +307,8 @@ fn App.move_down(edit self) {
 }
 
 fn App.move_focus(edit self, steps: Int) {
+  proved require @proposed is none
+
   @recovery.pick(none)
   position = fields.find(@focus) else panic("every field is in `fields`")
   @focus = fields[(position + steps).floor_mod(fields.size)]

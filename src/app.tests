@@ -52,6 +52,24 @@ test "a held Y writes one label" {
   expect presses.filter_map(press => state.apply(press.action)) == [four_shipments()[1]]
 }
 
+fn asked_about_anna_hill() -> App {
+  var state = new_app()
+  for press in [Press.previous, :digit, :enter] { _ = state.apply(press.action) }
+
+  state
+}
+
+test "Y confirms and N declines, in either case, and no other character does either" {
+  asking = asked_about_anna_hill()
+  for key in List.filled_by(256, byte => Char(u8(byte))) {
+    var state = copy asking
+    confirmed = state.apply(:typed(key))
+    expect confirmed?.name == if key is 'y' | 'Y' { some("ANNA HILL") } else { none }
+    expect (state.proposed is none) == (key is 'y' | 'Y' | 'n' | 'N')
+    expect state.recovery == asking.recovery
+  }
+}
+
 // Each kind of character that a line takes.
 table Keystroke | character: Char {
   small         | 'b'

@@ -125,7 +125,7 @@ test "a picked candidate's label warns of the others" {
 }
 
 test "N or Esc closes the question, and keeps the pick" {
-  expect screen_after(to_the_list() + "\r" + each("n", escape)) == screen_after(to_the_list())
+  expect screen_after(to_the_list() + "\r" + each("n", "N", escape)) == screen_after(to_the_list())
 }
 
 test "typing in the list changes no field" {
