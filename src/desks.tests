@@ -61,3 +61,10 @@ test "a full disk loses nothing that was typed" with scenarios {
     press(desk, "\ry", "Wrote labels/")
   })
 }
+
+test "keys that arrive with the Y don't lose its label, and begin the next parcel" with scenarios {
+  scenarios.run(main.main, autostart: false, () => {
+    press(open_desk(), find_parcel + "Ycp", "Tracking  CP*")
+    expect read_file("labels/{label_file}") is some(text) and text.contains("| RB950623674SE ")
+  })
+}

@@ -3,6 +3,15 @@ import extra/tui { Event }
 import ./app { Action }
 
 pub fn action_for(event: Event) -> Action? {
+  // Only a character's own key types it, so neither a paste nor a shortcut can pass for a yes.
+  claim every key: Char {
+    (result == :typed(key)) == (event == :key(:char(key), :plain))
+  }
+
+  // Only the arrows can pick a candidate, and only Enter can ask for a label.
+  claim (result is some(:up | :down)) == (event is :key(:up | :down, _))
+  claim (result is some(:enter)) == (event is :key(:enter, _))
+
   match event {
     :key(:char(typed), :plain) => :typed(typed)
     :paste(text) => :pasted(text.trim_chars(line_breaks))

@@ -24,6 +24,7 @@ data Options {
 Options is cli.Cli { day as "--day DATE", labels as "--labels FOLDER" }
 
 claim never uses files except [label.write, today]
+claim never uses label.write except [serve_clerk]
 
 // How long the program has to finish after a signal such as SIGTERM.
 const time_to_stop = 5s
@@ -46,6 +47,8 @@ fn write_label(edit state: App, folder: Path, parcel: Shipment) {
 fn serve_clerk(edit state: App, folder: Path) {
   // A label is only written for the shipment that the form has just returned as confirmed.
   claim before label.write(_, parcel, _) { view.show returned some(parcel) }
+  claim after view.show(_) returned some(_) { label.write called }
+  claim before App.label_was_written(_, _) { label.write returned :written }
 
   if view.show(edit state) is some(parcel) { write_label(edit state, folder, parcel) }
 }

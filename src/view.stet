@@ -22,6 +22,9 @@ const spotlight = Style { color: :magenta, reverse: true, bold: true }
 // This runs several times for each key, so it only changes the app inside a handler. It returns the
 // shipment to write a label for, once, when the clerk confirms it.
 pub fn show(edit state: App) -> Shipment? {
+  claim if result is some(parcel) { App.apply returned some(parcel) }
+  claim before App.apply(_, action) { last keys.action_for returned some(action) }
+
   var confirmed: Shipment? = none
   ui.intercept_keys(event => {
     if event is :key(:char('q'), :ctrl) {

@@ -6,9 +6,14 @@ const backspace = "\x7f"
 const delete = "\x1b[3~"
 const up = "\x1b[A"
 const down = "\x1b[B"
+const right = "\x1b[C"
+const left = "\x1b[D"
+const home = "\x1b[H"
+const end = "\x1b[F"
 const escape = "\x1b"
 const shift_tab = "\x1b[Z"
 const ctrl_n = "\x0e"
+const ctrl_u = "\x15"
 
 fn pasted(text: Str) -> Text { "\x1b[200~{text}\x1b[201~" }
 
@@ -48,6 +53,12 @@ test "a doubtful character is underlined, and lets look-alikes in" {
 
 test "a field keeps its marks, and typing resumes before its closing gap" {
   expect screen_after("rb1\tanna{shift_tab}2").contains("Tracking  RB12*")
+}
+
+test "the editing keys work within a line" {
+  expect screen_after("abc{left}{left}1{right}2{home}3{end}4").contains("Tracking  3A1B2C*4 ")
+  expect screen_after("abc{left}{backspace}").contains("Tracking  AC* ")
+  expect screen_after("abc\tdef{ctrl_u}") == screen_after("abc\t")
 }
 
 test "spaces in a tracking number are skipped" {
