@@ -28,6 +28,12 @@ pub spec fn agrees(evidence: Evidence, listed: Shipment) -> Bool {
 
 // Whether it's still worth asking the clerk to look at this spot.
 pub fn Evidence.is_open(self, spot: Spot) -> Bool {
+  claim result == every look in @looks {
+    if look.spot.line == spot.line {
+      look.spot.position != spot.position and look.mark is not :gap
+    }
+  }
+
   not @looks.any(look => look.spot == spot or look.mark is :gap and look.spot.line == spot.line)
 }
 

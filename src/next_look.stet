@@ -10,18 +10,28 @@ const points_that_count = 6
 // The position that best separates the candidates, among those not yet looked at. It's none if
 // none of them tells any two candidates apart.
 pub fn best_spot(candidates: [Candidate], known: Evidence) -> Spot? {
-  claim if result is some(best) { known.is_open(best) and separation(candidates, best) > 0 }
-  claim every spot in all_spots {
-    if known.is_open(spot) {
-      separation(candidates, spot)
-        <= if result is some(best) { separation(candidates, best) } else { 0 }
+  claim if result is some(best) { known.is_open(best) and pairs_apart(candidates, best) > 0 }
+  claim every spot: Spot {
+    if spot.position < spot.line.width and known.is_open(spot) {
+      pairs_apart(candidates, spot)
+        <= if result is some(best) { pairs_apart(candidates, best) } else { 0 }
     }
   }
 
+  prove every spot: Spot {
+    if spot.position < spot.line.width { all_spots.has(spot) }
+  } by {
+    is_among_all_spots(spot)
+  }
+
   var best: Spot? = none, most = 0
-  for spot in all_spots {
+  for at, spot in all_spots {
+    invariant every tried in all_spots[..at] {
+      if known.is_open(tried) { pairs_apart(candidates, tried) <= most }
+    }
+
     invariant if best is some(leader) {
-      known.is_open(leader) and most == separation(candidates, leader) and most > 0
+      known.is_open(leader) and most == pairs_apart(candidates, leader) and most > 0
     } else {
       most == 0
     }
@@ -39,11 +49,45 @@ const all_spots: List<Spot> = Line.all.flat_map(line => {
   List.filled_by(line.width, position => Spot { line, position })
 })
 
+proof fn is_among_all_spots(spot: Spot) {
+  require spot.position < spot.line.width
+  claim all_spots.has(spot)
+
+  start = Line.all[..Int(spot.line)].sum(line => line.width)
+  prove all_spots[start + spot.position] == spot by { cases spot.line }
+}
+
 // Counts the pairs of candidates that differ at this spot, each by how likely both of them are.
+spec fn pairs_apart(candidates: [Candidate], spot: Spot) -> Int {
+  last = candidates.last() else return 0
+  (others, lowest) = (candidates[..candidates.size - 1], candidates[0].penalty)
+  unlike_last = odds_of_another(others, spot, last.shipment.character_at(spot), lowest)
+  pairs_apart(others, spot) + odds_of(last, lowest) * unlike_last
+}
+
+// How likely it is that the spot holds some other character than this one.
+spec fn odds_of_another(candidates: [Candidate], spot: Spot, printed: u8, lowest: Int) -> Int {
+  candidates.sum(found => {
+    if found.shipment.character_at(spot) == printed { 0 } else { odds_of(found, lowest) }
+  })
+}
+
+// Each point makes a candidate count a quarter as much, down to 6 points behind the lowest penalty.
+spec fn odds_of(found: Candidate, lowest: Int) -> Int {
+  4.power(max(6 - (found.penalty - lowest), 0))
+}
+
 fn separation(candidates: [Candidate], spot: Spot) -> Int {
+  claim result == pairs_apart(candidates, spot)
+
   lowest = candidates.first()?.penalty else return 0
   var by_character = [0; 256], all = 0, separated = 0
-  for found in candidates {
+  for at, found in candidates {
+    invariant separated == pairs_apart(candidates[..at], spot)
+    invariant every character: u8 {
+      all - by_character[character] == odds_of_another(candidates[..at], spot, character, lowest)
+    }
+
     printed = found.shipment.character_at(spot)
     odds = likelihood(found.penalty - lowest)
     separated += odds * (all - by_character[printed])
@@ -59,6 +103,10 @@ fn likelihood(points_behind: Int) -> Int { 4.pow(max(points_that_count - points_
 // Which of the marks typed for that line hides the spot. Beside a gap, that can depend on the
 // candidate, and the likeliest decides.
 pub fn mark_hiding(candidates: [Candidate], known: Evidence, spot: Spot) -> Size? {
+  // The clerk is never sent back to a character that they're sure of.
+  spec typed = known.scraps[Int(spot.line)]
+  claim if result is some(index) { index < typed.size and typed[index] is not :certain(_) }
+
   marks = known.scraps[Int(spot.line)]
   for found in candidates {
     printed = found.shipment.printed(spot.line)
