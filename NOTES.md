@@ -18,7 +18,7 @@
 ## Other rules
 - The close look-alikes are 0ODQ, 1I, 2Z, 5S, 6G, 8B, 38, 68, CG, EF, MN, PR and UV, where any two in a group are alike. The loose ones are 08, 069, 17T, 1L, 27, 356, 39, 3B, 49, 4A, 58S, 89, BE, BPR, CO, FP, GO, HMN, IJ, IL, IT, KR, KX, OU, VXY and VW.
 - A doubtful character costs a candidate 1 point if it has a close look-alike there, and 2 for a loose one.
-- The weight costs nothing within 20 g or 2% of the listed weight, whichever is more, and a point for each doubling of that, up to 5. It's in kilograms, with a point or a comma and up to three decimals. One that can't be read is flagged and ignored.
+- The weight costs nothing within 20 g or 2% of the listed weight, whichever is more, and a point for each doubling of that, up to 5. It's in kilograms, with a point or a comma and up to three decimals, not counting zeros at the end. One that can't be read is flagged and ignored.
 - Each point puts out one of the five dots under "Fit". Ties go to the nearer weight, and then to the list's order.
 - Every listed number passes its check digit, so a reading that fails it never becomes a candidate. The "Check digit" line judges the scrap without the list, which tells a misread number from an unlisted one.
 - The best position separates the most pairs of candidates, where each point makes a candidate count a quarter as much, down to 6 points behind the first. Ties go to the earliest position on the label.

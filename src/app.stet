@@ -46,6 +46,7 @@ pub type App {
   // The question is about the pick or the only candidate, and the form is frozen while it's open.
   claim if @proposed is some(parcel) { @recovery.choice() == parcel }
   claim if @focus is :scrap(line) { @cursor <= @recovery.evidence.scraps[Int(line)].size }
+  claim @recovery.evidence.weight == parse_weight(@typed_weight)
 
 // The edit that a key makes in a field, if it makes any.
 spec fn edit_in(field: Field, key: Char) -> Edit? {

@@ -92,3 +92,35 @@ test "a paste into a line does what typing it would" (line: Line, strokes: List<
   _ = pasting.apply(:pasted(strokes.map(stroke => "{stroke.character}").join("")))
   expect pasting == typing
 }
+
+fn typed(keys: Str) -> List<Action> { keys.char_list().map(key => Action.typed(key)) }
+
+fn after_actions(field: Field, actions: [Action]) -> App {
+  var state = new_app()
+  while state.focus != field { _ = state.apply(:next_field) }
+
+  for action in actions { _ = state.apply(action) }
+
+  state
+}
+
+fn grams_after(actions: [Action]) -> Int? {
+  after_actions(:weight, actions).recovery.evidence.weight
+}
+
+test "a weight's decimals follow a point or a comma, whether it's typed or pasted" {
+  weight = each("1.25", "1,25", "1,2500")
+  expect grams_after(typed(weight)) == 1250 and grams_after([:pasted(weight)]) == 1250
+  expect grams_after(typed("98765,043")) == 98_765_043
+  expect grams_after(typed(each("1,250.5", "1,2,5", "1,2501"))) is none
+}
+
+test "a weight's last character can be erased, or all of it" {
+  expect grams_after(typed("1,25") + [:change(:erase_left)]) == 1200
+  expect grams_after(typed("1,25") + [:change(:clear)] + typed("3")) == 3000
+}
+
+test "a paste that isn't all a weight is refused whole" {
+  state = after_actions(:weight, [:pasted(each("1 25", "1?5", "12~5", "125g", "-1"))])
+  expect state.typed_weight == "" and state.notice is some(:refused(_))
+}
