@@ -3,7 +3,7 @@ import time { Date }
 import ./editor { Edit, Editor, edit_for, edited, with_doubt_toggled }
 import ./evidence { Evidence, Look }
 import ./recovery { Recovery }
-import ./shipment { Line, Shipment, numbers_differ, parse_weight }
+import ./shipment { Line, Shipment, Spot, numbers_differ, parse_weight }
 
 pub type Field = scrap(Line) | weight | looks
 
@@ -53,15 +53,28 @@ spec fn edit_in(field: Field, key: Char) -> Edit? {
   if key == ' ' and field is :scrap(:tracking) { none } else { edit_for(key) }
 }
 
-// Whether this edit leads to that evidence. In a line it's made at the cursor, and an answer is
-// added to the others, for the position that was asked about.
+// The answers after an edit. A new one is for the position that was asked about, and only the last
+// can be doubted or taken back.
+spec fn answered(looks: [Look], asked: Spot?, change: Edit) -> [Look] {
+  match change {
+    :write(mark) if asked is some(spot) => looks + [Look { spot, mark }]
+    :toggle_doubt if looks.last() is some(last) => looks.with_item_at(looks.size - 1, Look {
+      spot: last.spot,
+      mark: with_doubt_toggled(last.mark),
+    })
+    :erase_left if not looks.is_empty() => looks.without(looks.size - 1)
+    :clear => []
+    else => looks
+  }
+}
+
+// Whether this edit, in the field that has the focus, leads to that evidence.
 spec fn App.leads_to(self, change: Edit, now: Evidence) -> Bool {
   was = @recovery.evidence
   match @focus {
     :scrap(line) => now.scraps[Int(line)] == edited(was.scraps[Int(line)], @cursor, change)
-    :looks if change is :write(mark) and @recovery.next_spot is some(spot) =>
-      now.looks == was.looks + [Look { spot, mark }]
-    :looks | :weight => true
+    :looks => now.looks == answered(was.looks, @recovery.next_spot, change)
+    :weight => true  // Typing the weight is only tested.
   }
 }
 

@@ -34,6 +34,11 @@ test "the cursor moves within the line" {
   expect after_typing("A", [:move(:end), :move(:right), :write(:unreadable)]) == marks_of("A*?")
 }
 
+test "typing carries on where a character was erased" {
+  expect after_typing("ABC", [:move(:left), :erase_left, :write(:unreadable)]) == marks_of("A?C*")
+  expect after_typing("ABC", [:move(:left), :erase_right, :write(:unreadable)]) == marks_of("AB?*")
+}
+
 test "a line that's erased says nothing" {
   expect after_typing("A", [:erase_right, :erase_left]) == [:gap]
   expect after_typing("ABC", [:clear]) == [:gap]

@@ -1,6 +1,6 @@
 import time { Date }
 import ./day_list
-import ./samples { evidence_of, four_shipments }
+import ./samples { Damage, damaged, evidence_of, four_shipments }
 
 fn ranked(evidence: Evidence) -> List<Text> {
   evidence.candidates(four_shipments()).map(found => "{found.shipment.name} {found.penalty}")
@@ -43,24 +43,6 @@ test "the weight's penalty rises with each doubling of the scales' error" {
   expect [0, 20, 21, 40, 41, 320, 321].map(grams => weight_penalty(grams, 500))
     == [0, 0, 1, 1, 2, 4, 5]
   expect [200, 201].map(grams => weight_penalty(grams, 10_000)) == [0, 1]
-}
-
-type Damage = intact | smudged | misread | torn_off
-
-// Damages a line's characters in turn, repeating `damage` as needed.
-fn damaged(line: [u8], damage: [Damage], offset: Size) -> List<Mark> {
-  var marks = List<Mark>()
-  for at, printed in line {
-    marks.push(match damage[(offset + at) % damage.size] {
-      :intact => :certain(printed)
-      :smudged => :unreadable
-      :misread =>
-        :doubtful(if printed == '8' { 'B' } else if printed == 'O' { '0' } else { printed })
-      :torn_off => :gap
-    })
-  }
-
-  marks
 }
 
 test "however a label is damaged, its shipment is a candidate" (

@@ -1,6 +1,6 @@
-import ./samples { evidence_of }
+import ./samples { Damage, damaged, evidence_of }
 import ./scrap
-import ./tracking { Tracking }
+import ./tracking { Letter, Tracking }
 
 fn verdict_on(typed: Str) -> Verdict { verdict(evidence_of(typed)) }
 
@@ -72,4 +72,32 @@ test "it agrees with trying every reading of two damaged digits" (
       else => expect verdict(known) == :several_pass
     }
   }
+}
+
+test "one reading counts once, however many ways the gaps can lie" {
+  expect verdict_on("*B*473124829*B*") == :one_passes("473124829")
+  expect verdict_on("*R*473124829*") == :one_passes("473124829")
+}
+
+test "a look at another line doesn't count" {
+  looks: List<Look> = [Look { spot: Spot { line: :name, position: 4 }, mark: :certain('A') }]
+  expect verdict(Evidence { ..evidence_of("RB473124829GB"), looks }) == :one_passes("473124829")
+}
+
+test "a sound number isn't called misread or read as another, however it's damaged" (
+  service: [Letter; 2],
+  serial: Serial,
+  country: [Letter; 2],
+  damage: [Damage; 13],
+) {
+  number = Tracking(service, serial, country)
+  var known = Evidence {}
+  known.scraps[0] = damaged(number.printed, damage, 0)
+  found = verdict(known)
+  expect found is :several_pass or found == :one_passes(number.text()[2..11])
+}
+
+test "any capital can begin or end a number" {
+  letter = Char(u8(each(65..91)))
+  expect verdict_on("{letter}{letter}473124829{letter}{letter}") == :one_passes("473124829")
 }

@@ -42,3 +42,21 @@ pub fn marks_of(typed: Str) -> List<Mark> {
 
   marks
 }
+
+pub type Damage = intact | smudged | misread | torn_off
+
+// Damages a line's characters in turn, repeating `damage` as needed.
+pub fn damaged(line: [u8], damage: [Damage], offset: Size) -> List<Mark> {
+  var marks = List<Mark>()
+  for at, printed in line {
+    marks.push(match damage[(offset + at) % damage.size] {
+      :intact => :certain(printed)
+      :smudged => :unreadable
+      :misread =>
+        :doubtful(if printed == '8' { 'B' } else if printed == 'O' { '0' } else { printed })
+      :torn_off => :gap
+    })
+  }
+
+  marks
+}

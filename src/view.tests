@@ -174,6 +174,13 @@ test "? moves on to another position, and * to another line" {
   expect screen_after(to_the_looks + "***").contains("nothing left on the label separates them")
 }
 
+test "only the last of several answers is doubted or taken back, and Ctrl-U takes back all" {
+  two_answers = to_the_looks + "?5"
+  expect screen_after(two_answers + "~").contains("Tracking 10: ?  Tracking 11: 5")
+  expect screen_after(two_answers + backspace) == screen_after(to_the_looks + "?")
+  expect screen_after(two_answers + ctrl_u) == screen_after(shift_tab)
+}
+
 test "Space answers that the position is blank" {
   screen = screen_after("\rben\r\r\r\r* ")
   expect screen.contains("Name 9: _") and screen.contains("1 candidate ")
