@@ -65,6 +65,14 @@ test "spaces in a tracking number are skipped" {
   expect screen_after(pasted("RB 1234 5678 5 GB\n")).contains("Tracking  RB123456785GB*")
 }
 
+test "a paste loses the line breaks at its ends, and keeps its spaces" {
+  expect screen_after("\tben" + pasted("\r\n c\r\n")).contains("Name      BEN C*")
+}
+
+test "a refusal is shown until the next key" {
+  expect screen_after("é").contains("plain ASCII") and screen_after("ér") == screen_after("r")
+}
+
 test "a paste with a character that no label has is refused whole" {
   screen = screen_after("\t" + pasted("ANNÉ H"))
   expect screen.contains("plain ASCII") and screen.contains("Name      *")
@@ -73,6 +81,11 @@ test "a paste with a character that no label has is refused whole" {
 test "the weight moves the nearest shipment to the top" {
   rows = screen_after("\t\t\t\t5,01").lines().filter(row => row.contains("RB1234"))
   expect rows.size == 4 and rows[0].contains("BEN COLES") and rows[3].contains("1.000 ·····")
+}
+
+test "each point of penalty puts out one dot" {
+  rows = screen_after("rb12345673~").lines().filter(row => row.contains("MARLBY"))
+  expect rows.map(row => row.count("●")) == [5, 4, 3]
 }
 
 test "a weight that can't be used says so" {
@@ -114,6 +127,11 @@ test "no row is picked until the clerk goes down into the list" {
   expect picked_after(to_the_list() + each(up, escape, "\t")) == ""
 }
 
+test "going up stops at the first field" {
+  expect screen_after("\t\t" + up) == screen_after("\t")
+  expect screen_after(up) == screen_after("")
+}
+
 test "the pick stays in sight on a short screen" {
   expect picked_row(frame_after(to_the_list() + down.repeat(3), (80, 17))).contains("COLES")
 }
@@ -133,6 +151,17 @@ test "the only candidate is shown as a label, beside the parcel's weight" {
 test "a picked candidate's label warns of the others" {
   screen = screen_after(to_the_list() + down + "\r")
   expect screen.contains("| TO  ANNA HILL") and screen.contains("3 other shipments fit too.")
+}
+
+test "the question shows the label of whichever candidate is picked" {
+  rank = each(0..4)
+  screen = screen_after(to_the_list() + down.repeat(rank) + "\r")
+  expect four_shipments().filter(listed => screen.contains("| {listed.tracking.text()} "))
+    == [four_shipments()[rank]]
+}
+
+test "even one other candidate is warned of" {
+  expect screen_after("*5gb" + to_the_list() + "\r").contains("1 other shipment fits too.")
 }
 
 test "N or Esc closes the question, and keeps the pick" {
