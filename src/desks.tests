@@ -1,6 +1,10 @@
 // Whole runs of the program, on a simulated machine.
+import time { Date }
 import extra/tui
-import server/scenarios { HostProcess, becomes_true, main_host, read_file, start_command }
+import server/scenarios {
+  HostProcess, becomes_true, main_host, read_file, remove_file, start_command, wait, write_file,
+}
+import ./day_list
 import ./main
 
 // These keys find the only shipment with this number on 2027-01-07, and ask for its label.
@@ -66,5 +70,32 @@ test "keys that arrive with the Y don't lose its label, and begin the next parce
   scenarios.run(main.main, autostart: false, () => {
     press(open_desk(), find_parcel + "Ycp", "Tracking  CP*")
     expect read_file("labels/{label_file}") is some(text) and text.contains("| RB950623674SE ")
+  })
+}
+
+test "a desk that's open past midnight keeps its day, and labels the pick" with scenarios {
+  scenarios.run(main.main, autostart: false, () => {
+    desk = start_command("", has_terminal: true)
+    press(desk, "", "listed for 2027-03-01")
+    wait(24h)
+
+    // Down through the six fields, to the third candidate.
+    press(desk, "{"\x1b[B".repeat(8)}\ry", "Wrote labels/")
+    third = day_list.made_up(Date { year: 2027, month: 3, day: 1 })[2]
+    text = read_file("labels/2027-03-01-{third.tracking.text()}.txt") else ""
+    expect text.contains("2027-03-01") and text.contains(third.name)
+    expect screen(desk).contains("listed for 2027-03-01")
+  })
+}
+
+test "a shipment can be labeled again once its file is removed, and not before" with scenarios {
+  scenarios.run(main.main, autostart: false, () => {
+    write_file("labels/{label_file}", "the first label")
+    desk = open_desk()
+    press(desk, find_parcel + "y", "already has a label")
+    expect read_file("labels/{label_file}") == "the first label"
+
+    remove_file("labels/{label_file}")
+    press(desk, "\ry", "Wrote labels/")
   })
 }

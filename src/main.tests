@@ -37,3 +37,22 @@ test "it says so if there's no terminal" {
   Terminal.attached = false
   expect main() == 1 and Log.lines.any(line => line.contains("can't use the terminal"))
 }
+
+// The simulated clock starts on 2027-03-01, at 09:00 UTC.
+test "today is the local date" {
+  run_as_written()
+  (rule, day) = each(("UTC", "2027-03-01"), ("HST10", "2027-02-28"))
+  Env.vars["TZ"] = rule
+  Stdin.after(1s, "\x11")
+  expect main() == 0 and Stdout.out.contains("listed for {day}")
+}
+
+test "it doesn't guess the date in an unknown time zone" {
+  Env.vars["TZ"] = "Nowhere/Special"
+  expect main() == 2 and Log.lines.any(line => line.contains("give one with --day"))
+}
+
+test "a day that doesn't exist is refused" {
+  Env.arguments = ["--day", "2027-02-29"]
+  expect main() == 2 and Log.lines.any(line => line.contains("--day"))
+}
