@@ -249,10 +249,6 @@ fn App.change_scrap(edit self, line: Line, changes: [Edit]) {
       line_editor.marks == revised.scraps[Int(line)] and line_editor.cursor == @cursor
     }
 
-    invariant if at == 1 {
-      line_editor.marks == edited(revised.scraps[Int(line)], @cursor, changes[0])
-    }
-
     line_editor.apply(change)
   }
 

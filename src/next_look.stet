@@ -20,8 +20,6 @@ pub fn best_spot(candidates: [Candidate], known: Evidence) -> Spot? {
 
   prove every spot: Spot {
     if spot.position < spot.line.width { all_spots.has(spot) }
-  } by {
-    is_among_all_spots(spot)
   }
 
   var best: Spot? = none, most = 0
@@ -49,14 +47,6 @@ const all_spots: List<Spot> = Line.all.flat_map(line => {
   List.filled_by(line.width, position => Spot { line, position })
 })
 
-proof fn is_among_all_spots(spot: Spot) {
-  require spot.position < spot.line.width
-  claim all_spots.has(spot)
-
-  start = Line.all[..Int(spot.line)].sum(line => line.width)
-  prove all_spots[start + spot.position] == spot by { cases spot.line }
-}
-
 // Counts the pairs of candidates that differ at this spot, each by how likely both of them are.
 spec fn pairs_apart(candidates: [Candidate], spot: Spot) -> Int {
   last = candidates.last() else return 0
@@ -83,6 +73,7 @@ fn separation(candidates: [Candidate], spot: Spot) -> Int {
   lowest = candidates.first()?.penalty else return 0
   var by_character = [0; 256], all = 0, separated = 0
   for at, found in candidates {
+    // Each candidate is paired with all the earlier ones that differ from it, in one product.
     invariant separated == pairs_apart(candidates[..at], spot)
     invariant every character: u8 {
       all - by_character[character] == odds_of_another(candidates[..at], spot, character, lowest)
