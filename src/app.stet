@@ -88,6 +88,7 @@ spec fn differ_only_in(field: Field, was: Evidence, now: Evidence) -> Bool {
 
 pub fn App.new(day: Date, take shipments: List<Shipment>) -> App {
   proved require numbers_differ(shipments)
+  claim result.recovery.shipments == shipments and result.recovery.evidence == Evidence {}
   claim result.recovery.picked is none and result.proposed is none
 
   App { day, recovery: Recovery(shipments) }

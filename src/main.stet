@@ -25,11 +25,16 @@ Options is cli.Cli { day as "--day DATE", labels as "--labels FOLDER" }
 
 claim never uses files except [label.write, today]
 claim never uses label.write except [serve_clerk]
+claim never uses App.label_was_written except [serve_clerk]
 
 // How long the program has to finish after a signal such as SIGTERM.
 const time_to_stop = 5s
 
-fn today() -> Date { zone.local(system.time_zone()).to_local(Clock.now()).date }
+fn today() -> Date {
+  claim never uses files except [files.read]
+
+  zone.local(system.time_zone()).to_local(Clock.now()).date
+}
 
 // The form is only cleared once the label is saved, so the clerk can try again.
 fn write_label(edit state: App, folder: Path, parcel: Shipment) {
