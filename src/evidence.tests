@@ -28,6 +28,17 @@ test "a look narrows the list as a scrap does, and may find a blank" {
   expect ranked(Evidence { looks: [Look { spot: ninth, mark: each(:unreadable, :gap) }] }).size == 4
 }
 
+test "a blank at a torn edge may be between two words, or beside the line" {
+  shipments = day_list.made_up(Date { year: 2027, month: 1, day: 7 })
+  after = evidence_of(name: "*EN *", town: "*38 ASHCOMBE").candidates(shipments)
+  expect after.map(found => found.shipment.name).sorted()
+    == ["BEN DAVIES", "LENA CHEN", "MARK CHEN"]
+
+  before = evidence_of(name: "* DA*", town: "*AVEN").candidates(shipments)
+  expect before.map(found => found.shipment.name).sorted()
+    == ["DAN FOSTER", "DAN GOLD", "DAN PATEL", "SAM DAVIES"]
+}
+
 test "the weight ranks, the nearest first, and rules nothing out" {
   expect ranked(evidence_of(weight: 5008))
     == ["BEN COLES 0", "BEN COLE 0", "ANNA HILL 5", "ANNA HALL 5"]

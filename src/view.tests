@@ -45,6 +45,11 @@ test "Delete says that the line ends here" {
   expect screen_after("\tben cole{delete}").contains("1 candidate ")
 }
 
+test "a space after a line's last word keeps its shipment, whether it's typed or pasted" {
+  screen = screen_after("\t" + each("ben cole ", pasted("BEN COLE \n")))
+  expect screen.contains("1 candidate ") and screen.contains("RB123456745GB BEN COLE ")
+}
+
 test "a doubtful character is underlined, and lets look-alikes in" {
   frame = frame_after("r8~")
   expect frame.text().contains("4 candidates")
