@@ -1,6 +1,6 @@
 import time { Date }
 import ./day_list
-import ./samples { Damage, damaged, evidence_of, four_shipments }
+import ./samples { Damage, damaged, evidence_of, four_shipments, marks_of }
 
 fn ranked(evidence: Evidence) -> List<Text> {
   evidence.candidates(four_shipments()).map(found => "{found.shipment.name} {found.penalty}")
@@ -71,4 +71,26 @@ test "however a label is damaged, its shipment is a candidate" (
   }
 
   expect evidence.candidates(shipments).any(found => found.shipment == parcel)
+}
+
+type Margin = Int where 0 <= it <= 3
+
+test "any piece that's torn from a label fits its shipment, with the paper around the line" (
+  day: Date,
+  which: u16,
+  left: Margin,
+  right: Margin,
+  tears: [u8; 2],
+) {
+  shipments = day_list.made_up(day)
+  parcel = shipments[which % shipments.size]
+  for line in [Line.name, :street, :town] {
+    paper = concat([" ".repeat(left), parcel.printed(line), " ".repeat(right)])
+    start = tears[0] % paper.size
+    end = paper.size - tears[1] % (paper.size - start)
+
+    var evidence = Evidence {}
+    evidence.scraps[Int(line)] = marks_of("*{paper[start..end].utf8_lossy()}*")
+    expect evidence.candidates(shipments).has(Candidate { shipment: parcel, penalty: 0 })
+  }
 }

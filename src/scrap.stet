@@ -21,7 +21,8 @@ pub spec fn allows(mark: Mark, printed: u8) -> Bool {
   }
 }
 
-// Whether the marks account for the whole line, from its first character to its last.
+// Whether the marks account for the whole line, from its first character to its last. The label is
+// blank to both sides of a line, so a blank may also lie in one of those margins.
 pub spec fn fits(marks: [Mark], line: [u8]) -> Bool { fits_to(marks, line, marks.size, line.size) }
 
 // Whether the first `used` marks account for the line's first `length` characters.
@@ -35,10 +36,15 @@ spec fn fits_to(marks: [Mark], line: [u8], used: Int, length: Int) -> Bool {
       or (length > 0 and fits_to(marks, line, used, length - 1))
   }
 
+  is_in_margin = shows_a_blank(marks[used - 1]) and (length == 0 or length == line.size)
+  if is_in_margin and fits_to(marks, line, used - 1, length) { return true }
+
   length > 0
     and allows(marks[used - 1], line[length - 1])
     and fits_to(marks, line, used - 1, length - 1)
 }
+
+spec fn shows_a_blank(mark: Mark) -> Bool { mark is :certain(' ') | :doubtful(' ') }
 
 // The penalty for reading a printed character as this mark, or none if the mark rules it out.
 pub fn Mark.penalty(self, printed: u8) -> Penalty? {
@@ -56,7 +62,7 @@ pub fn penalty(marks: [Mark], line: [u8]) -> Penalty? {
   claim (result is not none) == fits(marks, line)
 
   // More characters than the line has can't fit. Stopping here keeps a stray paste from being slow.
-  proof if fits(marks, line) { covers_its_length(marks, line, marks.size, line.size) }
+  proof if fits(marks, line) { ink_needs_room(marks, line, marks.size, line.size) }
   if marks.count(mark => mark is not :gap) > line.size { return none }
 
   // best[n] is the penalty for laying the marks so far over the line's first n characters.
@@ -109,10 +115,11 @@ pub fn can_cover(marks: [Mark], index: Size, line: [u8], position: Size) -> Bool
 
 // The harm that `fits` mustn't allow, stated without its recursion: each mark has a place of its
 // own in the line, and a certain one finds its character there. That place is at least as far from
-// each end as the marks on that side need, and exactly that far if there's no gap among them.
+// each end as the marks on that side need, and no further than they reach if none of them is a gap.
+// Only a blank at the edge of the scrap may do without a place.
 pub proof fn keeps_certain_marks(marks: [Mark], line: [u8], index: Int) {
   require fits(marks, line), 0 <= index < marks.size
-  claim if marks[index] is :certain(seen) {
+  claim if marks[index] is :certain(seen) and needs_a_place(marks, index) {
     any at in 0..line.size {
       line[at] == seen
         and has_room(marks, 0, index, at)
@@ -120,48 +127,85 @@ pub proof fn keeps_certain_marks(marks: [Mark], line: [u8], index: Int) {
     }
   }
 
-  if marks[index] is :certain(_) {
-    covers_its_length(marks, line, index, place_of(marks, line, marks.size, line.size, index))
+  if marks[index] is :certain(_) and needs_a_place(marks, index) {
+    at = place_of(marks, line, marks.size, line.size, index)
+    covers_its_length(marks, line, index, at)
   }
+}
+
+spec fn needs_a_place(marks: [Mark], index: Int) -> Bool {
+  if not (0 <= index < marks.size) or marks[index] is :gap { return false }
+
+  not (shows_no_ink(marks, 0, index + 1) or shows_no_ink(marks, index, marks.size))
+}
+
+spec fn shows_no_ink(marks: [Mark], start: Int, end: Int) -> Bool {
+  every at in max(start, 0)..min(end, marks.size) { marks[at] is :gap or shows_a_blank(marks[at]) }
 }
 
 // Whether the marks in `start..end` can stand for this many characters.
 pub spec fn has_room(marks: [Mark], start: Int, end: Int, characters: Int) -> Bool {
   if not (0 <= start <= end <= marks.size) { return false }
 
-  needed = marks[start..end].count(mark => mark is not :gap)
-  if needed == end - start { characters == needed } else { characters >= needed }
+  characters >= range_list(start, end).count(index => needs_a_place(marks, index))
+    and (characters <= end - start or any at in start..end { marks[at] is :gap })
 }
 
 proof fn covers_its_length(marks: [Mark], line: [u8], used: Int, length: Int) {
   require fits_to(marks, line, used, length)
+  require if length == line.size { shows_no_ink(marks, used, marks.size) }
   claim has_room(marks, 0, used, length)
   decreases (used, length)
 
   if used > 0 {
-    if marks[used - 1] is not :gap {
-      covers_its_length(marks, line, used - 1, length - 1)
-    } else if fits_to(marks, line, used - 1, length) {
-      covers_its_length(marks, line, used - 1, length)
-    } else {
-      covers_its_length(marks, line, used, length - 1)
-    }
+    if length == 0 { left_margin_is_blank(marks, line, used) }
+    (fewer, shorter) = step_back(marks, line, used, length)
+    covers_its_length(marks, line, fewer, shorter)
   }
 }
 
-// Where the mark at `index` lies in one way of fitting.
+proof fn left_margin_is_blank(marks: [Mark], line: [u8], used: Int) {
+  require fits_to(marks, line, used, 0)
+  claim shows_no_ink(marks, 0, used)
+  decreases used
+
+  if used > 0 { left_margin_is_blank(marks, line, used - 1) }
+}
+
+// The `used` and `length` that come before these in one way of fitting.
+spec fn step_back(marks: [Mark], line: [u8], used: Int, length: Int) -> (Int, Int) {
+  require fits_to(marks, line, used, length), used > 0
+  claim fits_to(marks, line, result.0, result.1)
+
+  mark = marks[used - 1]
+  may_cover_nothing = mark is :gap or shows_a_blank(mark) and (length == 0 or length == line.size)
+  if may_cover_nothing and fits_to(marks, line, used - 1, length) { return (used - 1, length) }
+  if mark is :gap { (used, length - 1) } else { (used - 1, length - 1) }
+}
+
+// Where the mark at `index` lies in that way of fitting.
 spec fn place_of(marks: [Mark], line: [u8], used: Int, length: Int, index: Int) -> Int {
-  require fits_to(marks, line, used, length), 0 <= index < used, marks[index] is not :gap
+  require fits_to(marks, line, used, length), 0 <= index < used, needs_a_place(marks, index)
+  require if length == line.size { shows_no_ink(marks, used, marks.size) }
   claim 0 <= result < length and allows(marks[index], line[result])
   claim fits_to(marks, line, index, result)
   claim has_room(marks, index + 1, used, length - result - 1)
   decreases (used, length)
 
-  if index == used - 1 { return length - 1 }
-  if marks[used - 1] is not :gap { return place_of(marks, line, used - 1, length - 1, index) }
-  if fits_to(marks, line, used - 1, length) {
-    return place_of(marks, line, used - 1, length, index)
-  }
+  proof if length == 0 { left_margin_is_blank(marks, line, used) }
 
-  place_of(marks, line, used, length - 1, index)
+  if index == used - 1 { return length - 1 }
+  (fewer, shorter) = step_back(marks, line, used, length)
+  place_of(marks, line, fewer, shorter, index)
+}
+
+proof fn ink_needs_room(marks: [Mark], line: [u8], used: Int, length: Int) {
+  require fits_to(marks, line, used, length)
+  claim marks[..used].count(mark => mark is not :gap and not shows_a_blank(mark)) <= length
+  decreases (used, length)
+
+  if used > 0 {
+    (fewer, shorter) = step_back(marks, line, used, length)
+    ink_needs_room(marks, line, fewer, shorter)
+  }
 }

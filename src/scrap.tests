@@ -78,6 +78,30 @@ fn lists_of<T: Copy + Owned>(items: [T], longest: Int) -> List<List<T>> {
   lists
 }
 
+// Tries every number of blanks and gaps at each end as the margin.
+fn slow_penalty_with_margins(marks: [Mark], line: [u8]) -> Int? {
+  no_ink = marks_of("*  ~")
+  var all = List<Int>()
+  for start in 0..=marks.size {
+    for end in start..=marks.size {
+      if (marks[..start] + marks[end..]).all(mark => no_ink.has(mark)) {
+        all.append(slow_penalties(marks[start..end], line))
+      }
+    }
+  }
+
+  all.min()
+}
+
+test "a blank lies over a space or in a margin, and nothing else lies in a margin" {
+  lines = lists_of("B ".bytes, 4)
+  for marks in lists_of(marks_of("8~?*  ~"), 5) {
+    for line in lines {
+      expect penalty(marks, line) == slow_penalty_with_margins(marks, line)
+    }
+  }
+}
+
 test "every short scrap gets the lowest penalty of any way to lay it" {
   lines = lists_of("8B01".bytes, 4)
   for marks in lists_of(marks_of("88~0~?*"), 4) {
