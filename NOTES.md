@@ -23,6 +23,7 @@
 - Every listed number passes its check digit, so a reading that fails it never becomes a candidate. The "Check digit" line judges the scrap without the list, which tells a misread number from an unlisted one.
 - The best position separates the most pairs of candidates, where each point makes a candidate count a quarter as much, down to 6 points behind the first. Ties go to the earliest position on the label.
 - Positions count from 1 at the start of a line, spaces included. Past its end, a line is blank.
+- A space at the edge of a scrap may be between two words, or the blank paper beside the line. So `* JOHN` fits both JOHN HALL and ANNA JOHNSON, and `*? JOHN` only the second.
 - Letters are taken as capitals, and spaces in a tracking number are skipped. A character outside ASCII is refused, with the whole of any paste that holds it. A paste never confirms a label.
 - While a candidate is picked, the fields can't be edited. Going back to them drops the pick.
 - A shipment gets one label in a folder. A second is refused, even from another desk, until the file is removed. The shipment stays a candidate, since the first label may have been the mistake.

@@ -57,13 +57,16 @@ pub fn Mark.penalty(self, printed: u8) -> Penalty? {
   }
 }
 
+// Whether the mark may stand for the blank paper beside a line.
+fn Mark.fits_a_margin(self) -> Bool { self is :gap | :certain(' ') | :doubtful(' ') }
+
 // The penalty for the best way to lay the marks over the line, or none if there's no way.
 pub fn penalty(marks: [Mark], line: [u8]) -> Penalty? {
   claim (result is not none) == fits(marks, line)
 
   // More characters than the line has can't fit. Stopping here keeps a stray paste from being slow.
   proof if fits(marks, line) { ink_needs_room(marks, line, marks.size, line.size) }
-  if marks.count(mark => mark is not :gap) > line.size { return none }
+  if marks.count(mark => not mark.fits_a_margin()) > line.size { return none }
 
   // best[n] is the penalty for laying the marks so far over the line's first n characters.
   var best: List<Penalty?> = List.filled(line.size + 1, none)
@@ -80,7 +83,7 @@ fn with_next_mark(marks: [Mark], line: [u8], used: Size, best: [Penalty?]) -> Li
   claim every n in 0..result.size { (result[n] is not none) == fits_to(marks, line, used + 1, n) }
 
   mark = marks[used]
-  var next: List<Penalty?> = [if mark is :gap { best[0] } else { none }]
+  var next: List<Penalty?> = [if mark.fits_a_margin() { best[0] } else { none }]
   for at in 0..line.size {
     next.push(
       if mark is :gap {
@@ -91,6 +94,7 @@ fn with_next_mark(marks: [Mark], line: [u8], used: Size, best: [Penalty?]) -> Li
     )
   }
 
+  if mark.fits_a_margin() { next[line.size] = lower(next[line.size], best[line.size]) }
   next
 }
 
@@ -109,8 +113,11 @@ pub fn can_cover(marks: [Mark], index: Size, line: [u8], position: Size) -> Bool
 
   // A gap can go on to either side of the position.
   (before, after) = if marks[index] is :gap { (index + 1, index) } else { (index, index + 1) }
-  penalty(marks[..before], line[..position]) is not none
-    and penalty(marks[after..], line[position + 1..]) is not none
+
+  // A character that no label has pins the mark there. Cutting the line would give it new margins.
+  pin: u8 = 0
+  pinned_marks = marks[..before] + [:certain(pin)] + marks[after..]
+  penalty(pinned_marks, line[..position] + [pin] + line[position + 1..]) is not none
 }
 
 // The harm that `fits` mustn't allow, stated without its recursion: each mark has a place of its

@@ -48,6 +48,12 @@ test "a position is covered by the marks that can lie over it" {
   expect covering == [[0], [1], [2], [3], []]
 }
 
+test "a blank beside a covered position takes no margin from inside the line" {
+  covered = [0, 1, 2, 3].filter(position => can_cover(marks_of("* ?*"), 2, "AB C", position))
+  expect covered == [0, 3]
+  expect [0, 1, 2, 3].filter(position => can_cover(marks_of("*? *"), 1, "AB C", position)) == [1, 3]
+}
+
 // Tries every length for every gap.
 fn slow_penalties(marks: [Mark], line: [u8]) -> List<Int> {
   mark = marks.first() else return if line.is_empty() { [0] } else { [] }
