@@ -56,6 +56,11 @@ test "the weight's penalty rises with each doubling of the scales' error" {
   expect [200, 201].map(grams => weight_penalty(grams, 10_000)) == [0, 1]
 }
 
+test "a weight that's within 16 times 2% of the listed one costs 4 points" {
+  // That's 489.92 g here.
+  expect [481, 489, 490].map(grams => weight_penalty(grams, 1531)) == [4, 4, 5]
+}
+
 test "however a label is damaged, its shipment is a candidate" (
   day: Date,
   which: u16,
