@@ -81,6 +81,12 @@ fn Evidence.weight_difference(self, listed: Shipment) -> Int {
 
 // Nothing within the scales' error, and a point for each doubling of that.
 fn weight_penalty(difference: Int, listed: Grams) -> Penalty {
+  claim result <= 5
+  claim every points in 0..5 {
+    (result <= points)
+      == (difference <= 20 * 2.power(points) or 100 * difference <= 2 * listed * 2.power(points))
+  }
+
   tolerance = max(scale_error, listed / scale_error_share)
   for points in 0..max_weight_penalty {
     if difference <= tolerance << points { return points }
