@@ -87,9 +87,9 @@ fn weight_penalty(difference: Int, listed: Grams) -> Penalty {
       == (difference <= 20 * 2.power(points) or 100 * difference <= 2 * listed * 2.power(points))
   }
 
-  tolerance = max(scale_error, listed / scale_error_share)
   for points in 0..max_weight_penalty {
-    if difference <= tolerance << points { return points }
+    tolerance = max(scale_error << points, (listed << points) / scale_error_share)
+    if difference <= tolerance { return points }
   }
 
   max_weight_penalty
