@@ -66,6 +66,10 @@ test "the editing keys work within a line" {
   expect screen_after("abc\tdef{ctrl_u}") == screen_after("abc\t")
 }
 
+test "Backspace erases on a terminal that sends it as Ctrl-H" {
+  expect screen_after("rb13\x082").contains("Tracking  RB12* ")
+}
+
 test "spaces in a tracking number are skipped" {
   expect screen_after(pasted("RB 1234 5678 5 GB\n")).contains("Tracking  RB123456785GB*")
 }
