@@ -70,6 +70,26 @@ test "Backspace erases on a terminal that sends it as Ctrl-H" {
   expect screen_after("rb13\x082").contains("Tracking  RB12* ")
 }
 
+test "a key does the same however a terminal sends it" {
+  (usual, other) = each(
+    (backspace, "\x08"),
+    ("\r", "\x1bOM"),
+    (up, "\x1bOA"),
+    (down, "\x1bOB"),
+    (right, "\x1bOC"),
+    (left, "\x1bOD"),
+    (home, "\x1bOH"),
+    (home, "\x1b[1~"),
+    (home, "\x1b[7~"),
+    (end, "\x1bOF"),
+    (end, "\x1b[4~"),
+    (end, "\x1b[8~"),
+  )
+
+  before = each("\tanna", "\t\t\t\t1.2", to_the_looks + "?")
+  expect screen_after(before + other + "5") == screen_after(before + usual + "5")
+}
+
 test "spaces in a tracking number are skipped" {
   expect screen_after(pasted("RB 1234 5678 5 GB\n")).contains("Tracking  RB123456785GB*")
 }
