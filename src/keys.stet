@@ -15,7 +15,8 @@ pub fn action_for(event: Event) -> Action? {
   match event {
     :key(:char(typed), :plain) => :typed(typed)
     :paste(text) => :pasted(text.trim_chars(line_breaks))
-    :key(:backspace, _) => :change(:erase_left)
+    // Some terminals send Backspace as Ctrl-H.
+    :key(:backspace, _) | :key(:char('h'), :ctrl) => :change(:erase_left)
     :key(:delete, _) => :change(:erase_right)
     :key(:char('u'), :ctrl) => :change(:clear)
     :key(:left, _) => :change(:move(:left))
