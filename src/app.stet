@@ -116,6 +116,9 @@ pub fn App.apply(edit self, action: Action) -> Shipment? {
     (@proposed is none) == (action is :typed('y' | 'Y' | 'n' | 'N') | :back)
   }
 
+  // The key that answers it edits no field, and keeps the pick.
+  claim if old @proposed is not none { @recovery == old @recovery }
+
   // A label takes a yes, and is for the listed shipment that the question was about.
   claim result == if action is :typed('y' | 'Y') { old @proposed } else { none }
   claim if result is some(parcel) { @recovery.shipments.has(parcel) and @proposed is none }
@@ -129,6 +132,11 @@ pub fn App.apply(edit self, action: Action) -> Shipment? {
       :change(change) => (old self).leads_to(change, @recovery.evidence)
       else => true
     }
+  }
+
+  // A character that a field doesn't take, such as a space in a number, leaves it as it was.
+  claim if action is :typed(key) and edit_in(old @focus, key) is none {
+    @recovery.evidence == old @recovery.evidence
   }
 
   // Nothing else that the clerk has typed is lost or altered, until they start a new parcel.
@@ -203,6 +211,10 @@ fn App.type_keys(edit self, keys: [Char]) {
     (old self).leads_to(change, @recovery.evidence)
   }
 
+  claim if keys is [key] and edit_in(old @focus, key) is none {
+    @recovery.evidence == old @recovery.evidence
+  }
+
   var changes = List<Edit>()
   for at, typed in keys {
     invariant changes == keys[..at].filter_map(key => edit_in(@focus, key))
@@ -223,6 +235,7 @@ fn App.change_field(edit self, changes: [Edit]) {
   proved require @proposed is none
   claim differ_only_in(old @focus, old @recovery.evidence, @recovery.evidence)
   claim @recovery.picked is none or identical(@recovery, old @recovery)
+  claim if changes.is_empty() { @recovery.evidence == old @recovery.evidence }
   claim if old @recovery.picked is none and changes is [change] {
     (old self).leads_to(change, @recovery.evidence)
   }
