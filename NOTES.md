@@ -1,8 +1,11 @@
 # Notes
 
 ## Open questions
-- **Can a doubtful character be anything at all?** Here it's what was typed or one of its look-alikes, and any other character rules a shipment out. A clerk with no real guess types `?`.
-- **Should the weight rule a shipment out?** Here it only ranks, since a damaged parcel may have leaked or got wet.
+- **Can a doubtful character be anything at all?** Here it's what was typed or one of its look-alikes, and any other character rules a shipment out. A clerk with no real guess types `?`. So a bad guess can leave the wrong shipment as the only candidate. A blank has no look-alikes, so doubting one changes nothing.
+- **Should the weight rule a shipment out?** Here it only ranks, since a damaged parcel may have leaked or got wet. The question shows both weights, but doesn't warn even of 20 kg against 1 kg.
+- **May a smudge at the edge of a line hide nothing?** Here `?` is always a character of the line, so `CHEN?` rules out CHEN. A clerk who isn't sure types `*`.
+- **Should the form ask about a line whose start is torn off?** Here it does, and counts from that start, so a clerk who can't count from there answers `?` or `*`.
+- **Does any desk have a terminal that doesn't mark pastes?** There a paste arrives as keys, so one with several lines and then a Y can confirm a label. Asking for a harder key than Y would stop that.
 - **Is the replacement number a new one?** Here it's the shipment's own number, so that tracking carries on.
 - **Which numbers does the carrier use?** The spec doesn't say. Here they're the postal standard UPU S10, as in RB123456785GB.
 - **Where does the day's list come from?** The spec calls it made up, so the program makes it from the date, and reads no list.
@@ -24,7 +27,7 @@
 - The best position separates the most pairs of candidates, where each point makes a candidate count a quarter as much, down to 6 points behind the first. Ties go to the earliest position on the label.
 - Positions count from 1 at the start of a line, spaces included. Past its end, a line is blank.
 - A space at the edge of a scrap may be between two words, or the blank paper beside the line. So `* JOHN` fits both JOHN HALL and ANNA JOHNSON, and `*? JOHN` only the second.
-- Letters are taken as capitals, and spaces in a tracking number are skipped. A character outside ASCII is refused, with the whole of any paste that holds it. A paste never confirms a label.
+- Letters are taken as capitals, and spaces in a tracking number are skipped. A character outside printable ASCII is refused, with the whole of any paste that holds it, though line breaks at a paste's ends are dropped. A paste never confirms a label, if the terminal marks it as one.
 - While a candidate is picked, the fields can't be edited. Going back to them drops the pick.
 - A shipment gets one label in a folder. A second is refused, even from another desk, until the file is removed. The shipment stays a candidate, since the first label may have been the mistake.
 - The form is cleared once a label is saved, and kept if it can't be. Nothing else is saved at quitting.

@@ -29,14 +29,14 @@ A line starts as one gap, and you type in front of it. So begin with `*` if the 
 Tab, Shift-Tab, ↑ and ↓ move between fields, and ↓ goes on into the candidates to pick one. Esc drops the pick. Enter goes to the next field, and from the weight on it asks to write the label. Ctrl-N starts a new parcel, and Ctrl-Q quits.
 
 ## What's proved
-- **Typing.** A character that you type in a line becomes a certain mark of that character at the cursor, in capitals, and `?`, `*`, `~` and the erasing keys' edits do what the table says. An answer is kept for the position that was asked about. Typing or pasting in one field changes no other. The text of a paste, skipping spaces in a number, where the cursor goes, typing the weight and which key erases or moves are only tested.
-- **Candidates.** A candidate never contradicts a character that the form holds as certain, and every listed shipment that fits the marks and answers is a candidate, once. Each scrap is compared with its own line of the shipment. The table of look-alikes is only tested, pair by pair.
-- **Ranks.** Candidates are in order of their penalties. The sizes of those penalties, and the order of ties, are only tested.
-- **Choosing.** While several shipments fit, one can only be proposed after you've picked it with ↑ or ↓. Only Enter proposes one, and the form can't change while the question is open. Only the Y key confirms it, and never a paste.
+- **Typing.** A character that you type in a line becomes a certain mark of that character at the cursor, in capitals, and `?`, `*`, `~` and the erasing keys' edits do what the table says. A space in a number is skipped. An answer is kept for the position that was asked about. Typing or pasting in one field changes no other, and a character that no label has changes none. The text of a paste, where the cursor goes, typing the weight and which key erases or moves are only tested.
+- **Candidates.** A candidate never contradicts a character that the form holds as certain, where the paper beside a line counts as blank. Every listed shipment that fits the marks and answers is a candidate, once. Each scrap is compared with its own line of the shipment. The table of look-alikes is only tested, pair by pair.
+- **Ranks.** Candidates are in order of their penalties. What a difference in weight costs is proved too. What a look-alike costs, adding up the costs and the order of ties are only tested.
+- **Choosing.** While several shipments fit, one can only be proposed after you've picked it with ↑ or ↓. Only Enter proposes one, and the form can't change while the question is open. Only the Y key confirms it, and never a paste, unless the terminal sends pastes as plain keys.
 - **Labels.** A label is only written for the shipment that you confirmed, which is on the list. Its text and its file's name hold that shipment's number, and its text holds the name, street and town too. That number passes its check digit, and no other on the list is the same. A label only counts as written once it's saved, and the program writes files in no other way. The label's layout, date and weight are only tested, and so is that a second label is refused.
 - **Where to look.** Of the positions that you haven't answered or given up on, none separates more pairs of candidates than the one that's suggested, counting likelier pairs for more. That covers the first 13 characters of the number, 15 of the name, 16 of the street and 14 of the town. That no listed line is longer is only tested. The mark that's chosen to be highlighted is never a certain one, but that it lies over the position is only tested.
 - **Nothing is stale.** The candidates, their ranks, the position to look at and the check digit's verdict are always worked out from what the form holds now. That the verdict is right is only tested.
 
-The proofs begin at the key that the terminal library reports, and end at the call that saves the file. So these are only tested too: decoding keys, all that's drawn on the screen, today's date, the rest of the made-up list, a full disk, and two desks that label one shipment at once.
+The proofs begin at the key that the terminal library reports, and end at the call that saves the file. So these are only tested too: decoding keys, handing each one to the form, all that's drawn on the screen, today's date, the rest of the made-up list, a full disk, and two desks that label one shipment at once.
 
 It isn't proved that the program never panics. Some indexes and sums are checked at run time, and if such a check fails on a key, the form says so and stays as it was.
