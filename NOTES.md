@@ -1,14 +1,8 @@
 # Notes
 
 ## Open questions
-- **Can a doubtful character be anything at all?** Here it's what was typed or one of its look-alikes, and any other character rules a shipment out. A clerk with no real guess types `?`. So a bad guess can leave the wrong shipment as the only candidate. A blank has no look-alikes, so doubting one changes nothing.
-- **Should the weight rule a shipment out?** Here it only ranks, since a damaged parcel may have leaked or got wet. The question shows both weights, but doesn't warn even of 20 kg against 1 kg.
-- **May a smudge at the edge of a line hide nothing?** Here `?` is always a character of the line, so `CHEN?` rules out CHEN. A clerk who isn't sure types `*`.
 - **Should the form ask about a line whose start is torn off?** Here it does, and counts from that start, so a clerk who can't count from there answers `?` or `*`.
 - **Does any desk have a terminal that doesn't mark pastes?** There a paste arrives as keys, so one with several lines and then a Y can confirm a label. Asking for a harder key than Y would stop that.
-- **Is the replacement number a new one?** Here it's the shipment's own number, so that tracking carries on.
-- **Which numbers does the carrier use?** The spec doesn't say. Here they're the postal standard UPU S10, as in RB123456785GB.
-- **Where does the day's list come from?** The spec calls it made up, so the program makes it from the date, and reads no list.
 
 ## Rules that must always hold
 1. A candidate never contradicts a character that I marked as certain.
@@ -19,8 +13,13 @@
 6. The position that I'm sent to look at is the one that best separates the candidates.
 
 ## Other rules
+- The day's list is made up from the date, and no list is read.
+- Tracking numbers follow the postal standard UPU S10, as in RB123456785GB. A replacement label keeps the shipment's own number, so that tracking carries on.
+- `?` is always a character of the line, even at its edge, so `CHEN?` rules out CHEN. A clerk who isn't sure that there is one types `*`.
+- A doubtful character is what was typed or one of its look-alikes, and any other character rules a shipment out. A clerk with no real guess types `?`. A blank has no look-alikes, so doubting one changes nothing.
 - The close look-alikes are 0ODQ, 1I, 2Z, 5S, 6G, 8B, 38, 68, CG, EF, MN, PR and UV, where any two in a group are alike. The loose ones are 08, 069, 17T, 1L, 27, 356, 39, 3B, 49, 4A, 58S, 89, BE, BPR, CO, FP, GO, HMN, IJ, IL, IT, KR, KX, OU, VXY and VW.
 - A doubtful character costs a candidate 1 point if it has a close look-alike there, and 2 for a loose one.
+- The weight never rules a shipment out, since a damaged parcel may have leaked or got wet.
 - The weight costs nothing within 20 g or 2% of the listed weight, whichever is more, and a point for each doubling of that, up to 5. It's in kilograms, with a point or a comma and up to three decimals, not counting zeros at the end. One that can't be read is flagged and ignored.
 - Each point puts out one of the five dots under "Fit". Ties go to the nearer weight, and then to the list's order.
 - Every listed number passes its check digit, so a reading that fails it never becomes a candidate. The "Check digit" line judges the scrap without the list, which tells a misread number from an unlisted one.
@@ -28,6 +27,7 @@
 - Positions count from 1 at the start of a line, spaces included. Past its end, a line is blank.
 - A space at the edge of a scrap may be between two words, or the blank paper beside the line. So `* JOHN` fits both JOHN HALL and ANNA JOHNSON, and `*? JOHN` only the second.
 - Letters are taken as capitals, and spaces in a tracking number are skipped. A character outside printable ASCII is refused, with the whole of any paste that holds it, though line breaks at a paste's ends are dropped. A paste never confirms a label, if the terminal marks it as one.
+- If the typed weight differs from the listed one by more than 80 g and also by more than 8% of the listed weight, the question warns of it in its alarm style, as in "0.081 kg lighter than listed." The label can still be written. An empty or ignored weight gets no warning. The whole question fits a screen of 80 by 24.
 - While a candidate is picked, the fields can't be edited. Going back to them drops the pick.
 - A shipment gets one label in a folder. A second is refused, even from another desk, until the file is removed. The shipment stays a candidate, since the first label may have been the mistake.
 - The form is cleared once a label is saved, and kept if it can't be. Nothing else is saved at quitting.
