@@ -1,5 +1,6 @@
 // A Session runs the view with no terminal.
 import time { Date }
+import ./day_list
 import ./samples { four_shipments }
 
 const backspace = "\x7f"
@@ -17,14 +18,28 @@ const ctrl_u = "\x15"
 
 fn pasted(text: Str) -> Text { "\x1b[200~{text}\x1b[201~" }
 
-fn frame_after(typed: Str, size: (Int, Int) = (80, 24)) -> Frame {
-  var state = App(Date { year: 2027, month: 1, day: 7 }, four_shipments())
+const thursday = Date { year: 2027, month: 1, day: 7 }
+
+fn send(edit state: App, typed: Str, size: (Int, Int) = (80, 24)) -> Frame {
   var session = ui.Session.new(size)
   session.send_keys(typed, uses_alt: false)
   session.render((edit provider) => with ui.View = edit provider { _ = show(edit state) })
 }
 
+fn frame_after(typed: Str, size: (Int, Int) = (80, 24)) -> Frame {
+  var state = App(thursday, four_shipments())
+  send(edit state, typed, size)
+}
+
 fn screen_after(typed: Str) -> Text { frame_after(typed).text() }
+
+// The same, with the day's whole list.
+fn full_frame_after(typed: Str) -> Frame {
+  var state = App(thursday, day_list.made_up(thursday))
+  send(edit state, typed)
+}
+
+fn full_screen_after(typed: Str) -> Text { full_frame_after(typed).text() }
 
 test "a blank form lists every shipment" {
   screen = screen_after("")
@@ -242,6 +257,26 @@ test "only the last of several answers is doubted or taken back, and Ctrl-U take
 test "Space answers that the position is blank" {
   screen = screen_after("\rben\r\r\r\r* ")
   expect screen.contains("Name 9: _") and screen.contains("1 candidate ")
+}
+
+// The highlighted text in the row of the form that holds this line's scrap.
+fn spotlit_in(frame: Frame, line: Line) -> List<Text> {
+  frame.runs()[2 + Int(line)].filter(run => run.style == spotlight).map(run => run.text)
+}
+
+// These keys end in the field for answers.
+const torn_morris = "\r*?ORRI\r\r3806\r\r"
+
+test "nothing is asked about a name whose start is torn off" {
+  screen = full_screen_after(torn_morris)
+  expect screen.contains("3 candidates") and screen.contains("look at Tracking, character 2 ")
+
+  frame = full_frame_after(torn_morris + "*")
+  expect frame.text().contains("look at Street, character 2 ")
+  expect spotlit_in(frame, :name).is_empty() and spotlit_in(frame, :street) == ["*"]
+
+  found = full_screen_after(torn_morris + "*6")
+  expect found.contains("1 candidate ") and found.contains("DAN MORRIS")
 }
 
 test "the check digit tells a misread number from one that isn't listed" {
