@@ -1,7 +1,8 @@
 // A Session runs the view with no terminal.
 import time { Date }
 import ./day_list
-import ./samples { four_shipments }
+import ./evidence { Evidence, Look }
+import ./samples { Damage, damaged, four_shipments, marks_of }
 
 const backspace = "\x7f"
 const delete = "\x1b[3~"
@@ -277,6 +278,41 @@ test "nothing is asked about a name whose start is torn off" {
 
   found = full_screen_after(torn_morris + "*6")
   expect found.contains("1 candidate ") and found.contains("DAN MORRIS")
+}
+
+type Margin = Int where 0 <= it <= 2
+
+test "a true answer about what's highlighted never loses the parcel" (
+  which: u16,
+  line: Line,
+  margin: Margin,
+  damage: [Damage; 5],
+) {
+  var search = Recovery(day_list.made_up(thursday))
+  parcel = search.shipments[which % search.shipments.size]
+
+  // Only the start of one line survives, so that many candidates remain and it's the one asked
+  // about. After the margin, it has a mark for each character.
+  start = damaged(parcel.printed(line)[..damage.size], damage, 0)
+  marks = marks_of(" ".repeat(margin)) + start + [:gap]
+  var known = Evidence {}
+  known.scraps[Int(line)] = marks
+  for other in Line.all.filter(other => other != line) {
+    known.looks.push(Look { spot: Spot { line: other, position: 0 }, mark: :gap })
+  }
+
+  search.revise(known)
+  while search.next_spot is some(spot) {
+    lit = scrap_cells(search, line).find_where(cell => cell.style == spotlight)
+      else panic("nothing is highlighted")
+
+    // A closing gap stands for the whole rest of the line, so there the clerk counts.
+    is_closing_gap = marks[lit..].all(mark => mark is :gap)
+    seen = Spot { line, position: if is_closing_gap { spot.position } else { lit - margin } }
+    known.looks.push(Look { spot, mark: :certain(parcel.character_at(seen)) })
+    search.revise(known)
+    expect search.candidates.any(found => found.shipment == parcel)
+  }
 }
 
 test "the check digit tells a misread number from one that isn't listed" {
