@@ -1,7 +1,6 @@
 # Notes
 
 ## Open questions
-- **Should the form ask about a line whose start is torn off?** Here it does, and counts from that start, so a clerk who can't count from there answers `?` or `*`.
 - **Does any desk have a terminal that doesn't mark pastes?** There a paste arrives as keys, so one with several lines and then a Y can confirm a label. Asking for a harder key than Y would stop that.
 
 ## Rules that must always hold
@@ -10,7 +9,8 @@
 3. Every replacement number passes its check digit and belongs to a listed shipment.
 4. While several candidates remain, the form never chooses one for me.
 5. No label is written until I confirm it, and it's for the shipment that I confirmed.
-6. The position that I'm sent to look at is the one that best separates the candidates.
+6. Of the positions that I can count to, I'm sent to look at the one that best separates the candidates.
+7. If all that I type is true of the parcel, and I answer truly about the character that's highlighted, its shipment stays a candidate.
 
 ## Other rules
 - The day's list is made up from the date, and no list is read.
@@ -25,6 +25,9 @@
 - Every listed number passes its check digit, so a reading that fails it never becomes a candidate. The "Check digit" line judges the scrap without the list, which tells a misread number from an unlisted one.
 - The best position separates the most pairs of candidates, where each point makes a candidate count a quarter as much, down to 6 points behind the first. Ties go to the earliest position on the label.
 - Positions count from 1 at the start of a line, spaces included. Past its end, a line is blank.
+- A tear is a gap with a character or a `?` anywhere after it in its line, and a typed blank counts as a character there. In any line with a tear, the form asks only about the positions covered by what's typed before the first tear. Blanks at the very start of the line cover none.
+- If several candidates remain and no position that may be asked about separates them, the "Next" line says "nothing you can count to separates them. Type more, or pick one with ↓."
+- An answer stands even if its line is given a tear afterwards.
 - A space at the edge of a scrap may be between two words, or the blank paper beside the line. So `* JOHN` fits both JOHN HALL and ANNA JOHNSON, and `*? JOHN` only the second.
 - Letters are taken as capitals, and spaces in a tracking number are skipped. A character outside printable ASCII is refused, with the whole of any paste that holds it, though line breaks at a paste's ends are dropped. A paste never confirms a label, if the terminal marks it as one.
 - If the typed weight differs from the listed one by more than 80 g and also by more than 8% of the listed weight, the question warns of it in its alarm style, as in "0.081 kg lighter than listed." The label can still be written. An empty or ignored weight gets no warning. The whole question fits a screen of 80 by 24.

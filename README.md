@@ -11,8 +11,8 @@ It needs a terminal of 80 by 24. Without `--day` it uses today's list. The list 
 With the list for 2027-01-07:
 
 1. Type `r8~95?623*se`. That's an R, a doubtful 8, 95, an unreadable character, 623, a gap and SE. Four candidates remain.
-2. Press Enter four times, and type the weight, `0.95`. Ian Johnston's parcel is now the likeliest, and the form asks you to look at the tenth character of the number.
-3. Press Enter, and type what you find there, `8`. That leaves Lena Johnston's.
+2. Press Enter four times, and type the weight, `0.95`. Ian Johnston's parcel is now the likeliest, and the form asks you to look at the fifth character of the name. It doesn't ask about the number's gap, since you can't count past a tear.
+3. Press Enter, and type what you find there. It's a blank, so press Space. That leaves Lena Johnston's.
 4. Press Enter and `y`. The label is in labels/2027-01-07-RB950623688SE.txt.
 
 ## Keys

@@ -41,6 +41,21 @@ test "a label is written at Y and not before, and the form is cleared" with scen
   })
 }
 
+test "the walk-through in README.md runs as shown" with scenarios {
+  scenarios.run(main.main, autostart: false, () => {
+    desk = open_desk()
+    press(desk, "r8~95?623*se", " 4 candidates")
+    press(desk, "\r\r\r\r0.95", "0.95 kg")
+    expect screen(desk).lines()[14].contains("IAN JOHNSTON")
+    expect screen(desk).contains("look at Name, character 5 ")
+
+    press(desk, "\r ", " 1 candidate ")
+    press(desk, "\ry", "Wrote labels/")
+    expect read_file("labels/2027-01-07-RB950623688SE.txt") is some(text)
+      and text.contains("LENA JOHNSTON")
+  })
+}
+
 test "of two desks that confirm one shipment at once, one is refused" with scenarios {
   scenarios.run(main.main, autostart: false, () => {
     desks = [open_desk(), open_desk()]

@@ -1,5 +1,5 @@
 // All that the clerk has found out about one parcel, and the shipments that it could be.
-import ./scrap { Mark, Penalty, allows, fits }
+import ./scrap { Mark, Penalty, allows, can_count_to, fits }
 import ./shipment { Grams, Line, Shipment, Spot, numbers_differ }
 
 pub data Evidence {
@@ -26,8 +26,12 @@ pub spec fn agrees(evidence: Evidence, listed: Shipment) -> Bool {
     and every look in evidence.looks { allows(look.mark, listed.character_at(look.spot)) }
 }
 
+pub fn Evidence.can_ask_about(self, spot: Spot) -> Bool {
+  can_count_to(@scraps[Int(spot.line)], spot.position) and @is_open(spot)
+}
+
 // Whether it's still worth asking the clerk to look at this spot.
-pub fn Evidence.is_open(self, spot: Spot) -> Bool {
+fn Evidence.is_open(self, spot: Spot) -> Bool {
   claim result == every look in @looks {
     if look.spot.line == spot.line {
       look.spot.position != spot.position and look.mark is not :gap

@@ -7,12 +7,15 @@ import ./shipment { Line, Spot }
 // little.
 const points_that_count = 6
 
-// The position that best separates the candidates, among those not yet looked at. It's none if
-// none of them tells any two candidates apart.
+// The position that best separates the candidates, among those that can be asked about. It's none
+// if none of them tells any two candidates apart.
 pub fn best_spot(candidates: [Candidate], known: Evidence) -> Spot? {
-  claim if result is some(best) { known.is_open(best) and pairs_apart(candidates, best) > 0 }
+  claim if result is some(best) {
+    known.can_ask_about(best) and pairs_apart(candidates, best) > 0
+  }
+
   claim every spot: Spot {
-    if spot.position < spot.line.width and known.is_open(spot) {
+    if spot.position < spot.line.width and known.can_ask_about(spot) {
       pairs_apart(candidates, spot)
         <= if result is some(best) { pairs_apart(candidates, best) } else { 0 }
     }
@@ -25,16 +28,16 @@ pub fn best_spot(candidates: [Candidate], known: Evidence) -> Spot? {
   var best: Spot? = none, most = 0
   for at, spot in all_spots {
     invariant every tried in all_spots[..at] {
-      if known.is_open(tried) { pairs_apart(candidates, tried) <= most }
+      if known.can_ask_about(tried) { pairs_apart(candidates, tried) <= most }
     }
 
     invariant if best is some(leader) {
-      known.is_open(leader) and most == pairs_apart(candidates, leader) and most > 0
+      known.can_ask_about(leader) and most == pairs_apart(candidates, leader) and most > 0
     } else {
       most == 0
     }
 
-    if not known.is_open(spot) { continue }
+    if not known.can_ask_about(spot) { continue }
     separated = separation(candidates, spot)
     if separated > most { (best, most) = (spot, separated) }
   }

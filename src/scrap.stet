@@ -105,6 +105,27 @@ fn lower(a: Penalty?, b: Penalty?) -> Penalty? {
 // The penalty for two readings together, which is none if either is ruled out.
 pub fn add(a: Penalty?, b: Penalty?) -> Penalty? { (try a) + (try b) }
 
+// Whether the clerk can count to this position from the line's start. A tear, which is a gap with
+// anything but gaps after it, stops the count.
+pub fn can_count_to(marks: [Mark], position: Size) -> Bool {
+  claim result == every at in 0..marks.size {
+    if marks[at] is :gap and any later in at..marks.size { marks[later] is not :gap } {
+      position < at - left_margin(marks)
+    }
+  }
+
+  first_gap = marks.find(:gap) else return true
+  position < first_gap - left_margin(marks) or marks[first_gap..].all(mark => mark is :gap)
+}
+
+// How many blanks the scrap starts with. They're the paper before the line, and cover no position.
+fn left_margin(marks: [Mark]) -> Size {
+  claim result <= marks.size and every at in 0..result { shows_a_blank(marks[at]) }
+  claim result == marks.size or not shows_a_blank(marks[result])
+
+  marks.find_where(mark => mark is not (:certain(' ') | :doubtful(' '))) else marks.size
+}
+
 // Whether there's a way to fit the marks in which the one at `index` lies over this position.
 pub fn can_cover(marks: [Mark], index: Size, line: [u8], position: Size) -> Bool {
   require index < marks.size

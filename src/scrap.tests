@@ -39,6 +39,24 @@ test "the best place for a scrap counts, and not the first" {
   expect penalty_of("*8~1*", "B1 81") == 0
 }
 
+fn countable(typed: Str) -> List<Int> {
+  [0, 1, 2, 3, 4].filter(position => can_count_to(marks_of(typed), position))
+}
+
+test "gaps with nothing after them are no tear" {
+  expect countable(each("*", "**", "A", "A?*", "A**", " *")) == [0, 1, 2, 3, 4]
+}
+
+test "the count stops at the first tear" {
+  expect countable(each("A?*B", "A?*?", "A8~**B*C*", "A *B", "A?* *")) == [0, 1]
+  expect countable(each("*A", "*?*", "**A")).is_empty()
+}
+
+test "blanks at the very start cover no position" {
+  expect countable(each(" A?*B", "  ~ A?*B")) == [0, 1]
+  expect countable("  *A").is_empty()
+}
+
 test "a position is covered by the marks that can lie over it" {
   marks = marks_of("A*?D*")
   covering = [0, 1, 2, 3, 4].map(position => {

@@ -193,7 +193,7 @@ fn next_step(search: Recovery) {
 table advice_without_a_spot(candidates: Size) -> Str {
   0    => "nothing fits. Doubt a character with ~, or check the gaps at the ends."
   1    => "one shipment fits. Check its weight, then press Enter to label it."
-  else => "nothing left on the label separates them. Pick one with ↓ if you're sure."
+  else => "nothing you can count to separates them. Type more, or pick one with ↓."
 }
 
 fn candidate_list(state: App) {

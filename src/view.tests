@@ -226,9 +226,9 @@ fn spotlit_after(typed: Str) -> List<Text> {
 }
 
 test "the position to look at is highlighted in the scrap and in each candidate" {
-  expect spotlit_after("*67?5gb") == ["?", "Tracking, character 10", "8", "4"]
+  expect spotlit_after("rb1234567?5gb") == ["?", "Tracking, character 10", "8", "4"]
   expect spotlit_after("rb12") == ["*", "Tracking, character 10", "8", "3", "4", "6"]
-  expect screen_after("*5gb").contains("look at Tracking, character 10  8 ×1  4 ×1")
+  expect screen_after("rb1234567?5*gb").contains("look at Tracking, character 10  8 ×1  4 ×1")
 }
 
 // With the whole form blank, this goes to the field for answers.
@@ -245,7 +245,7 @@ test "an answer narrows the list, and can be doubted or taken back" {
 test "? moves on to another position, and * to another line" {
   expect screen_after(to_the_looks + "?").contains("Tracking 10: ?  Tracking 11:")
   expect screen_after(to_the_looks + "*").contains("Tracking 10: *  Name ")
-  expect screen_after(to_the_looks + "***").contains("nothing left on the label separates them")
+  expect screen_after(to_the_looks + "***").contains("nothing you can count to separates them")
 }
 
 test "only the last of several answers is doubted or taken back, and Ctrl-U takes back all" {
@@ -278,6 +278,45 @@ test "nothing is asked about a name whose start is torn off" {
 
   found = full_screen_after(torn_morris + "*6")
   expect found.contains("1 candidate ") and found.contains("DAN MORRIS")
+}
+
+test "it says so if only what lies past a tear separates the candidates" {
+  frame = full_frame_after(torn_morris + "**")
+  expect frame.text().contains("3 candidates") and not frame.text().contains("look at")
+  expect frame.text()
+    .contains("Next: nothing you can count to separates them. Type more, or pick one with ↓.")
+  expect frame.runs().all(row => row.all(run => run.style != spotlight))
+}
+
+test "a number is asked about up to its tear, and no further" {
+  screen = full_screen_after("r8~95?623*se\r\r\r\r0.95")
+  expect screen.contains("4 candidates") and screen.contains("look at Name, character 5 ")
+  expect screen.lines()[14..18].map(row => row.words().get(1) else "")
+    == ["RB950623665SE", "RB950623688SE", "RB950623691SE", "RB950623674SE"]
+
+  before_the_tear = "RB9506236?*SE\r\r\r\r\r"
+  expect full_screen_after(before_the_tear).contains("look at Tracking, character 10 ")
+  found = full_screen_after(before_the_tear + "8")
+  expect found.contains("1 candidate ") and found.contains("LENA JOHNSTON")
+}
+
+test "a blank at the start of a torn line covers no position" {
+  (name, asked, lit) = each(
+    (" IAN *T", "Street, character 2 ", List<Text>()),
+    (" IAN ?*T", "Name, character 5 ", ["?"]),
+  )
+
+  frame = full_frame_after("*623*SE\r{name}")
+  screen = frame.text()
+  expect screen.contains("2 candidates")
+  expect screen.contains("IAN JOHNSTON") and screen.contains("IAN FOSTER")
+  expect screen.contains("look at {asked}") and spotlit_in(frame, :name) == lit
+}
+
+test "an answer stands when its line is torn afterwards" {
+  screen = screen_after(to_the_looks + "3\t*gb")
+  expect screen.contains("Tracking  *GB*") and screen.contains("Tracking 10: 3")
+  expect screen.contains("1 candidate ") and screen.contains("ANNA HILL")
 }
 
 type Margin = Int where 0 <= it <= 2
