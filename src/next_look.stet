@@ -94,24 +94,15 @@ fn separation(candidates: [Candidate], spot: Spot) -> Int {
 
 fn likelihood(points_behind: Int) -> Int { 4.pow(max(points_that_count - points_behind, 0)) }
 
-// Which of the marks typed for that line hides the spot. Beside a gap, that can depend on the
-// candidate, and the likeliest decides.
-pub fn mark_hiding(candidates: [Candidate], known: Evidence, spot: Spot) -> Size? {
+// Which of the marks typed for that line hides a spot that can be asked about.
+pub fn mark_hiding(known: Evidence, spot: Spot) -> Size? {
   // The clerk is never sent back to a character that they're sure of.
   spec typed = known.scraps[Int(spot.line)]
   claim if result is some(index) { index < typed.size and typed[index] is not :certain(_) }
 
   marks = known.scraps[Int(spot.line)]
-  for found in candidates {
-    printed = found.shipment.printed(spot.line)
-    for index, mark in marks {
-      if mark is not :certain(_) and scrap.can_cover(marks, index, printed, spot.position) {
-        return index
-      }
-    }
-  }
-
-  none
+  index = try scrap.mark_over(marks, spot.position)
+  if marks[index] is :certain(_) { none } else { index }
 }
 
 // What the clerk may find at a spot, and how many candidates each would leave. The likeliest

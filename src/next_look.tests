@@ -43,21 +43,12 @@ test "once the lines that differ are gone, there's nothing to look for" {
   expect spot_for(without([:tracking, :name, :street], Evidence {})) is none
 }
 
-fn hiding(name: Str, position: Size, weight: Grams? = none) -> Size? {
-  known = evidence_of(name: name, weight: weight)
-  mark_hiding(known.candidates(four_shipments()), known, Spot { line: :name, position })
+fn hiding(name: Str, position: Size) -> Size? {
+  mark_hiding(evidence_of(name: name), Spot { line: :name, position })
 }
 
 test "a doubtful, an unreadable or a missing character hides a position, and a certain one doesn't" {
   expect [0, 1, 2, 3, 4].map(position => hiding("AN~?A*", position)) == [none, 1, 2, none, 4]
-}
-
-test "beside a gap, the likeliest candidate that has no certain character there decides" {
-  // The eighth character comes before ANNA HALL's last L, and after BEN COLE's.
-  expect hiding("*L*", 7, weight: 1000) == 0 and hiding("*L*", 7, weight: 5000) == 2
-
-  // The seventh is BEN COLE's L itself.
-  expect hiding("*L*", 6, weight: 5000) == 0
 }
 
 test "separation counts each pair that differs, by their odds" (

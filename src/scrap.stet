@@ -126,19 +126,11 @@ fn left_margin(marks: [Mark]) -> Size {
   marks.find_where(mark => mark is not (:certain(' ') | :doubtful(' '))) else marks.size
 }
 
-// Whether there's a way to fit the marks in which the one at `index` lies over this position.
-pub fn can_cover(marks: [Mark], index: Size, line: [u8], position: Size) -> Bool {
-  require index < marks.size
-
-  if position >= line.size or marks[index].penalty(line[position]) is none { return false }
-
-  // A gap can go on to either side of the position.
-  (before, after) = if marks[index] is :gap { (index + 1, index) } else { (index, index + 1) }
-
-  // A character that no label has pins the mark there. Cutting the line would give it new margins.
-  pin: u8 = 0
-  pinned_marks = marks[..before] + [:certain(pin)] + marks[after..]
-  penalty(pinned_marks, line[..position] + [pin] + line[position + 1..]) is not none
+// Which mark lies over a position that the clerk can count to. A closing gap lies over all the rest
+// of the line, and without one, no mark lies past the scrap's end.
+pub fn mark_over(marks: [Mark], position: Size) -> Size? {
+  index = min(left_margin(marks) + position, marks.find(:gap) else marks.size)
+  if index < marks.size { index } else { none }
 }
 
 // The harm that `fits` mustn't allow, stated without its recursion: each mark has a place of its

@@ -57,19 +57,14 @@ test "blanks at the very start cover no position" {
   expect countable("  *A").is_empty()
 }
 
-test "a position is covered by the marks that can lie over it" {
-  marks = marks_of("A*?D*")
-  covering = [0, 1, 2, 3, 4].map(position => {
-    [0, 1, 2, 3, 4].filter(index => can_cover(marks, index, "ABCD", position))
-  })
-
-  expect covering == [[0], [1], [2], [3], []]
+fn marks_over(typed: Str) -> List<Size?> {
+  [0, 1, 2, 3].map(position => mark_over(marks_of(typed), position))
 }
 
-test "a blank beside a covered position takes no margin from inside the line" {
-  covered = [0, 1, 2, 3].filter(position => can_cover(marks_of("* ?*"), 2, "AB C", position))
-  expect covered == [0, 3]
-  expect [0, 1, 2, 3].filter(position => can_cover(marks_of("*? *"), 1, "AB C", position)) == [1, 3]
+test "each mark lies over one position, after the margin, and a closing gap over the rest" {
+  expect marks_over("A?**") == [0, 1, 2, 2]
+  expect marks_over("  ~? *") == [2, 3, 4, 4]
+  expect marks_over("A8~") == [0, 1, none, none]
 }
 
 // Tries every length for every gap.

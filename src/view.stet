@@ -114,7 +114,7 @@ fn scrap_cells(search: Recovery, line: Line) -> List<Run> {
   var cells = search.evidence.scraps[Int(line)].map(mark_cell)
   if search.next_spot is some(spot)
       and spot.line == line
-      and next_look.mark_hiding(search.candidates, search.evidence, spot) is some(index) {
+      and next_look.mark_hiding(search.evidence, spot) is some(index) {
     cells[index].style = spotlight
   }
 
