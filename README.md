@@ -26,6 +26,8 @@ With the list for 2027-01-07:
 
 A line starts as one gap, and you type in front of it. So begin with `*` if the line's start is torn off, and press Delete at the end if you can see that the line ends there. ←, →, Home and End move within a line.
 
+A gap with anything but gaps after it is a tear. You can't count past one, so the form only asks about what you typed before a line's first tear.
+
 Tab, Shift-Tab, ↑ and ↓ move between fields, and ↓ goes on into the candidates to pick one. Esc drops the pick. Enter goes to the next field, and from the weight on it asks to write the label. Ctrl-N starts a new parcel, and Ctrl-Q quits.
 
 ## What's proved
@@ -34,7 +36,8 @@ Tab, Shift-Tab, ↑ and ↓ move between fields, and ↓ goes on into the candid
 - **Ranks.** Candidates are in order of their penalties. What a difference in weight costs is proved too. What a look-alike costs, adding up the costs and the order of ties are only tested.
 - **Choosing.** While several shipments fit, one can only be proposed after you've picked it with ↑ or ↓. Only Enter proposes one, and the form can't change while the question is open. Only the Y key confirms it, and never a paste, unless the terminal sends pastes as plain keys.
 - **Labels.** A label is only written for the shipment that you confirmed, which is on the list. Its text and its file's name hold that shipment's number, and its text holds the name, street and town too. That number passes its check digit, and no other on the list is the same. A label only counts as written once it's saved, and the program writes files in no other way. The label's layout, date and weight are only tested, and so is that a second label is refused.
-- **Where to look.** Of the positions that you haven't answered or given up on, none separates more pairs of candidates than the one that's suggested, counting likelier pairs for more. That covers the first 13 characters of the number, 15 of the name, 16 of the street and 14 of the town. That no listed line is longer is only tested. The mark that's chosen to be highlighted is never a certain one, but that it lies over the position is only tested.
+- **Where to look.** The form never asks about a position past a tear, where blanks at the start of the line cover none. Of the other positions that you haven't answered or given up on, none separates more pairs of candidates than the one that's suggested, counting likelier pairs for more. That covers the first 13 characters of the number, 15 of the name, 16 of the street and 14 of the town. That no listed line is longer is only tested.
+- **Answering.** The mark that's chosen to be highlighted is never a certain one or a tear. If what you typed fits your parcel, a true answer about that mark keeps its shipment a candidate. In a closing gap, that's an answer about the position that you count to. This takes for granted that no listed line starts with a blank, which is only tested, and so is that there's always a mark to highlight.
 - **Nothing is stale.** The candidates, their ranks, the position to look at and the check digit's verdict are always worked out from what the form holds now. That the verdict is right is only tested.
 
 The proofs begin at the key that the terminal library reports, and end at the call that saves the file. So these are only tested too: decoding keys, handing each one to the form, all that's drawn on the screen, today's date, the rest of the made-up list, a full disk, and two desks that label one shipment at once.

@@ -13,6 +13,10 @@ test "a day has 300 shipments, with different numbers" (day: Date) {
   expect Set.of(shipments.map(listed => listed.tracking.text())).size == 300
 }
 
+test "no line starts with a blank" (day: Date) {
+  expect made_up(day).all(listed => Line.all.all(line => listed.printed(line)[0] != ' '))
+}
+
 test "every line fits its width, and has only capitals, digits and spaces" (day: Date) {
   for listed in made_up(day) {
     for line in Line.all {

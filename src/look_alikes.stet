@@ -14,6 +14,8 @@ const loose_groups: List<Text> = [
 // How unlikely it is that `printed` was read as `seen`: 0 if they're the same, 1 if they're close
 // and 2 if they're loosely alike. It's none if nobody would confuse them.
 pub fn distance(seen: u8, printed: u8) -> u8? {
+  claim if seen == ' ' and printed != ' ' { result is none }
+
   if seen == printed { return 0 }
   if share_a_group(close_groups, seen, printed) { return 1 }
   if share_a_group(loose_groups, seen, printed) { return 2 }

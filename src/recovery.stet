@@ -1,8 +1,9 @@
 // The search for one parcel's shipment: the evidence, the candidates that it leaves, and the one
 // that the clerk has picked.
-import ./evidence { Candidate, Evidence, agrees }
-import ./next_look { best_spot }
+import ./evidence { Candidate, Evidence, Look, agrees }
+import ./next_look { best_spot, mark_hiding }
 import ./readings { Verdict, verdict }
+import ./scrap { allows, can_lie_over, lies_where_counted }
 import ./shipment { Shipment, Spot, numbers_differ }
 
 pub type Recovery {
@@ -72,4 +73,37 @@ pub fn Recovery.choice(self) -> Shipment? {
   if @picked is some(rank) { return @candidates[rank].shipment }
   [only] = @candidates else return none
   only.shipment
+}
+
+// The clerk answers about the highlighted mark, which really lies over position `at` of the
+// parcel's line. A closing gap stands for the rest of the line, so there they count.
+pub proof fn a_true_answer_keeps_the_parcel(
+  asking: Recovery,
+  answered: Recovery,
+  parcel: Shipment,
+  answer: Look,
+  highlighted: Size,
+  at: Size,
+) {
+  spec marks = asking.evidence.scraps[Int(answer.spot.line)]
+  spec line = parcel.printed(answer.spot.line)
+
+  require asking.shipments.has(parcel), agrees(asking.evidence, parcel)
+  require not line.starts_with(" ")
+  require asking.next_spot == answer.spot, mark_hiding(asking.evidence, answer.spot) == highlighted
+  require if every later in highlighted..marks.size { marks[later] is :gap } {
+    at == answer.spot.position
+  } else {
+    can_lie_over(marks, highlighted, line, at)
+  }
+
+  require allows(answer.mark, parcel.character_at(Spot { ..answer.spot, position: at }))
+  require answered.shipments == asking.shipments, answered.evidence.scraps == asking.evidence.scraps
+  require answered.evidence.looks == asking.evidence.looks + [answer]
+
+  claim any found in answered.candidates { found.shipment == parcel }
+
+  if can_lie_over(marks, highlighted, line, at) {
+    lies_where_counted(marks, answer.spot.position, highlighted, line, at)
+  }
 }

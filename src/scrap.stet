@@ -133,6 +133,37 @@ pub fn mark_over(marks: [Mark], position: Size) -> Size? {
   if index < marks.size { index } else { none }
 }
 
+// Whether the marks before `index` can end at this position, so that the one there lies over it.
+pub spec fn can_lie_over(marks: [Mark], index: Int, line: [u8], position: Int) -> Bool {
+  position < line.size and fits_to(marks, line, index, position)
+}
+
+// However the marks are laid over a line, the one that `mark_over` finds lies just where it was
+// counted. If it's a gap, it's no tear, and it starts no later than that.
+pub proof fn lies_where_counted(marks: [Mark], position: Size, index: Size, line: [u8], at: Int) {
+  require can_count_to(marks, position), mark_over(marks, position) == index
+  require can_lie_over(marks, index, line, at), line[0] != ' '
+  claim if marks[index] is :gap {
+    at <= position and every later in index..marks.size { marks[later] is :gap }
+  } else {
+    at == position
+  }
+
+  covers_one_each(marks, line, index, at)
+}
+
+proof fn covers_one_each(marks: [Mark], line: [u8], used: Int, length: Int) {
+  require fits_to(marks, line, used, length), length < line.size, line[0] != ' '
+  require every at in 0..used { marks[at] is not :gap }
+  claim length == max(used - left_margin(marks), 0)
+  decreases used
+
+  if used > 0 {
+    (fewer, shorter) = step_back(marks, line, used, length)
+    covers_one_each(marks, line, fewer, shorter)
+  }
+}
+
 // The harm that `fits` mustn't allow, stated without its recursion: each mark has a place of its
 // own in the line, and a certain one finds its character there. That place is at least as far from
 // each end as the marks on that side need, and no further than they reach if none of them is a gap.
