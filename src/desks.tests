@@ -56,6 +56,16 @@ test "the walk-through in README.md runs as shown" with scenarios {
   })
 }
 
+test "a paste that arrives as plain keys writes no label" with scenarios {
+  scenarios.run(main.main, autostart: false, () => {
+    desk = open_desk()
+    desk.type_text("RB950623688SE\r\r\r\r\rYork Road")
+    wait(5s)
+    expect read_file("labels/2027-01-07-RB950623688SE.txt") is none
+    expect screen(desk).contains("Write this label?")
+  })
+}
+
 test "of two desks that confirm one shipment at once, one is refused" with scenarios {
   scenarios.run(main.main, autostart: false, () => {
     desks = [open_desk(), open_desk()]
