@@ -1,6 +1,6 @@
 // The screen, from top to bottom. It's laid out for 80 columns.
 import extra/term_ui as ui
-import extra/tui { Frame, Run, Style }
+import extra/tui { Event, Frame, Run, Style }
 import ./app { App, Field, fields }
 import ./evidence { Candidate }
 import ./keys
@@ -24,6 +24,9 @@ const spotlight = Style { color: :magenta, reverse: true, bold: true }
 pub fn show(edit state: App) -> Shipment? {
   claim if result is some(parcel) { App.apply returned some(parcel) }
   claim before App.apply(_, action) { last keys.action_for returned some(action) }
+
+  // A paste can arrive as keys, so a label takes one that no plain text holds.
+  claim if result is not none { keys.action_for(Event.key(:char('y'), :ctrl)) called }
 
   var confirmed: Shipment? = none
   ui.intercept_keys(event => {

@@ -213,6 +213,42 @@ test "N or Esc closes the question, and keeps the pick" {
   expect screen_after(to_the_list() + "\r" + each("n", "N", escape)) == screen_after(to_the_list())
 }
 
+fn is_confirmed_by(typed: Str) -> Bool {
+  var state = App(thursday, four_shipments()), session = ui.Session.new((80, 24))
+  var is_confirmed = false
+  session.send_keys(typed, uses_alt: false)
+  _ = session.render((edit provider) => with ui.View = edit provider {
+    if show(edit state) is not none { is_confirmed = true }
+  })
+
+  is_confirmed
+}
+
+test "no character of plain text answers the question with a label" {
+  key = Char(u8(each(0..256)))
+  is_plain = key >= ' ' or key is '\t' | '\r' | '\n'
+  if is_plain { expect not is_confirmed_by(to_the_list() + "\r{key}") }
+}
+
+// Few pieces, so that random text often opens the question, answers it and opens it again.
+table Piece  | text: Str {
+  line_break | "\r"
+  line_feed  | "\n"
+  tab        | "\t"
+  small_y    | "y"
+  capital_y  | "York"
+  no         | "n"
+  quote      | "’"
+}
+
+test "no plain text writes a label, whether or not it's marked as a paste" (
+  pieces: List<Piece>,
+  is_marked: Bool,
+) {
+  text = pieces.map(piece => piece.text).join("")
+  expect not is_confirmed_by("*37gb\r\r\r\r" + if is_marked { pasted(text) } else { text })
+}
+
 test "typing in the list changes no field" {
   screen = screen_after(to_the_list() + "5")
   expect screen.contains("Press Esc") and not screen.contains("5 kg")
