@@ -1,7 +1,7 @@
 # Notes
 
 ## Open questions
-- **Does any desk have a terminal that doesn't mark pastes?** There a paste arrives as keys, so one with several lines and then a Y can confirm a label. Asking for a harder key than Y would stop that.
+None.
 
 ## Rules that must always hold
 1. A candidate never contradicts a character that I marked as certain.
@@ -11,6 +11,7 @@
 5. No label is written until I confirm it, and it's for the shipment that I confirmed.
 6. Of the positions that I can count to, I'm sent to look at the one that best separates the candidates.
 7. If all that I type is true of the parcel, and I answer truly about the character that's highlighted, its shipment stays a candidate.
+8. No plain text, typed or pasted on any terminal, can write a label.
 
 ## Other rules
 - The day's list is made up from the date, and no list is read.
@@ -29,7 +30,8 @@
 - If several candidates remain and no position that may be asked about separates them, the "Next" line says "nothing you can count to separates them. Type more, or pick one with ↓."
 - An answer stands even if its line is given a tear afterwards.
 - A space at the edge of a scrap may be between two words, or the blank paper beside the line. So `* JOHN` fits both JOHN HALL and ANNA JOHNSON, and `*? JOHN` only the second.
-- Letters are taken as capitals, and spaces in a tracking number are skipped. A character outside printable ASCII is refused, with the whole of any paste that holds it, though line breaks at a paste's ends are dropped. A paste never confirms a label, if the terminal marks it as one.
+- Letters are taken as capitals, and spaces in a tracking number are skipped. A character outside printable ASCII is refused, with the whole of any paste that holds it, though line breaks at a paste's ends are dropped.
+- Only Ctrl-Y confirms a label. A plain `y` or `Y` leaves the question open, and the status line says to press Ctrl-Y. With no question open, Ctrl-Y does nothing, and leaves the status line as it is.
 - If the typed weight differs from the listed one by more than 80 g and also by more than 8% of the listed weight, the question warns of it in its alarm style, as in "0.081 kg lighter than listed." The label can still be written. An empty or ignored weight gets no warning. The whole question fits a screen of 80 by 24.
 - While a candidate is picked, the fields can't be edited. Going back to them drops the pick.
 - A shipment gets one label in a folder. A second is refused, even from another desk, until the file is removed. The shipment stays a candidate, since the first label may have been the mistake.

@@ -26,6 +26,7 @@ pub type Action =
   | up
   | down
   | enter
+  | confirm
   | back
   | new_parcel
 
@@ -113,16 +114,19 @@ pub fn App.apply(edit self, action: Action) -> Shipment? {
   }
 
   claim if old @proposed is not none {
-    (@proposed is none) == (action is :typed('y' | 'Y' | 'n' | 'N') | :back)
+    (@proposed is none) == (action is :confirm | :typed('n' | 'N') | :back)
   }
 
   // The key that answers it edits no field, and keeps the pick.
   claim if old @proposed is not none { @recovery == old @recovery }
 
-  // A label takes a yes, and is for the listed shipment that the question was about.
-  claim result == if action is :typed('y' | 'Y') { old @proposed } else { none }
+  // A label has to be confirmed, and is for the listed shipment that the question was about.
+  claim result == if action is :confirm { old @proposed } else { none }
   claim if result is some(parcel) { @recovery.shipments.has(parcel) and @proposed is none }
   claim @recovery.shipments == old @recovery.shipments
+
+  // With no question open, confirming does nothing, so a held key leaves its message in sight.
+  claim if action is :confirm and old @proposed is none { self == old self }
 
   // While the form is open, each key makes its edit in the field that has the focus.
   claim if old @proposed is none and old @recovery.picked is none {
@@ -147,6 +151,8 @@ pub fn App.apply(edit self, action: Action) -> Shipment? {
     else => @recovery.evidence == old @recovery.evidence
   }
 
+  if action is :confirm and @proposed is none { return none }
+
   @notice = none
   if @proposed is not none { return @answer(action) }
 
@@ -159,6 +165,7 @@ pub fn App.apply(edit self, action: Action) -> Shipment? {
     :up => @move_up()
     :down => @move_down()
     :enter => @enter()
+    :confirm => {}
     :back => @recovery.pick(none)
     :new_parcel => self = App(@day, @recovery.shipments)
   }
@@ -175,8 +182,13 @@ pub fn App.label_was_written(edit self, file: Str) {
 }
 
 fn App.answer(edit self, action: Action) -> Shipment? {
-  if action is :typed('y' | 'Y') { return @proposed.take() }
-  if action is :typed('n' | 'N') | :back { @proposed = none }
+  match action {
+    :confirm => return @proposed.take()
+    :typed('y' | 'Y') => @refuse("Press Ctrl-Y to write the label.")
+    :typed('n' | 'N') | :back => @proposed = none
+    else => {}
+  }
+
   none
 }
 

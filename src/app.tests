@@ -5,6 +5,7 @@ table Press  | action: Action {
   letter     | :typed('b')
   digit      | :typed('3')
   yes        | :typed('y')
+  confirm    | :confirm
   unreadable | :typed('?')
   gap        | :typed('*')
   doubt      | :typed('~')
@@ -24,7 +25,7 @@ fn new_app() -> App { App(Date { year: 2027, month: 1, day: 7 }, four_shipments(
 test "without the arrows, a label is only ever for the last candidate" (presses: List<Press>) {
   var state = new_app()
   _ = state.apply(:previous_field)
-  for press in presses.filter(press => press is not (:up | :down)) + [:enter, :yes] {
+  for press in presses.filter(press => press is not (:up | :down)) + [:enter, :confirm] {
     if state.apply(press.action) is some(parcel) {
       expect state.recovery.candidates.map(found => found.shipment) == [parcel]
     }
@@ -46,9 +47,9 @@ test "any actions keep the cursor in its line, and the weight as it's typed" (
   }
 }
 
-test "a held Y writes one label" {
+test "a held Ctrl-Y writes one label" {
   var state = new_app()
-  presses: List<Press> = [:previous, :digit, :enter, :yes, :yes, :yes]
+  presses: List<Press> = [:previous, :digit, :enter, :confirm, :confirm, :confirm]
   expect presses.filter_map(press => state.apply(press.action)) == [four_shipments()[1]]
 }
 
@@ -59,13 +60,12 @@ fn asked_about_anna_hill() -> App {
   state
 }
 
-test "Y confirms and N declines, in either case, and no other character does either" {
+test "no character confirms, and only N declines, in either case" {
   asking = asked_about_anna_hill()
   for key in List.filled_by(256, byte => Char(u8(byte))) {
     var state = copy asking
-    confirmed = state.apply(:typed(key))
-    expect confirmed?.name == if key is 'y' | 'Y' { some("ANNA HILL") } else { none }
-    expect (state.proposed is none) == (key is 'y' | 'Y' | 'n' | 'N')
+    expect state.apply(:typed(key)) is none
+    expect (state.proposed is none) == (key is 'n' | 'N')
     expect state.recovery == asking.recovery
   }
 }

@@ -11,6 +11,8 @@ import ./main
 const find_parcel = "RB95062367\r\r\r\r\r"
 const label_file = "2027-01-07-RB950623674SE.txt"
 
+const ctrl_y = "\x19"
+
 fn screen(desk: HostProcess) -> Text {
   var pane = tui.Pane.new(80, 24, 0)
   _ = pane.push(desk.terminal_output().bytes)
@@ -28,14 +30,14 @@ fn open_desk(options: Str = "") -> HostProcess {
   desk
 }
 
-test "a label is written at Y and not before, and the form is cleared" with scenarios {
+test "a label is written at Ctrl-Y and not before, and the form is cleared" with scenarios {
   scenarios.run(main.main, autostart: false, () => {
     desk = open_desk("--labels out")
     press(desk, find_parcel, "Write this label?")
     press(desk, "\r \x1b[200~y\x1b[201~n", "Enter label it")
     expect read_file("out/{label_file}") is none
 
-    press(desk, "\ry", "Wrote out/{label_file}")
+    press(desk, "\r{ctrl_y}", "Wrote out/{label_file}")
     expect read_file("out/{label_file}") is some(text) and text.contains("DAN PATEL")
     expect screen(desk).contains("300 candidates")
   })
@@ -50,19 +52,28 @@ test "the walk-through in README.md runs as shown" with scenarios {
     expect screen(desk).contains("look at Name, character 5 ")
 
     press(desk, "\r ", " 1 candidate ")
-    press(desk, "\ry", "Wrote labels/")
+    press(desk, "\r{ctrl_y}", "Wrote labels/")
     expect read_file("labels/2027-01-07-RB950623688SE.txt") is some(text)
       and text.contains("LENA JOHNSTON")
   })
 }
 
-test "a paste that arrives as plain keys writes no label" with scenarios {
+test "a paste that arrives as plain keys writes no label, and Ctrl-Y then does" with scenarios {
   scenarios.run(main.main, autostart: false, () => {
     desk = open_desk()
     desk.type_text("RB950623688SE\r\r\r\r\rYork Road")
     wait(5s)
     expect read_file("labels/2027-01-07-RB950623688SE.txt") is none
     expect screen(desk).contains("Write this label?")
+
+    press(desk, ctrl_y, "Wrote labels/")
+    expect read_file("labels/2027-01-07-RB950623688SE.txt") is some(text)
+      and text.contains("LENA JOHNSTON")
+
+    after_writing = screen(desk)
+    desk.type_text(ctrl_y)
+    wait(5s)
+    expect screen(desk) == after_writing
   })
 }
 
@@ -70,7 +81,7 @@ test "of two desks that confirm one shipment at once, one is refused" with scena
   scenarios.run(main.main, autostart: false, () => {
     desks = [open_desk(), open_desk()]
     for desk in desks { press(desk, find_parcel, "Write this label?") }
-    for desk in desks { desk.type_text("y") }
+    for desk in desks { desk.type_text(ctrl_y) }
 
     expect becomes_true(5s, () => {
       desks.count(desk => screen(desk).contains("Wrote labels/")) == 1
@@ -83,17 +94,17 @@ test "a full disk loses nothing that was typed" with scenarios {
   scenarios.run(main.main, autostart: false, () => {
     desk = open_desk()
     main_host().edit_disk(disk => disk.free_bytes = 0)
-    press(desk, find_parcel + "y", "Can't write the label")
+    press(desk, find_parcel + ctrl_y, "Can't write the label")
     expect read_file("labels/{label_file}") is none
 
     main_host().edit_disk(disk => disk.free_bytes = 1 << 20)
-    press(desk, "\ry", "Wrote labels/")
+    press(desk, "\r{ctrl_y}", "Wrote labels/")
   })
 }
 
-test "keys that arrive with the Y don't lose its label, and begin the next parcel" with scenarios {
+test "keys that arrive with Ctrl-Y don't lose its label, and begin the next parcel" with scenarios {
   scenarios.run(main.main, autostart: false, () => {
-    press(open_desk(), find_parcel + "Ycp", "Tracking  CP*")
+    press(open_desk(), find_parcel + "{ctrl_y}cp", "Tracking  CP*")
     expect read_file("labels/{label_file}") is some(text) and text.contains("| RB950623674SE ")
   })
 }
@@ -105,7 +116,7 @@ test "a desk that's open past midnight keeps its day, and labels the pick" with 
     wait(24h)
 
     // Down through the six fields, to the third candidate.
-    press(desk, "{"\x1b[B".repeat(8)}\ry", "Wrote labels/")
+    press(desk, "{"\x1b[B".repeat(8)}\r{ctrl_y}", "Wrote labels/")
     third = day_list.made_up(Date { year: 2027, month: 3, day: 1 })[2]
     text = read_file("labels/2027-03-01-{third.tracking.text()}.txt") else ""
     expect text.contains("2027-03-01") and text.contains(third.name)
@@ -117,10 +128,10 @@ test "a shipment can be labeled again once its file is removed, and not before" 
   scenarios.run(main.main, autostart: false, () => {
     write_file("labels/{label_file}", "the first label")
     desk = open_desk()
-    press(desk, find_parcel + "y", "already has a label")
+    press(desk, find_parcel + ctrl_y, "already has a label")
     expect read_file("labels/{label_file}") == "the first label"
 
     remove_file("labels/{label_file}")
-    press(desk, "\ry", "Wrote labels/")
+    press(desk, "\r{ctrl_y}", "Wrote labels/")
   })
 }

@@ -3,7 +3,7 @@ import extra/tui { Event }
 import ./app { Action }
 
 pub fn action_for(event: Event) -> Action? {
-  // Only a character's own key types it, so neither a paste nor a shortcut can pass for a yes.
+  // Only a character's own key types it.
   claim every key: Char {
     (result == :typed(key)) == (event == :key(:char(key), :plain))
   }
@@ -11,6 +11,9 @@ pub fn action_for(event: Event) -> Action? {
   // Only the arrows can pick a candidate, and only Enter can ask for a label.
   claim (result is some(:up | :down)) == (event is :key(:up | :down, _))
   claim (result is some(:enter)) == (event is :key(:enter, _))
+
+  // Only Ctrl-Y confirms one, since a terminal may send a paste as plain keys.
+  claim (result is some(:confirm)) == (event is :key(:char('y'), :ctrl))
 
   match event {
     :key(:char(typed), :plain) => :typed(typed)
@@ -28,6 +31,7 @@ pub fn action_for(event: Event) -> Action? {
     :key(:up, _) => :up
     :key(:down, _) => :down
     :key(:enter, _) => :enter
+    :key(:char('y'), :ctrl) => :confirm
     :key(:escape, _) => :back
     :key(:char('n'), :ctrl) => :new_parcel
     else => none

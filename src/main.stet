@@ -53,7 +53,7 @@ fn serve_clerk(edit state: App, folder: Path) {
   // A label is only written for the shipment that the form has just returned as confirmed.
   claim before label.write(_, parcel, _) { view.show returned some(parcel) }
 
-  // A yes always tries to write one, and the clerk is only told that it's written if it is.
+  // Confirming always tries to write one, and the clerk is only told that it's written if it is.
   claim after view.show(_) returned some(_) { label.write called }
   claim before App.label_was_written(_, _) { label.write returned :written }
 

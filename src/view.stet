@@ -278,7 +278,7 @@ fn confirmation(state: App, parcel: Shipment) {
         )
       }
 
-      ui.label("Y write it   N go back", style: strong)
+      ui.label("Ctrl-Y write it   N go back", style: strong)
     }),
   )
 }

@@ -16,6 +16,7 @@ const escape = "\x1b"
 const shift_tab = "\x1b[Z"
 const ctrl_n = "\x0e"
 const ctrl_u = "\x15"
+const ctrl_y = "\x19"
 
 fn pasted(text: Str) -> Text { "\x1b[200~{text}\x1b[201~" }
 
@@ -222,6 +223,23 @@ fn is_confirmed_by(typed: Str) -> Bool {
   })
 
   is_confirmed
+}
+
+test "the question names Ctrl-Y, which confirms unless it's in a paste" {
+  asking = to_the_list() + "\r"
+  expect screen_after(asking).contains("Ctrl-Y write it   N go back")
+  expect is_confirmed_by(asking + ctrl_y) and not is_confirmed_by(asking + pasted(ctrl_y))
+}
+
+test "a plain Y leaves the question open, and the status line says to press Ctrl-Y" {
+  screen = screen_after(to_the_list() + "\r" + each("y", "Y"))
+  expect screen.contains("Write this label?") and screen.lines()[23].contains("Press Ctrl-Y")
+}
+
+test "with no question open, Ctrl-Y does nothing, and leaves even a refusal in sight" {
+  before = each("", "*37gb\r\r\r\r", to_the_list(), "é")
+  expect not is_confirmed_by(before + ctrl_y)
+  expect screen_after(before + ctrl_y) == screen_after(before)
 }
 
 test "no character of plain text answers the question with a label" {

@@ -31,10 +31,10 @@ fn main() {
   var screen = tui.Pane.new(80, 24, 0)
   wait_for(terminal, edit screen, "300 candidates")
 
-  // Down through the six fields to the first candidate, and then confirm it.
+  // Down through the six fields to the first candidate, and then confirm it with Ctrl-Y.
   terminal.add("{"\x1b[B".repeat(6)}\r".bytes)
   wait_for(terminal, edit screen, "299 other shipments fit too.")
-  terminal.add("y".bytes)
+  terminal.add("\x19".bytes)
   wait_for(terminal, edit screen, "Wrote labels/")
   if io.list_names("labels").size != 1 { panic("it didn't write one label") }
 
