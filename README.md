@@ -28,13 +28,14 @@ A line starts as one gap, and you type in front of it. So begin with `*` if the 
 
 A gap with anything but gaps after it is a tear. You can't count past one, so the form only asks about what you typed before a line's first tear.
 
-Tab, Shift-Tab, ↑ and ↓ move between fields, and ↓ goes on into the candidates to pick one. Esc drops the pick. Enter goes to the next field, and from the weight on it asks to write the label. Ctrl-Y then writes it, and N or Esc goes back. Ctrl-N starts a new parcel, and Ctrl-Q quits.
+Tab, Shift-Tab, ↑ and ↓ move between fields, and ↓ goes on into the candidates to pick one. Esc drops the pick. Enter goes to the next field, and from the weight on it asks to write the label. Ctrl-Y then writes it, and N or Esc goes back. The question warns if the weight is off by more than 80 g and more than 8%. Ctrl-N starts a new parcel, and Ctrl-Q quits.
 
 ## What's proved
 - **Typing.** A character that you type in a line becomes a certain mark of that character at the cursor, in capitals, and `?`, `*`, `~` and the erasing keys' edits do what the table says. A space in a number is skipped. An answer is kept for the position that was asked about. Typing or pasting in one field changes no other, and a character that no label has changes none. The text of a paste, where the cursor goes, typing the weight and which key erases or moves are only tested.
 - **Candidates.** A candidate never contradicts a character that the form holds as certain, where the paper beside a line counts as blank. Every listed shipment that fits the marks and answers is a candidate, once. Each scrap is compared with its own line of the shipment. The table of look-alikes is only tested, pair by pair.
 - **Ranks.** Candidates are in order of their penalties. What a difference in weight costs is proved too. What a look-alike costs, adding up the costs and the order of ties are only tested.
 - **Choosing.** While several shipments fit, one can only be proposed after you've picked it with ↑ or ↓. Only Enter proposes one, and the form can't change while the question is open. Only Ctrl-Y confirms it, and never a typed character or a paste. With no question open, Ctrl-Y changes nothing. That plain text is never decoded as Ctrl-Y is only tested.
+- **The weight's warning.** A weight counts as far off just when it differs from the listed one by more than 80 g and more than 8%, and the difference and its direction are right. Showing that in the question is only tested.
 - **Labels.** A label is only written for the shipment that you confirmed, which is on the list. Its text and its file's name hold that shipment's number, and its text holds the name, street and town too. That number passes its check digit, and no other on the list is the same. A label only counts as written once it's saved, and the program writes files in no other way. The label's layout, date and weight are only tested, and so is that a second label is refused.
 - **Where to look.** The form never asks about a position past a tear, where blanks at the start of the line cover none. Of the other positions that you haven't answered or given up on, none separates more pairs of candidates than the one that's suggested, counting likelier pairs for more. That covers the first 13 characters of the number, 15 of the name, 16 of the street and 14 of the town. That no listed line is longer is only tested.
 - **Answering.** The mark that's chosen to be highlighted is never a certain one or a tear. If what you typed fits your parcel, a true answer about that mark keeps its shipment a candidate. In a closing gap, that's an answer about the position that you count to. This takes for granted that no listed line starts with a blank, which is only tested, and so is that there's always a mark to highlight.

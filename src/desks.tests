@@ -77,6 +77,22 @@ test "a paste that arrives as plain keys writes no label, and Ctrl-Y then does" 
   })
 }
 
+test "the label is the same whatever the parcel weighs, warning or not" with scenarios {
+  scenarios.run(main.main, autostart: false, () => {
+    file = "labels/2027-01-07-RB950623688SE.txt"
+    var labels = Set<Text>()
+    desk = open_desk()
+    for weight in ["", "1.008", "0.848", "1.009", "0.847", "20"] {
+      press(desk, "RB950623688SE\r\r\r\r{weight}\r", "Write this label?")
+      press(desk, ctrl_y, "Wrote {file}")
+      labels.add(read_file(file) else panic("there's no label"))
+      remove_file(file)
+    }
+
+    expect labels.keys() is [text] and text.contains("0.928 KG")
+  })
+}
+
 test "of two desks that confirm one shipment at once, one is refused" with scenarios {
   scenarios.run(main.main, autostart: false, () => {
     desks = [open_desk(), open_desk()]

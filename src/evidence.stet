@@ -20,6 +20,10 @@ const scale_error_share = 50
 
 const max_weight_penalty = 5
 
+// A weight that's off by more than both of these may well be another parcel's.
+const far_off_grams = 80
+const far_off_percent = 8
+
 // The weight has no part in this, since a damaged parcel may have leaked or got wet.
 pub spec fn agrees(evidence: Evidence, listed: Shipment) -> Bool {
   every line: Line { fits(evidence.scraps[Int(line)], listed.printed(line)) }
@@ -77,6 +81,24 @@ fn Evidence.penalty(self, listed: Shipment) -> Penalty? {
   }
 
   total
+}
+
+// How much heavier the parcel is than listed, or negative if it's lighter, when that's far off.
+pub fn Evidence.far_off_by(self, listed: Shipment) -> Int? {
+  claim if @weight is some(weighed) {
+    off = (weighed - listed.weight).abs()
+    (result is not none) == (off > 80 and 100 * off > 8 * listed.weight)
+  } else {
+    result is none
+  }
+
+  claim if result is some(excess) {
+    @weight is some(weighed) and weighed == listed.weight + excess
+  }
+
+  excess = (try @weight) - listed.weight
+  tolerance = max(far_off_grams, listed.weight * far_off_percent / 100)
+  if excess.abs() > tolerance { excess } else { none }
 }
 
 fn Evidence.weight_difference(self, listed: Shipment) -> Int {

@@ -271,6 +271,11 @@ fn confirmation(state: App, parcel: Shipment) {
         ui.label("The parcel weighs {weight_text(weighed)} kg.")
       }
 
+      if state.recovery.evidence.far_off_by(parcel) is some(excess) {
+        direction = if excess > 0 { "heavier" } else { "lighter" }
+        ui.text("{weight_text(excess.abs())} kg {direction} than listed.", style: alarming)
+      }
+
       if others > 0 {
         ui.label(
           "{others.with_noun("other shipment fits", "other shipments fit")} too.",

@@ -210,6 +210,70 @@ test "even one other candidate is warned of" {
   expect screen_after("*5gb" + to_the_list() + "\r").contains("1 other shipment fits too.")
 }
 
+// The texts in the alarm style, from the top of the screen down.
+fn alarms_in(frame: Frame) -> List<Text> {
+  frame.runs().flat_map(row => row.filter(run => run.style == alarming).map(run => run.text.trim()))
+}
+
+fn question_about(number: Str, weight: Str) -> Frame {
+  frame = full_frame_after("{number}\r\r\r\r{weight}\r")
+  expect frame.text().contains("Write this label?")
+  frame
+}
+
+// They're listed at 0.928 kg and 10.176 kg.
+const light_parcel = "RB950623688SE"
+const heavy_parcel = "RR537381283DE"
+
+test "a weight that's within 80 g or 8% of the listed one gets no warning, and nor does none" {
+  (number, weight) = each(
+    (light_parcel, "1.008"),
+    (light_parcel, "0.848"),
+    (light_parcel, ""),
+    (heavy_parcel, "10.990"),
+    (heavy_parcel, "9.362"),
+  )
+
+  expect alarms_in(question_about(number, weight)).is_empty()
+}
+
+test "a weight that's further off gets a warning" {
+  (number, weight, warning) = each(
+    (light_parcel, "1.009", "0.081 kg heavier than listed."),
+    (light_parcel, "0.847", "0.081 kg lighter than listed."),
+    (light_parcel, "20", "19.072 kg heavier than listed."),
+    (heavy_parcel, "10.991", "0.815 kg heavier than listed."),
+    (heavy_parcel, "9.361", "0.815 kg lighter than listed."),
+  )
+
+  expect alarms_in(question_about(number, weight)) == [warning]
+}
+
+test "a weight that's ignored gets no warning" {
+  expect not question_about(light_parcel, each("20.0001", "0")).text().contains("than listed")
+}
+
+test "the whole question fits the screen, with both of its warnings" {
+  // From the weight, two steps down pick the first candidate.
+  screen = full_screen_after("RB9506236\r\r\r\r20{down}{down}\r")
+  parcel = day_list.made_up(thursday)
+      .first_where(listed => { listed.tracking.text() == "RB950623674SE" })
+    else panic("Dan Patel's parcel is listed")
+
+  expect label.label_text(parcel, thursday).lines().all(line => screen.contains(line))
+  expect screen.count("+---") == 4 and screen.contains("The parcel weighs 20.000 kg.")
+  expect screen.contains("18.987 kg heavier than listed.")
+  expect screen.contains("3 other shipments fit too.")
+  expect screen.contains("Ctrl-Y write it   N go back")
+}
+
+test "the warning isn't cut short even for the largest weight" {
+  frame = full_frame_after("RB9506236\r\r\r\r9223372036854775.807{down}{down}\r")
+  expect alarms_in(frame).join(" ")
+    == "9223372036854774.794 kg heavier than listed. 3 other shipments fit too."
+  expect frame.text().contains("Ctrl-Y write it")
+}
+
 test "N or Esc closes the question, and keeps the pick" {
   expect screen_after(to_the_list() + "\r" + each("n", "N", escape)) == screen_after(to_the_list())
 }
