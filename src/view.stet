@@ -268,7 +268,7 @@ fn confirmation(state: App, parcel: Shipment) {
       for line in label.label_text(parcel, state.day).lines() { ui.label(line) }
 
       if state.recovery.evidence.weight is some(weighed) {
-        ui.label("The parcel weighs {weight_text(weighed)} kg.")
+        ui.text("The parcel weighs {weight_text(weighed)} kg.")
       }
 
       if state.recovery.evidence.far_off_by(parcel) is some(excess) {

@@ -267,11 +267,11 @@ test "the whole question fits the screen, with both of its warnings" {
   expect screen.contains("Ctrl-Y write it   N go back")
 }
 
-test "the warning isn't cut short even for the largest weight" {
+test "the question isn't cut short even for the largest weight" {
   frame = full_frame_after("RB9506236\r\r\r\r9223372036854775.807{down}{down}\r")
   expect alarms_in(frame).join(" ")
     == "9223372036854774.794 kg heavier than listed. 3 other shipments fit too."
-  expect frame.text().contains("Ctrl-Y write it")
+  expect frame.text().contains("Ctrl-Y write it") and not frame.text().contains("…")
 }
 
 test "N or Esc closes the question, and keeps the pick" {
