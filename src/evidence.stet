@@ -30,18 +30,17 @@ pub spec fn agrees(evidence: Evidence, listed: Shipment) -> Bool {
     and every look in evidence.looks { allows(look.mark, listed.character_at(look.spot)) }
 }
 
+// Whether the clerk can count to this spot, and hasn't answered it or given up on its line.
 pub fn Evidence.can_ask_about(self, spot: Spot) -> Bool {
-  can_count_to(@scraps[Int(spot.line)], spot.position) and @is_open(spot)
-}
-
-// Whether it's still worth asking the clerk to look at this spot.
-fn Evidence.is_open(self, spot: Spot) -> Bool {
-  claim result == every look in @looks {
+  spec is_open = every look in @looks {
     if look.spot.line == spot.line {
       look.spot.position != spot.position and look.mark is not :gap
     }
   }
 
+  claim result == (is_open and can_count_to(@scraps[Int(spot.line)], spot.position))
+
+  if not can_count_to(@scraps[Int(spot.line)], spot.position) { return false }
   not @looks.any(look => look.spot == spot or look.mark is :gap and look.spot.line == spot.line)
 }
 

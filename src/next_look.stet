@@ -100,6 +100,11 @@ pub fn mark_hiding(known: Evidence, spot: Spot) -> Size? {
   spec typed = known.scraps[Int(spot.line)]
   claim if result is some(index) { index < typed.size and typed[index] is not :certain(_) }
 
+  // Nor to a tear, whose length they can't know.
+  claim if known.can_ask_about(spot) and result is some(index) and typed[index] is :gap {
+    every later in index..typed.size { typed[later] is :gap }
+  }
+
   marks = known.scraps[Int(spot.line)]
   index = try scrap.mark_over(marks, spot.position)
   if marks[index] is :certain(_) { none } else { index }
