@@ -9,9 +9,11 @@ None.
 3. Every replacement number passes its check digit and belongs to a listed shipment.
 4. While several candidates remain, the form never chooses one for me.
 5. No label is written until I confirm it, and it's for the shipment that I confirmed.
-6. Of the positions that I can count to, I'm sent to look at the one that best separates the candidates.
-7. If all that I type is true of the parcel, and I answer truly about the character that's highlighted, its shipment stays a candidate.
+6. I'm sent to the open smudge that best separates the candidates. Only if none separates a pair am I sent to a position: the best of those that I can count to and that no smudge covers. When nothing fits, I'm sent to a suspect, if one is open.
+7. If all that I type is true of the parcel, and I answer truly about the mark that's highlighted, its shipment stays a candidate, wherever that mark lies.
 8. No plain text, typed or pasted on any terminal, can write a label.
+9. A mark changes only by my typing or by my answer about that mark. If I type nothing in between, undoing my answers puts back exactly the marks that I had.
+10. A shipment that only nearly fits is never a candidate, and can't be labelled.
 
 ## Other rules
 - The day's list is made up from the date, and no list is read.
@@ -24,12 +26,20 @@ None.
 - The weight costs nothing within 20 g or 2% of the listed weight, whichever is more, and a point for each doubling of that, up to 5. It's in kilograms, with a point or a comma and up to three decimals, not counting zeros at the end. One that can't be read is flagged and ignored.
 - Each point puts out one of the five dots under "Fit". Ties go to the nearer weight, and then to the list's order.
 - Every listed number passes its check digit, so a reading that fails it never becomes a candidate. The "Check digit" line judges the scrap without the list, which tells a misread number from an unlisted one.
-- The best position separates the most pairs of candidates, where each point makes a candidate count a quarter as much, down to 6 points behind the first. Ties go to the earliest position on the label.
+- The best smudge or position separates the most pairs of candidates, where each point makes a candidate count a quarter as much, down to 6 points behind the first. Ties go to the earliest on the label.
+- A smudge is a `?` or a doubtful character in one of the four lines. A candidate may have several characters under it, one for each way that the marks fit its line, however unlikely. It separates two candidates if they have no character in common there.
+- "Next" counts a candidate once for each different character that it could have under the mark, and the list highlights every place where the mark could lie. The counts start with the likeliest candidate's characters, from left to right.
+- When nothing fits, a suspect is a certain or doubtful character, or a blank, such that a listed shipment would fit every line and answer if that one mark were `?`. First come those where such a shipment could have a close look-alike of what was typed, then a loose one, then the rest. Ties go to the earliest on the label. "Next" counts those shipments as if they were the candidates.
+- A line's marks count from 1 as shown, gaps and blanks included.
+- A mark is open unless an answer about it stands, or an answer of `*` about any mark or position in its line.
+- Space does nothing as an answer about a mark in the number. After an answer of `?` or `*`, `~` does nothing, so it never makes a doubtful smudge certain.
+- Changing a line by hand drops the answers about its marks, even a `*`, and keeps what they wrote. A key or a paste that leaves the marks as they were is no change.
 - Positions count from 1 at the start of a line, spaces included. Past its end, a line is blank.
-- A tear is a gap with a character or a `?` anywhere after it in its line, and a typed blank counts as a character there. In any line with a tear, the form asks only about the positions covered by what's typed before the first tear. Blanks at the very start of the line cover none.
-- If several candidates remain and no position that may be asked about separates them, the "Next" line says "nothing you can count to separates them. Type more, or pick one with ↓."
-- An answer stands even if its line is given a tear afterwards.
+- A tear is a gap with a character or a `?` anywhere after it in its line, and a typed blank counts as a character there. In any line with a tear, the only positions that can be counted to are those covered by what's typed before the first tear. Blanks at the very start of the line cover none.
+- If several candidates remain and no smudge or position that may be asked about separates them, the "Next" line says "nothing you can count to separates them. Type more, or pick one with ↓."
+- An answer about a position stands even if its line is changed or given a tear afterwards.
 - A space at the edge of a scrap may be between two words, or the blank paper beside the line. So `* JOHN` fits both JOHN HALL and ANNA JOHNSON, and `*? JOHN` only the second.
+- The form keeps up with typing, even after a long stray paste.
 - Letters are taken as capitals, and spaces in a tracking number are skipped. A character outside printable ASCII is refused, with the whole of any paste that holds it, though line breaks at a paste's ends are dropped.
 - Only Ctrl-Y confirms a label. A plain `y` or `Y` leaves the question open, and the status line says to press Ctrl-Y. With no question open, Ctrl-Y does nothing, and leaves the status line as it is.
 - If the typed weight differs from the listed one by more than 80 g and also by more than 8% of the listed weight, the question warns of it in its alarm style, as in "0.081 kg lighter than listed." The label can still be written. An empty or ignored weight gets no warning. The whole question fits a screen of 80 by 24.
