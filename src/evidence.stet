@@ -1,6 +1,7 @@
 // All that the clerk has found out about one parcel, and the shipments that it could be.
+import arrays
 import ./scrap { Mark, Penalty, allows, can_count_to, fits }
-import ./shipment { Grams, Line, Shipment, Spot, numbers_differ }
+import ./shipment { Grams, Line, Shipment, Spot, longest_line, numbers_differ }
 
 pub data Evidence {
   // One for each Line. A line that's a single gap says nothing.
@@ -59,12 +60,17 @@ pub fn Evidence.candidates(self, shipments: [Shipment]) -> List<Candidate> {
   claim if numbers_differ(shipments) { result.all_distinct(found => found.shipment.tracking) }
   claim every at in 1..result.size { result[at - 1].penalty <= result[at].penalty }
 
+  short = @condensed(longest_line(shipments))
   var found = shipments.filter_map(listed => {
-    Candidate { shipment: listed, penalty: try @penalty(listed) }
+    Candidate { shipment: listed, penalty: try short.penalty(listed) }
   })
 
   found.sort_by(candidate => (candidate.penalty, @weight_difference(candidate.shipment)))
   found
+}
+
+fn Evidence.condensed(self, longest: Size) -> Evidence {
+  Evidence { ..self, scraps: arrays.map(@scraps, marks => scrap.condensed(marks, longest)) }
 }
 
 fn Evidence.penalty(self, listed: Shipment) -> Penalty? {

@@ -64,10 +64,6 @@ fn Mark.fits_a_margin(self) -> Bool { self is :gap | :certain(' ') | :doubtful('
 pub fn penalty(marks: [Mark], line: [u8]) -> Penalty? {
   claim (result is not none) == fits(marks, line)
 
-  // More characters than the line has can't fit. Stopping here keeps a stray paste from being slow.
-  proof if fits(marks, line) { ink_needs_room(marks, line, marks.size, line.size) }
-  if marks.count(mark => not mark.fits_a_margin()) > line.size { return none }
-
   // best[n] is the penalty for laying the marks so far over the line's first n characters.
   var best: List<Penalty?> = List.filled(line.size + 1, none)
   best[0] = 0
@@ -104,6 +100,32 @@ fn lower(a: Penalty?, b: Penalty?) -> Penalty? {
 
 // The penalty for two readings together, which is none if either is ruled out.
 pub fn add(a: Penalty?, b: Penalty?) -> Penalty? { (try a) + (try b) }
+
+// A scrap that lies over any line of up to `longest` characters just as this one does. It leaves
+// out the marks that can make no difference, so that a stray paste isn't laid over every shipment.
+pub fn condensed(marks: [Mark], longest: Size) -> List<Mark> {
+  first_ink = marks.find_where(mark => not mark.fits_a_margin()) else marks.size
+
+  // All that comes before an opening gap can lie in the left margin, and so can spare blanks.
+  opening = marks[(marks[..first_ink].find_last(:gap) else 0)..first_ink].first_items(longest + 1)
+
+  // Once the line is full, blanks and gaps lie in the right margin, and any ink rules it out.
+  full = end_of_characters(marks, first_ink, longest)
+  var kept = opening + marks[first_ink..full]
+  if marks[full..].any(mark => not mark.fits_a_margin()) { kept.push(:unreadable) }
+  kept
+}
+
+// Where the marks from `start` on have shown this many characters, or else where they end.
+fn end_of_characters(marks: [Mark], start: Size, characters: Size) -> Size {
+  var end = start, shown = 0
+  while end < marks.size and shown < characters {
+    if marks[end] is not :gap { shown += 1 }
+    end += 1
+  }
+
+  end
+}
 
 // Whether the clerk can count to this position from the line's start. A tear, which is a gap with
 // anything but gaps after it, stops the count.
@@ -248,15 +270,4 @@ spec fn place_of(marks: [Mark], line: [u8], used: Int, length: Int, index: Int) 
   if index == used - 1 { return length - 1 }
   (fewer, shorter) = step_back(marks, line, used, length)
   place_of(marks, line, fewer, shorter, index)
-}
-
-proof fn ink_needs_room(marks: [Mark], line: [u8], used: Int, length: Int) {
-  require fits_to(marks, line, used, length)
-  claim marks[..used].count(mark => mark is not :gap and not shows_a_blank(mark)) <= length
-  decreases (used, length)
-
-  if used > 0 {
-    (fewer, shorter) = step_back(marks, line, used, length)
-    ink_needs_room(marks, line, fewer, shorter)
-  }
 }

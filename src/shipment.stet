@@ -30,6 +30,15 @@ pub fn Shipment.printed(self, line: Line) -> [u8] {
   }
 }
 
+pub fn longest_line(shipments: [Shipment]) -> Size {
+  var longest: Size = 0
+  for listed in shipments {
+    for line in Line.all { longest = max(longest, listed.printed(line).size) }
+  }
+
+  longest
+}
+
 pub spec fn numbers_differ(shipments: [Shipment]) -> Bool {
   shipments.all_distinct(listed => listed.tracking)
 }

@@ -27,7 +27,9 @@ def press(keys, expected):
 
 
 press("", "300 candidates")
-for tabs, piece in [(0, "*8~"), (1, "?"), (2, "A*"), (3, "*?"), (4, "9")]:
+for tabs, piece in [
+    (0, "*8~"), (1, "?"), (2, "A*"), (3, "*?"), (4, "9"), (1, " "), (2, " ~"), (3, "* "),
+]:
     paste = "\x1b[200~" + piece * (size // len(piece)) + "\x1b[201~"
     press("\t" * tabs + paste + "12345é", "plain ASCII")
     press("\x0e", "Ctrl-N")
