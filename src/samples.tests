@@ -60,3 +60,40 @@ pub fn damaged(line: [u8], damage: [Damage], offset: Size) -> List<Mark> {
 
   marks
 }
+
+// Every list of up to `longest` of these items.
+pub fn lists_of<T: Copy + Owned>(items: [T], longest: Int) -> List<List<T>> {
+  var lists: List<List<T>> = [[]]
+  if longest == 0 { return lists }
+  for shorter in lists_of(items, longest - 1) {
+    for item in items { lists.push(shorter + [item]) }
+  }
+
+  lists
+}
+
+// The positions that a mark with ink can lie over, found by trying every length for every gap.
+pub fn slow_places(marks: [Mark], index: Size, line: [u8]) -> List<Size> {
+  var places = ways_to_lay(marks, line, 0).map(starts => starts[index]).sorted()
+  places.dedup()
+  places
+}
+
+// For each way to lay the marks over the line from `at` on, the position where each mark starts.
+pub fn ways_to_lay(marks: [Mark], line: [u8], at: Size) -> List<List<Size>> {
+  mark = marks.first() else return if at == line.size { [[]] } else { [] }
+  var ways = List<List<Size>>()
+  for end in at..=line.size {
+    can_end_there = match end - at {
+      _ if mark is :gap => true
+      0 => mark is :certain(' ') | :doubtful(' ') and (at == 0 or at == line.size)
+      1 => mark.penalty(line[at]) is not none
+      else => break
+    }
+
+    if not can_end_there { continue }
+    for rest in ways_to_lay(marks[1..], line, end) { ways.push([at] + rest) }
+  }
+
+  ways
+}

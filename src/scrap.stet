@@ -26,7 +26,7 @@ pub spec fn allows(mark: Mark, printed: u8) -> Bool {
 pub spec fn fits(marks: [Mark], line: [u8]) -> Bool { fits_to(marks, line, marks.size, line.size) }
 
 // Whether the first `used` marks account for the line's first `length` characters.
-spec fn fits_to(marks: [Mark], line: [u8], used: Int, length: Int) -> Bool {
+pub spec fn fits_to(marks: [Mark], line: [u8], used: Int, length: Int) -> Bool {
   decreases (max(used, 0), max(length, 0))
 
   if not (0 <= used <= marks.size and 0 <= length <= line.size) { return false }
@@ -44,7 +44,7 @@ spec fn fits_to(marks: [Mark], line: [u8], used: Int, length: Int) -> Bool {
     and fits_to(marks, line, used - 1, length - 1)
 }
 
-spec fn shows_a_blank(mark: Mark) -> Bool { mark is :certain(' ') | :doubtful(' ') }
+pub spec fn shows_a_blank(mark: Mark) -> Bool { mark is :certain(' ') | :doubtful(' ') }
 
 // The penalty for reading a printed character as this mark, or none if the mark rules it out.
 pub fn Mark.penalty(self, printed: u8) -> Penalty? {
@@ -64,12 +64,21 @@ fn Mark.fits_a_margin(self) -> Bool { self is :gap | :certain(' ') | :doubtful('
 pub fn penalty(marks: [Mark], line: [u8]) -> Penalty? {
   claim (result is not none) == fits(marks, line)
 
-  // best[n] is the penalty for laying the marks so far over the line's first n characters.
+  penalties_so_far(marks, line)[line.size]
+}
+
+// For each n, the penalty for laying the marks over the line's first n characters.
+pub fn penalties_so_far(marks: [Mark], line: [u8]) -> List<Penalty?> {
+  claim result.size == line.size + 1
+  claim every n in 0..result.size {
+    (result[n] is not none) == fits_to(marks, line, marks.size, n)
+  }
+
   var best: List<Penalty?> = List.filled(line.size + 1, none)
   best[0] = 0
   for used in 0..marks.size { best = with_next_mark(marks, line, used, best) }
 
-  best[line.size]
+  best
 }
 
 fn with_next_mark(marks: [Mark], line: [u8], used: Size, best: [Penalty?]) -> List<Penalty?> {

@@ -1,4 +1,4 @@
-import ./samples { marks_of }
+import ./samples { lists_of, marks_of }
 
 fn penalty_of(typed: Str, line: Str) -> Penalty? { penalty(marks_of(typed), line) }
 
@@ -84,17 +84,6 @@ fn slow_penalties(marks: [Mark], line: [u8]) -> List<Int> {
   }
 
   slow_penalties(marks[1..], line[1..]).map(rest => rest + own)
-}
-
-// Every list of up to `longest` of these items.
-fn lists_of<T: Copy + Owned>(items: [T], longest: Int) -> List<List<T>> {
-  var lists: List<List<T>> = [[]]
-  if longest == 0 { return lists }
-  for shorter in lists_of(items, longest - 1) {
-    for item in items { lists.push(shorter + [item]) }
-  }
-
-  lists
 }
 
 // Tries every number of blanks and gaps at each end as the margin.

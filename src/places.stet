@@ -1,0 +1,58 @@
+// Where one mark of a scrap may lie. Past a tear, it has a place for each way that the marks fit.
+import ./scrap { Mark, allows, condensed, fits_to, penalties_so_far, shows_a_blank }
+
+// Whether some way of fitting the marks to the line has the one at `index` over this position.
+pub spec fn can_lie_at(marks: [Mark], index: Int, line: [u8], at: Int) -> Bool {
+  0 <= index < marks.size
+    and 0 <= at < line.size
+    and fits_to(marks, line, index, at)
+    and allows(marks[index], line[at])
+    and fits_from(marks, line, index + 1, at + 1)
+}
+
+// Whether the marks from `start` on account for the line from position `at` to its end.
+spec fn fits_from(marks: [Mark], line: [u8], start: Int, at: Int) -> Bool {
+  decreases (max(marks.size - start, 0), max(line.size - at, 0))
+
+  if not (0 <= start <= marks.size and 0 <= at <= line.size) { return false }
+  if start == marks.size { return at == line.size }
+  if marks[start] is :gap {
+    return fits_from(marks, line, start + 1, at)
+      or (at < line.size and fits_from(marks, line, start, at + 1))
+  }
+
+  is_in_margin = shows_a_blank(marks[start]) and (at == 0 or at == line.size)
+  if is_in_margin and fits_from(marks, line, start + 1, at) { return true }
+
+  at < line.size and allows(marks[start], line[at]) and fits_from(marks, line, start + 1, at + 1)
+}
+
+// A mark and those on each side of it, ready to be laid over many lines.
+pub type Surroundings {
+  before: List<Mark>,
+  mark: Mark,
+  // From the scrap's end inwards.
+  after: List<Mark>,
+}
+
+// For lines of up to `longest` characters.
+pub fn Surroundings.new(marks: [Mark], index: Size, longest: Size) -> Surroundings {
+  Surroundings {
+    before: condensed(marks[..index], longest),
+    mark: marks[index],
+    after: condensed(marks[index + 1..].reversed(), longest),
+  }
+}
+
+// The positions that the mark can lie over, from left to right.
+pub fn Surroundings.places_in(self, line: [u8]) -> List<Size> {
+  from_left = penalties_so_far(@before, line)
+  from_right = penalties_so_far(@after, line.reversed())
+  var places = List<Size>()
+  for at, printed in line {
+    is_between = from_left[at] is not none and from_right[line.size - at - 1] is not none
+    if is_between and @mark.penalty(printed) is not none { places.push(at) }
+  }
+
+  places
+}
