@@ -1,9 +1,10 @@
 // The state of the form, and what the clerk can do to it. It knows nothing about the terminal.
 import time { Date }
-import ./editor { Edit, Editor, edit_for, edited, with_doubt_toggled }
-import ./evidence { Evidence, Look }
+import ./answers { answered }
+import ./editor { Edit, Editor, edit_for, edited }
+import ./evidence { Evidence }
 import ./recovery { Recovery }
-import ./shipment { Line, Shipment, Spot, numbers_differ, parse_weight }
+import ./shipment { Line, Shipment, numbers_differ, parse_weight }
 
 pub type Field = scrap(Line) | weight | looks
 
@@ -54,27 +55,12 @@ spec fn edit_in(field: Field, key: Char) -> Edit? {
   if key == ' ' and field is :scrap(:tracking) { none } else { edit_for(key) }
 }
 
-// The answers after an edit. A new one is for the position that was asked about, and only the last
-// can be doubted or taken back.
-spec fn answered(looks: [Look], asked: Spot?, change: Edit) -> [Look] {
-  match change {
-    :write(mark) if asked is some(spot) => looks + [Look { spot, mark }]
-    :toggle_doubt if looks.last() is some(last) => looks.with_item_at(looks.size - 1, Look {
-      spot: last.spot,
-      mark: with_doubt_toggled(last.mark),
-    })
-    :erase_left if not looks.is_empty() => looks.without(looks.size - 1)
-    :clear => []
-    else => looks
-  }
-}
-
 // Whether this edit, in the field that has the focus, leads to that evidence.
 spec fn App.leads_to(self, change: Edit, now: Evidence) -> Bool {
   was = @recovery.evidence
   match @focus {
     :scrap(line) => now.scraps[Int(line)] == edited(was.scraps[Int(line)], @cursor, change)
-    :looks => now.looks == answered(was.looks, @recovery.next_spot, change)
+    :looks => now.looks == answered(was.looks, @recovery.question, change)
     :weight => true  // Typing the weight is only tested.
   }
 }
@@ -279,7 +265,7 @@ fn App.change_scrap(edit self, line: Line, changes: [Edit]) {
   }
 
   @cursor = line_editor.cursor
-  revised.scraps[Int(line)] = line_editor.marks
+  answers.retype(edit revised, line, line_editor.marks)
   @recovery.revise(revised)
 }
 
@@ -302,25 +288,17 @@ fn App.change_weight(edit self, changes: [Edit]) {
   @typed_weight = weight
 }
 
-// A mark that's written here answers for the position that the form is pointing to.
+// A mark that's written here answers for what the form is pointing to.
 fn App.change_looks(edit self, change: Edit) {
   proved require @proposed is none
 
-  var looks = @recovery.evidence.looks
-  match change {
-    :write(mark) => {
-      spot = @recovery.next_spot else return @refuse("There's no position to look at.")
-      looks.push(Look { spot, mark })
-    }
-    :toggle_doubt => if looks.pop() is some(last) {
-      looks.push(Look { ..last, mark: with_doubt_toggled(last.mark) })
-    }
-    :erase_left => _ = looks.pop()
-    :clear => looks.clear()
-    :erase_right | :move(_) => {}
+  if change is :write(_) and @recovery.question is none {
+    return @refuse("There's no position to look at.")
   }
 
-  @recovery.revise(Evidence { ..@recovery.evidence, looks })
+  var revised = @recovery.evidence
+  answers.apply(edit revised, @recovery.question, change)
+  @recovery.revise(revised)
 }
 
 fn App.move_up(edit self) {

@@ -10,8 +10,29 @@ pub data Evidence {
   looks: List<Look> = [],
 }
 
-// What the clerk found at a position that the form pointed to. A gap means that the line is gone.
-pub data Look { spot: Spot, mark: Mark }
+// What the form points to: a position to count to, or one of the clerk's own marks.
+pub type Question = position(Spot) | smudge(TypedMark)
+
+// One of a line's marks, from 0, as it was when the form asked about it.
+pub data TypedMark { line: Line, index: Size, mark: Mark }
+
+// What the clerk found where the form pointed. A gap means that the line is gone. An answer about a
+// mark is also written into its line, and only counts there.
+pub data Look { question: Question, mark: Mark }
+
+pub fn Question.line(self) -> Line {
+  match self {
+    :position(spot) => spot.line
+    :smudge(typed) => typed.line
+  }
+}
+
+pub fn Question.typed(self) -> TypedMark? {
+  match self {
+    :position(_) => none
+    :smudge(typed) => typed
+  }
+}
 
 pub data Candidate { shipment: Shipment, penalty: Penalty }
 
@@ -28,21 +49,27 @@ const far_off_percent = 8
 // The weight has no part in this, since a damaged parcel may have leaked or got wet.
 pub spec fn agrees(evidence: Evidence, listed: Shipment) -> Bool {
   every line: Line { fits(evidence.scraps[Int(line)], listed.printed(line)) }
-    and every look in evidence.looks { allows(look.mark, listed.character_at(look.spot)) }
+    and every look in evidence.looks {
+      if look.question is :position(spot) { allows(look.mark, listed.character_at(spot)) }
+    }
 }
 
 // Whether the clerk can count to this spot, and hasn't answered it or given up on its line.
 pub fn Evidence.can_ask_about(self, spot: Spot) -> Bool {
   spec is_open = every look in @looks {
-    if look.spot.line == spot.line {
-      look.spot.position != spot.position and look.mark is not :gap
+    if look.question.line() == spot.line {
+      look.question != :position(spot) and look.mark is not :gap
     }
   }
 
   claim result == (is_open and can_count_to(@scraps[Int(spot.line)], spot.position))
 
   if not can_count_to(@scraps[Int(spot.line)], spot.position) { return false }
-  not @looks.any(look => look.spot == spot or look.mark is :gap and look.spot.line == spot.line)
+  not (@has_given_up_on(spot.line) or @looks.any(look => look.question == :position(spot)))
+}
+
+fn Evidence.has_given_up_on(self, line: Line) -> Bool {
+  @looks.any(look => look.mark is :gap and look.question.line() == line)
 }
 
 // The shipments that agree with the evidence, with the likeliest first.
@@ -82,7 +109,8 @@ fn Evidence.penalty(self, listed: Shipment) -> Penalty? {
   }
 
   for look in @looks {
-    total += try look.mark.penalty(listed.character_at(look.spot))
+    :position(spot) = look.question else continue
+    total += try look.mark.penalty(listed.character_at(spot))
   }
 
   total

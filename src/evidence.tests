@@ -1,6 +1,6 @@
 import time { Date }
 import ./day_list
-import ./samples { Damage, damaged, evidence_of, four_shipments, marks_of }
+import ./samples { Damage, damaged, evidence_of, four_shipments, look_at, marks_of }
 
 fn ranked(evidence: Evidence) -> List<Text> {
   evidence.candidates(four_shipments()).map(found => "{found.shipment.name} {found.penalty}")
@@ -22,10 +22,9 @@ test "a look-alike ranks below the character that was typed" {
 }
 
 test "a look narrows the list as a scrap does, and may find a blank" {
-  ninth = Spot { line: :name, position: 8 }
-  expect ranked(Evidence { looks: [Look { spot: ninth, mark: :certain(' ') }] }) == ["BEN COLE 0"]
-  expect ranked(Evidence { looks: [Look { spot: ninth, mark: :doubtful('5') }] }) == ["BEN COLES 1"]
-  expect ranked(Evidence { looks: [Look { spot: ninth, mark: each(:unreadable, :gap) }] }).size == 4
+  expect ranked(Evidence { looks: [look_at(:name, 8, :certain(' '))] }) == ["BEN COLE 0"]
+  expect ranked(Evidence { looks: [look_at(:name, 8, :doubtful('5'))] }) == ["BEN COLES 1"]
+  expect ranked(Evidence { looks: [look_at(:name, 8, each(:unreadable, :gap))] }).size == 4
 }
 
 test "a blank at a torn edge may be between two words, or beside the line" {

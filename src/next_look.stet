@@ -1,11 +1,15 @@
-// Which position on the label to look at next.
-import ./evidence { Candidate, Evidence }
+// What to look at next.
+import ./evidence { Candidate, Evidence, Question }
 import ./scrap
 import ./shipment { Line, Spot }
 
 // Candidates that are further than this behind the best all count the same, so each counts a
 // little.
 const points_that_count = 6
+
+pub fn best_question(candidates: [Candidate], known: Evidence) -> Question? {
+  :position(try best_spot(candidates, known))
+}
 
 // The position that best separates the candidates, among those that can be asked about. It's none
 // if none of them tells any two candidates apart.

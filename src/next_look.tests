@@ -1,7 +1,7 @@
 import time { Date }
 import ./day_list
 import ./evidence { Look }
-import ./samples { evidence_of, four_shipments }
+import ./samples { evidence_of, four_shipments, look_at }
 import ./scrap { Mark }
 import ./shipment { Grams }
 
@@ -21,15 +21,12 @@ test "there's nothing to look for with one candidate, or none" {
 }
 
 test "a position that couldn't be read isn't suggested again" {
-  looks: List<Look> = [Look { spot: last_serial_digit, mark: :unreadable }]
+  looks: List<Look> = [Look { question: :position(last_serial_digit), mark: :unreadable }]
   expect spot_for(Evidence { looks }) == check_digit
 }
 
 fn without(lines: [Line], known: Evidence) -> Evidence {
-  Evidence {
-    ..known,
-    looks: lines.map(line => Look { spot: Spot { line, position: 0 }, mark: :gap }),
-  }
+  Evidence { ..known, looks: lines.map(line => look_at(line, 0, :gap)) }
 }
 
 test "the weight steers it to what separates the likely candidates" {
@@ -76,7 +73,11 @@ test "from a blank form, four looks find any of a day's shipments" {
   for parcel in shipments {
     var known = Evidence {}, candidates = known.candidates(shipments)
     while best_spot(candidates, known) is some(spot) {
-      known.looks.push(Look { spot, mark: Mark.certain(parcel.character_at(spot)) })
+      known.looks.push(Look {
+        question: :position(spot),
+        mark: Mark.certain(parcel.character_at(spot)),
+      })
+
       candidates = known.candidates(candidates.map(found => found.shipment))
     }
 

@@ -1,6 +1,6 @@
 // What the check digit says about the scrap of a tracking number, apart from any list. It tells a
 // misread number from one that's sound and isn't listed today.
-import ./evidence { Evidence, Look }
+import ./evidence { Evidence, Look, Question }
 import ./scrap { Mark }
 import ./shipment { Line, Spot }
 import ./tracking {
@@ -62,10 +62,10 @@ fn lay_out(marks: [Mark], looks: [Look], laid: [List<u8>], edit layouts: List<La
 fn choices_at(position: Size, mark: Mark, looks: [Look]) -> List<u8> {
   is_digit = digits_start <= position < digits_end
   alphabet = if is_digit { "0123456789" } else { "ABCDEFGHIJKLMNOPQRSTUVWXYZ" }
-  spot = Spot { line: :tracking, position }
+  here = Question.position(Spot { line: :tracking, position })
   alphabet.bytes.filter(printed => {
     mark.penalty(printed) is not none
-      and looks.all(look => look.spot != spot or look.mark.penalty(printed) is not none)
+      and looks.all(look => look.question != here or look.mark.penalty(printed) is not none)
   })
 }
 

@@ -1,4 +1,4 @@
-import ./samples { Damage, damaged, evidence_of }
+import ./samples { Damage, damaged, evidence_of, look_at }
 import ./scrap
 import ./tracking { Letter, Tracking }
 
@@ -37,7 +37,7 @@ test "a scrap that can't be a number" {
 }
 
 test "a look counts too" {
-  looks: List<Look> = [Look { spot: Spot { line: :tracking, position: 4 }, mark: :certain('3') }]
+  looks: List<Look> = [look_at(:tracking, 4, :certain('3'))]
   expect verdict(Evidence { ..evidence_of("RB47??24829GB"), looks }) == :one_passes("473124829")
 }
 
@@ -80,7 +80,7 @@ test "one reading counts once, however many ways the gaps can lie" {
 }
 
 test "a look at another line doesn't count" {
-  looks: List<Look> = [Look { spot: Spot { line: :name, position: 4 }, mark: :certain('A') }]
+  looks: List<Look> = [look_at(:name, 4, :certain('A'))]
   expect verdict(Evidence { ..evidence_of("RB473124829GB"), looks }) == :one_passes("473124829")
 }
 

@@ -1,9 +1,9 @@
 // The search for one parcel's shipment: the evidence, the candidates that it leaves, and the one
 // that the clerk has picked.
-import ./evidence { Candidate, Evidence, Look, agrees }
-import ./next_look { best_spot, mark_hiding }
+import ./evidence { Candidate, Evidence, Look, Question, agrees }
+import ./next_look { best_question, mark_hiding }
 import ./readings { Verdict, verdict }
-import ./scrap { allows, can_lie_over, lies_where_counted }
+import ./scrap { Mark, allows, can_lie_over, lies_where_counted }
 import ./shipment { Shipment, Spot, numbers_differ }
 
 pub type Recovery {
@@ -11,7 +11,7 @@ pub type Recovery {
   pub readonly evidence: Evidence,
   pub readonly candidates: List<Candidate>,
   pub readonly check: Verdict,
-  pub readonly next_spot: Spot?,
+  pub readonly question: Question?,
   pub readonly picked: Size? = none,
 }
   // The candidates are never stale: they're just the listed shipments that agree with the evidence.
@@ -23,10 +23,10 @@ pub type Recovery {
       any found in @candidates { found.shipment == listed }
     }
   }
-  // Nor are their ranks, the check digit's verdict or the position to look at.
+  // Nor are their ranks, the check digit's verdict or the question.
   claim @candidates == @evidence.candidates(@shipments)
   claim @check == verdict(@evidence)
-  claim @next_spot == best_spot(@candidates, @evidence)
+  claim @question == best_question(@candidates, @evidence)
   // A shipment that was a candidate twice would look like two, which nothing could separate.
   claim numbers_differ(@shipments)
   claim @candidates.all_distinct(found => found.shipment.tracking)
@@ -37,8 +37,8 @@ pub fn Recovery.new(take shipments: List<Shipment>) -> Recovery {
   claim result.shipments == shipments and result.picked is none
 
   candidates = Evidence {}.candidates(shipments)
-  next_spot = best_spot(candidates, Evidence {})
-  Recovery { shipments, evidence: Evidence {}, candidates, check: verdict(Evidence {}), next_spot }
+  question = best_question(candidates, Evidence {})
+  Recovery { shipments, evidence: Evidence {}, candidates, check: verdict(Evidence {}), question }
 }
 
 // New evidence drops the pick, since another shipment may now be in its row.
@@ -47,7 +47,7 @@ pub fn Recovery.revise(edit self, take revised: Evidence) {
 
   @candidates = revised.candidates(@shipments)
   @check = verdict(revised)
-  @next_spot = best_spot(@candidates, revised)
+  @question = best_question(@candidates, revised)
   (@evidence, @picked) = (revised, none)
 }
 
@@ -81,29 +81,31 @@ pub proof fn a_true_answer_keeps_the_parcel(
   asking: Recovery,
   answered: Recovery,
   parcel: Shipment,
-  answer: Look,
+  spot: Spot,
+  answer: Mark,
   highlighted: Size,
   at: Size,
 ) {
-  spec marks = asking.evidence.scraps[Int(answer.spot.line)]
-  spec line = parcel.printed(answer.spot.line)
+  spec marks = asking.evidence.scraps[Int(spot.line)]
+  spec line = parcel.printed(spot.line)
 
   require asking.shipments.has(parcel), agrees(asking.evidence, parcel)
   require not line.starts_with(" ")
-  require asking.next_spot == answer.spot, mark_hiding(asking.evidence, answer.spot) == highlighted
+  require asking.question == :position(spot), mark_hiding(asking.evidence, spot) == highlighted
   require if every later in highlighted..marks.size { marks[later] is :gap } {
-    at == answer.spot.position
+    at == spot.position
   } else {
     can_lie_over(marks, highlighted, line, at)
   }
 
-  require allows(answer.mark, parcel.character_at(Spot { ..answer.spot, position: at }))
+  require allows(answer, parcel.character_at(Spot { ..spot, position: at }))
   require answered.shipments == asking.shipments, answered.evidence.scraps == asking.evidence.scraps
-  require answered.evidence.looks == asking.evidence.looks + [answer]
+  require answered.evidence.looks
+    == asking.evidence.looks + [Look { question: :position(spot), mark: answer }]
 
   claim any found in answered.candidates { found.shipment == parcel }
 
   if can_lie_over(marks, highlighted, line, at) {
-    lies_where_counted(marks, answer.spot.position, highlighted, line, at)
+    lies_where_counted(marks, spot.position, highlighted, line, at)
   }
 }

@@ -1,7 +1,7 @@
 // Helpers and a small list for the tests.
-import ./evidence { Evidence }
+import ./evidence { Evidence, Look, Question, TypedMark }
 import ./scrap { Mark }
-import ./shipment { Grams, Shipment }
+import ./shipment { Grams, Line, Shipment, Spot }
 import ./tracking { Digit, Tracking }
 
 // Their numbers are RB123456785GB, RB123456737GB, RB123456745GB and RB123456768GB.
@@ -27,6 +27,14 @@ pub fn evidence_of(
   weight: Grams? = none,
 ) -> Evidence {
   Evidence { scraps: [marks_of(number), marks_of(name), marks_of(street), marks_of(town)], weight }
+}
+
+pub fn look_at(line: Line, position: Size, mark: Mark) -> Look {
+  Look { question: :position(Spot { line, position }), mark }
+}
+
+pub fn smudge_in(known: Evidence, line: Line, index: Size) -> Question {
+  :smudge(TypedMark { line, index, mark: known.scraps[Int(line)][index] })
 }
 
 // Reads marks as a clerk types them.

@@ -2,14 +2,14 @@
 import extra/term_ui as ui
 import extra/tui { Event, Frame, Run, Style }
 import ./app { App, Field, fields }
-import ./evidence { Candidate }
+import ./evidence { Candidate, Question }
 import ./keys
 import ./label
 import ./next_look
 import ./readings { Verdict }
 import ./recovery { Recovery }
 import ./scrap { Mark }
-import ./shipment { Line, Shipment, Spot, weight_text }
+import ./shipment { Line, Shipment, weight_text }
 
 const plain = Style {}
 const muted = Style { dim: true }
@@ -115,7 +115,7 @@ fn mark_cell(mark: Mark) -> Run {
 
 fn scrap_cells(search: Recovery, line: Line) -> List<Run> {
   var cells = search.evidence.scraps[Int(line)].map(mark_cell)
-  if search.next_spot is some(spot)
+  if search.question is some(:position(spot))
       and spot.line == line
       and next_look.mark_hiding(search.evidence, spot) is some(index) {
     cells[index].style = spotlight
@@ -128,16 +128,21 @@ fn scrap_cells(search: Recovery, line: Line) -> List<Run> {
 fn look_cells(search: Recovery) -> List<Run> {
   var cells = List<Run>()
   for look in search.evidence.looks {
-    cells.append(cells_of("{spot_name(look.spot)}: ", muted))
+    cells.append(cells_of("{short_name(look.question)}: ", muted))
     cells.push(mark_cell(if look.mark is :certain(' ') { :certain('_') } else { look.mark }))
     cells.append(cells_of("  ", plain))
   }
 
-  if search.next_spot is some(spot) { cells.append(cells_of("{spot_name(spot)}: ", plain)) }
+  if search.question is some(asked) { cells.append(cells_of("{short_name(asked)}: ", plain)) }
   cells
 }
 
-fn spot_name(spot: Spot) -> Text { "{spot.line.title} {spot.position + 1}" }
+fn short_name(question: Question) -> Text {
+  match question {
+    :position(spot) => "{spot.line.title} {spot.position + 1}"
+    :smudge(typed) => "{typed.line.title} mark {typed.index + 1}"
+  }
+}
 
 fn cells_of(text: Str, style: Style) -> List<Run> {
   text.char_list().map(each_char => Run { text: "{each_char}", style })
@@ -178,7 +183,7 @@ fn check_digit_line(check: Verdict) {
 
 fn next_step(search: Recovery) {
   var runs: List<Run> = [Run { text: " Next: ", style: muted }]
-  if search.next_spot is some(spot) {
+  if search.question is some(:position(spot)) {
     shown = next_look.outcomes(search.candidates, spot).map((printed, count) => {
       if printed == ' ' { "blank ×{count}" } else { "{Char(printed)} ×{count}" }
     })
@@ -210,7 +215,7 @@ fn candidate_list(state: App) {
       first = if picked is some(rank) and rows > 0 { rank - rank % rows } else { 0 }
       for row, found in candidates[first..].first_items(rows) {
         ui.styled_text(
-          candidate_row(found, state.recovery.next_spot, is_picked: picked == first + row),
+          candidate_row(found, state.recovery.question, is_picked: picked == first + row),
           wraps: false,
         )
       }
@@ -218,11 +223,14 @@ fn candidate_list(state: App) {
   })
 }
 
-fn candidate_row(found: Candidate, next_spot: Spot?, is_picked: Bool) -> List<Run> {
+fn candidate_row(found: Candidate, question: Question?, is_picked: Bool) -> List<Run> {
   var runs: List<Run> = [Run { text: if is_picked { "› " } else { "  " } }]
   for line in Line.all {
     var cells = cells_of(found.shipment.printed(line).utf8_lossy().pad_end(line.width + 1), plain)
-    if next_spot is some(spot) and spot.line == line { cells[spot.position].style = spotlight }
+    if question is some(:position(spot)) and spot.line == line {
+      cells[spot.position].style = spotlight
+    }
+
     runs.append(cells)
   }
 

@@ -2,7 +2,8 @@
 import time { Date }
 import ./day_list
 import ./evidence { Evidence, Look }
-import ./samples { Damage, damaged, four_shipments, marks_of }
+import ./samples { Damage, damaged, four_shipments, look_at, marks_of }
+import ./shipment { Spot }
 
 const backspace = "\x7f"
 const delete = "\x1b[3~"
@@ -454,19 +455,17 @@ test "a true answer about what's highlighted never loses the parcel" (
   marks = marks_of(" ".repeat(margin)) + start + [:gap]
   var known = Evidence {}
   known.scraps[Int(line)] = marks
-  for other in Line.all.filter(other => other != line) {
-    known.looks.push(Look { spot: Spot { line: other, position: 0 }, mark: :gap })
-  }
+  for other in Line.all.filter(other => other != line) { known.looks.push(look_at(other, 0, :gap)) }
 
   search.revise(known)
-  while search.next_spot is some(spot) {
+  while search.question is some(:position(spot)) {
     lit = scrap_cells(search, line).find_where(cell => cell.style == spotlight)
       else panic("nothing is highlighted")
 
     // A closing gap stands for the whole rest of the line, so there the clerk counts.
     is_closing_gap = marks[lit..].all(mark => mark is :gap)
     seen = Spot { line, position: if is_closing_gap { spot.position } else { lit - margin } }
-    known.looks.push(Look { spot, mark: :certain(parcel.character_at(seen)) })
+    known.looks.push(Look { question: :position(spot), mark: :certain(parcel.character_at(seen)) })
     search.revise(known)
     expect search.candidates.any(found => found.shipment == parcel)
   }
