@@ -1,6 +1,6 @@
 // All that the clerk has found out about one parcel, and the shipments that it could be.
 import arrays
-import ./scrap { Mark, Penalty, allows, can_count_to, fits }
+import ./scrap { Mark, Penalty, allows, can_count_to, fits, mark_over }
 import ./shipment { Grams, Line, Shipment, Spot, longest_line, numbers_differ }
 
 pub data Evidence {
@@ -54,18 +54,38 @@ pub spec fn agrees(evidence: Evidence, listed: Shipment) -> Bool {
     }
 }
 
-// Whether the clerk can count to this spot, and hasn't answered it or given up on its line.
+// Whether the clerk can count to this spot, no smudge covers it, and they haven't answered it or
+// given up on its line.
 pub fn Evidence.can_ask_about(self, spot: Spot) -> Bool {
+  spec typed = @scraps[Int(spot.line)]
   spec is_open = every look in @looks {
     if look.question.line() == spot.line {
       look.question != :position(spot) and look.mark is not :gap
     }
   }
 
-  claim result == (is_open and can_count_to(@scraps[Int(spot.line)], spot.position))
+  spec is_smudged =
+    mark_over(typed, spot.position) is some(index) and typed[index] is :unreadable | :doubtful(_)
 
-  if not can_count_to(@scraps[Int(spot.line)], spot.position) { return false }
+  claim result == (is_open and can_count_to(typed, spot.position) and not is_smudged)
+
+  marks = @scraps[Int(spot.line)]
+  if not can_count_to(marks, spot.position) { return false }
+  if mark_over(marks, spot.position) is some(index) and marks[index].is_smudge() { return false }
   not (@has_given_up_on(spot.line) or @looks.any(look => look.question == :position(spot)))
+}
+
+// Whether the clerk hasn't answered about this mark, or given up on its line.
+pub fn Evidence.is_open(self, line: Line, index: Size) -> Bool {
+  claim result == every look in @looks {
+    if look.question.line() == line {
+      look.question.typed()?.index != index and look.mark is not :gap
+    }
+  }
+
+  not @has_given_up_on(line) and not @looks.any(look => {
+    look.question.typed() is some(typed) and typed.line == line and typed.index == index
+  })
 }
 
 fn Evidence.has_given_up_on(self, line: Line) -> Bool {

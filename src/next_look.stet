@@ -1,5 +1,6 @@
 // What to look at next.
-import ./evidence { Candidate, Evidence, Question }
+import ./evidence { Candidate, Evidence, Question, TypedMark }
+import ./places { characters_under, places_under }
 import ./scrap
 import ./shipment { Line, Spot }
 
@@ -7,8 +8,48 @@ import ./shipment { Line, Spot }
 // little.
 const points_that_count = 6
 
+// The clerk's own smudges come before any position that they'd have to count to.
 pub fn best_question(candidates: [Candidate], known: Evidence) -> Question? {
+  if best_smudge(candidates, known) is some(typed) { return :smudge(typed) }
   :position(try best_spot(candidates, known))
+}
+
+// The open smudge that best separates the candidates, and the earliest of any that tie. It's none
+// if none of them tells any two candidates apart.
+fn best_smudge(candidates: [Candidate], known: Evidence) -> TypedMark? {
+  // A scrap that fits no shipment may have any number of smudges.
+  if candidates.is_empty() { return none }
+
+  var best: TypedMark? = none, most = 0
+  for line in Line.all {
+    for index, mark in known.scraps[Int(line)] {
+      // A doubtful blank is a blank for every candidate.
+      if not mark.is_smudge() or mark.fits_a_margin() or not known.is_open(line, index) { continue }
+      separated = smudge_separation(candidates, characters_under(known, line, index, candidates))
+      if separated > most { (best, most) = (TypedMark { line, index, mark }, separated) }
+    }
+  }
+
+  best
+}
+
+// `under` has each candidate's characters under one smudge.
+fn smudge_separation(candidates: [Candidate], under: [List<u8>]) -> Int {
+  lowest = candidates.first()?.penalty else return 0
+  odds = candidates.map(found => likelihood(found.penalty - lowest))
+  var separated = 0
+  for rank, own in under {
+    var is_own = [false; 256], apart = 0
+    for character in own { is_own[character] = true }
+
+    for earlier in 0..rank {
+      if not under[earlier].any(character => is_own[character]) { apart += odds[earlier] }
+    }
+
+    separated += odds[rank] * apart
+  }
+
+  separated
 }
 
 // The position that best separates the candidates, among those that can be asked about. It's none
@@ -114,11 +155,36 @@ pub fn mark_hiding(known: Evidence, spot: Spot) -> Size? {
   if marks[index] is :certain(_) { none } else { index }
 }
 
-// What the clerk may find at a spot, and how many candidates each would leave. The likeliest
-// candidate's character is first.
-pub fn outcomes(candidates: [Candidate], spot: Spot) -> Map<u8, Int> {
+// Which of its line's marks the question is about.
+pub fn mark_asked(known: Evidence, question: Question) -> Size? {
+  match question {
+    :position(spot) => mark_hiding(known, spot)
+    :smudge(typed) => typed.index
+  }
+}
+
+// For each candidate, the positions in its line that the question may be about.
+pub fn places_asked(
+  candidates: [Candidate],
+  known: Evidence,
+  question: Question,
+) -> List<List<Size>> {
+  match question {
+    :position(spot) => List.filled(candidates.size, [spot.position])
+    :smudge(typed) => places_under(known, typed.line, typed.index, candidates)
+  }
+}
+
+// What the clerk may find, and how many shipments could have each. The likeliest one's characters
+// are first.
+pub fn outcomes(candidates: [Candidate], known: Evidence, question: Question) -> Map<u8, Int> {
+  characters = match question {
+    :position(spot) => candidates.map(found => found.shipment.character_at(spot))
+    :smudge(typed) => characters_under(known, typed.line, typed.index, candidates).join([])
+  }
+
   var counts = Map<u8, Int>()
-  for found in candidates { counts.increment(found.shipment.character_at(spot)) }
+  for printed in characters { counts.increment(printed) }
 
   counts
 }

@@ -1,5 +1,7 @@
 // Where one mark of a scrap may lie. Past a tear, it has a place for each way that the marks fit.
+import ./evidence { Candidate, Evidence }
 import ./scrap { Mark, allows, condensed, fits_to, penalties_so_far, shows_a_blank }
+import ./shipment { Line }
 
 // Whether some way of fitting the marks to the line has the one at `index` over this position.
 pub spec fn can_lie_at(marks: [Mark], index: Int, line: [u8], at: Int) -> Bool {
@@ -27,8 +29,40 @@ spec fn fits_from(marks: [Mark], line: [u8], start: Int, at: Int) -> Bool {
   at < line.size and allows(marks[start], line[at]) and fits_from(marks, line, start + 1, at + 1)
 }
 
+// For each candidate, the positions that this mark can lie over, from left to right.
+pub fn places_under(
+  known: Evidence,
+  line: Line,
+  index: Size,
+  candidates: [Candidate],
+) -> List<List<Size>> {
+  longest = candidates.map(found => found.shipment.printed(line).size).max() else return []
+  around = Surroundings(known.scraps[Int(line)], index, longest)
+  candidates.map(found => around.places_in(found.shipment.printed(line)))
+}
+
+// For each candidate, the different characters that it has in those places.
+pub fn characters_under(
+  known: Evidence,
+  line: Line,
+  index: Size,
+  candidates: [Candidate],
+) -> List<List<u8>> {
+  places = places_under(known, line, index, candidates)
+  List.filled_by(candidates.size, rank => {
+    characters_at(candidates[rank].shipment.printed(line), places[rank])
+  })
+}
+
+fn characters_at(line: [u8], places: [Size]) -> List<u8> {
+  var characters = List<u8>()
+  for at in places { characters.push_unique(line[at]) }
+
+  characters
+}
+
 // A mark and those on each side of it, ready to be laid over many lines.
-pub type Surroundings {
+type Surroundings {
   before: List<Mark>,
   mark: Mark,
   // From the scrap's end inwards.
@@ -36,7 +70,7 @@ pub type Surroundings {
 }
 
 // For lines of up to `longest` characters.
-pub fn Surroundings.new(marks: [Mark], index: Size, longest: Size) -> Surroundings {
+fn Surroundings.new(marks: [Mark], index: Size, longest: Size) -> Surroundings {
   Surroundings {
     before: condensed(marks[..index], longest),
     mark: marks[index],
@@ -45,7 +79,7 @@ pub fn Surroundings.new(marks: [Mark], index: Size, longest: Size) -> Surroundin
 }
 
 // The positions that the mark can lie over, from left to right.
-pub fn Surroundings.places_in(self, line: [u8]) -> List<Size> {
+fn Surroundings.places_in(self, line: [u8]) -> List<Size> {
   from_left = penalties_so_far(@before, line)
   from_right = penalties_so_far(@after, line.reversed())
   var places = List<Size>()

@@ -57,8 +57,10 @@ pub fn Mark.penalty(self, printed: u8) -> Penalty? {
   }
 }
 
+pub fn Mark.is_smudge(self) -> Bool { self is :unreadable | :doubtful(_) }
+
 // Whether the mark may stand for the blank paper beside a line.
-fn Mark.fits_a_margin(self) -> Bool { self is :gap | :certain(' ') | :doubtful(' ') }
+pub fn Mark.fits_a_margin(self) -> Bool { self is :gap | :certain(' ') | :doubtful(' ') }
 
 // The penalty for the best way to lay the marks over the line, or none if there's no way.
 pub fn penalty(marks: [Mark], line: [u8]) -> Penalty? {

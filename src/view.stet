@@ -16,7 +16,7 @@ const muted = Style { dim: true }
 const strong = Style { bold: true }
 const alarming = Style { color: :red, bold: true }
 
-// For the position to look at. It's reversed, so that it still shows without colors.
+// For what to look at. It's reversed, so that it still shows without colors.
 const spotlight = Style { color: :magenta, reverse: true, bold: true }
 
 // This runs several times for each key, so it only changes the app inside a handler. It returns the
@@ -115,9 +115,9 @@ fn mark_cell(mark: Mark) -> Run {
 
 fn scrap_cells(search: Recovery, line: Line) -> List<Run> {
   var cells = search.evidence.scraps[Int(line)].map(mark_cell)
-  if search.question is some(:position(spot))
-      and spot.line == line
-      and next_look.mark_hiding(search.evidence, spot) is some(index) {
+  if search.question is some(asked)
+      and asked.line() == line
+      and next_look.mark_asked(search.evidence, asked) is some(index) {
     cells[index].style = spotlight
   }
 
@@ -183,22 +183,27 @@ fn check_digit_line(check: Verdict) {
 
 fn next_step(search: Recovery) {
   var runs: List<Run> = [Run { text: " Next: ", style: muted }]
-  if search.question is some(:position(spot)) {
-    shown = next_look.outcomes(search.candidates, spot).map((printed, count) => {
+  if search.question is some(asked) {
+    shown = next_look.outcomes(search.candidates, search.evidence, asked).map((printed, count) => {
       if printed == ' ' { "blank ×{count}" } else { "{Char(printed)} ×{count}" }
     })
 
-    runs.push(Run { text: "look at " })
-    runs.push(Run { text: "{spot.line.title}, character {spot.position + 1}", style: spotlight })
+    (request, within_line) = match asked {
+      :position(spot) => ("look at ", "character {spot.position + 1}")
+      :smudge(typed) => ("look again at ", "mark {typed.index + 1}")
+    }
+
+    runs.push(Run { text: request })
+    runs.push(Run { text: "{asked.line().title}, {within_line}", style: spotlight })
     runs.push(Run { text: "  {shown.join("  ")}", style: muted })
   } else {
-    runs.push(Run { text: advice_without_a_spot(search.candidates.size) })
+    runs.push(Run { text: advice_without_a_question(search.candidates.size) })
   }
 
   ui.styled_text(runs, wraps: false)
 }
 
-table advice_without_a_spot(candidates: Size) -> Str {
+table advice_without_a_question(candidates: Size) -> Str {
   0    => "nothing fits. Doubt a character with ~, or check the gaps at the ends."
   1    => "one shipment fits. Check its weight, then press Enter to label it."
   else => "nothing you can count to separates them. Type more, or pick one with ↓."
@@ -215,7 +220,7 @@ fn candidate_list(state: App) {
       first = if picked is some(rank) and rows > 0 { rank - rank % rows } else { 0 }
       for row, found in candidates[first..].first_items(rows) {
         ui.styled_text(
-          candidate_row(found, state.recovery.question, is_picked: picked == first + row),
+          candidate_row(found, state.recovery, is_picked: picked == first + row),
           wraps: false,
         )
       }
@@ -223,12 +228,14 @@ fn candidate_list(state: App) {
   })
 }
 
-fn candidate_row(found: Candidate, question: Question?, is_picked: Bool) -> List<Run> {
+fn candidate_row(found: Candidate, search: Recovery, is_picked: Bool) -> List<Run> {
   var runs: List<Run> = [Run { text: if is_picked { "› " } else { "  " } }]
   for line in Line.all {
     var cells = cells_of(found.shipment.printed(line).utf8_lossy().pad_end(line.width + 1), plain)
-    if question is some(:position(spot)) and spot.line == line {
-      cells[spot.position].style = spotlight
+    if search.question is some(asked) and asked.line() == line {
+      for at in next_look.places_asked([found], search.evidence, asked)[0] {
+        cells[at].style = spotlight
+      }
     }
 
     runs.append(cells)

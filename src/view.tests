@@ -1,8 +1,9 @@
 // A Session runs the view with no terminal.
 import time { Date }
 import ./day_list
-import ./evidence { Evidence, Look }
+import ./evidence { Evidence }
 import ./samples { Damage, damaged, four_shipments, look_at, marks_of }
+import ./answers
 import ./shipment { Spot }
 
 const backspace = "\x7f"
@@ -344,10 +345,11 @@ fn spotlit_after(typed: Str) -> List<Text> {
   })
 }
 
-test "the position to look at is highlighted in the scrap and in each candidate" {
-  expect spotlit_after("rb1234567?5gb") == ["?", "Tracking, character 10", "8", "4"]
+test "what to look at is highlighted in the scrap and in each candidate" {
+  expect spotlit_after("rb1234567?5gb") == ["?", "Tracking, mark 10", "8", "4"]
   expect spotlit_after("rb12") == ["*", "Tracking, character 10", "8", "3", "4", "6"]
-  expect screen_after("rb1234567?5*gb").contains("look at Tracking, character 10  8 ×1  4 ×1")
+  expect screen_after("rb1234567?5*gb").contains("look again at Tracking, mark 10  8 ×1  4 ×1")
+  expect screen_after("rb12").contains("look at Tracking, character 10  8 ×1  3 ×1  4 ×1  6 ×1")
 }
 
 // With the whole form blank, this goes to the field for answers.
@@ -385,9 +387,12 @@ fn spotlit_in(frame: Frame, line: Line) -> List<Text> {
 }
 
 // These keys end in the field for answers.
-const torn_morris = "\r*?ORRI\r\r3806\r\r"
+const smudged_morris = "\t*?ORRI\t\t3806\t\t"
 
-test "nothing is asked about a name whose start is torn off" {
+// The same, once the smudge has turned out to be unreadable.
+const torn_morris = "{smudged_morris}?"
+
+test "no position is asked about in a name whose start is torn off" {
   screen = full_screen_after(torn_morris)
   expect screen.contains("3 candidates") and screen.contains("look at Tracking, character 2 ")
 
@@ -414,22 +419,22 @@ test "a number is asked about up to its tear, and no further" {
     == ["RB950623665SE", "RB950623688SE", "RB950623691SE", "RB950623674SE"]
 
   before_the_tear = "RB9506236?*SE\r\r\r\r\r"
-  expect full_screen_after(before_the_tear).contains("look at Tracking, character 10 ")
+  expect full_screen_after(before_the_tear).contains("look again at Tracking, mark 10 ")
   found = full_screen_after(before_the_tear + "8")
   expect found.contains("1 candidate ") and found.contains("LENA JOHNSTON")
 }
 
 test "a blank at the start of a torn line covers no position" {
   (name, asked, lit) = each(
-    (" IAN *T", "Street, character 2 ", List<Text>()),
-    (" IAN ?*T", "Name, character 5 ", ["?"]),
+    (" IAN *T", "look at Street, character 2 ", List<Text>()),
+    (" IAN ?*T", "look again at Name, mark 6 ", ["?"]),
   )
 
   frame = full_frame_after("*623*SE\r{name}")
   screen = frame.text()
   expect screen.contains("2 candidates")
   expect screen.contains("IAN JOHNSTON") and screen.contains("IAN FOSTER")
-  expect screen.contains("look at {asked}") and spotlit_in(frame, :name) == lit
+  expect screen.contains(asked) and spotlit_in(frame, :name) == lit
 }
 
 test "an answer stands when its line is torn afterwards" {
@@ -458,17 +463,127 @@ test "a true answer about what's highlighted never loses the parcel" (
   for other in Line.all.filter(other => other != line) { known.looks.push(look_at(other, 0, :gap)) }
 
   search.revise(known)
-  while search.question is some(:position(spot)) {
+  while search.question is some(asked) {
     lit = scrap_cells(search, line).find_where(cell => cell.style == spotlight)
       else panic("nothing is highlighted")
 
     // A closing gap stands for the whole rest of the line, so there the clerk counts.
     is_closing_gap = marks[lit..].all(mark => mark is :gap)
-    seen = Spot { line, position: if is_closing_gap { spot.position } else { lit - margin } }
-    known.looks.push(Look { question: :position(spot), mark: :certain(parcel.character_at(seen)) })
+    position = if is_closing_gap and asked is :position(spot) {
+      spot.position
+    } else {
+      lit - margin
+    }
+
+    answers.apply(edit known, asked, :write(:certain(parcel.character_at(Spot { line, position }))))
     search.revise(known)
     expect search.candidates.any(found => found.shipment == parcel)
   }
+}
+
+// The row that says what to do next, after "Next: ".
+fn next_in(frame: Frame) -> Text { frame.text().lines()[11].trim().trim_prefix("Next: ") }
+
+// What a field shows after its title.
+fn value_in(frame: Frame, field: Field) -> Text {
+  row = frame.text().lines()[2 + (fields.find(field) else panic("it's a field"))]
+  row.char_list()[value_column + 1..79].map(shown => "{shown}").join("").trim()
+}
+
+// Each candidate's name and how many dots it has.
+fn listed_in(frame: Frame) -> List<Text> {
+  frame.text()
+    .lines()[14..22]
+    .filter(row => row.contains("●"))
+    .map(row => { "{row.words().list()[2..4].join(" ")} {row.count("●")}" })
+}
+
+// Each candidate's name, with what's highlighted in brackets.
+fn spotlit_names_in(frame: Frame) -> List<Text> {
+  frame.runs()[14..14 + listed_in(frame).size].map(row => {
+    shown = row.map(run => if run.style == spotlight { "[{run.text}]" } else { run.text }).join("")
+    shown.words().list()[2..4].join(" ")
+  })
+}
+
+test "a smudge past a tear is asked about, and its answer replaces it until it's undone" {
+  asking = full_frame_after(smudged_morris)
+  expect next_in(asking) == "look again at Name, mark 2  M ×2  N ×1"
+  expect spotlit_in(asking, :name) == ["?"] and value_in(asking, :looks) == "Name mark 2:"
+  expect spotlit_names_in(asking).sorted() == ["DAN [M]ORRIS", "MARK [M]ORRIS", "MARK [N]ORRIS"]
+
+  answered = full_frame_after(smudged_morris + "M")
+  expect value_in(answered, :scrap(:name)) == "*MORRI*"
+  expect listed_in(answered) == ["DAN MORRIS 5", "MARK MORRIS 5"]
+  expect next_in(answered).starts_with("look at Tracking, character 1 ")
+  expect value_in(answered, :looks) == "Name mark 2: M  Tracking 1:"
+
+  expect full_frame_after(smudged_morris + "M" + backspace).runs() == asking.runs()
+}
+
+test "a doubtful character is a smudge too, and stays doubtful if it can't be read" {
+  doubted = "\r*M~ORRI\r\r3806\r\r"
+  asking = full_frame_after(doubted)
+  expect next_in(asking) == "look again at Name, mark 2  M ×2  N ×1"
+  expect listed_in(asking) == ["DAN MORRIS 5", "MARK MORRIS 5", "MARK NORRIS 4"]
+
+  answered = full_frame_after(doubted + "N")
+  expect value_in(answered, :scrap(:name)) == "*NORRI*" and listed_in(answered) == ["MARK NORRIS 5"]
+
+  unread = full_frame_after(doubted + "?")
+  expect unread.runs()[3].any(run => run.text == "M" and run.style.underline)
+  expect listed_in(unread) == listed_in(asking)
+  expect next_in(unread).starts_with("look at Tracking, character 2 ")
+}
+
+test "a smudge in the number is asked about, and Space does nothing there" {
+  smudged = "*6236??SE{shift_tab}"
+  asking = full_frame_after(smudged)
+  expect next_in(asking) == "look again at Tracking, mark 6  6 ×1  7 ×1  8 ×1  9 ×1"
+  expect listed_in(asking).size == 4 and full_frame_after(smudged + " ").runs() == asking.runs()
+  expect listed_in(full_frame_after(smudged + "8")) == ["LENA JOHNSTON 5"]
+}
+
+test "a position that a smudge covers isn't asked about" {
+  expect next_in(full_frame_after("RB9506236?*SE{to_the_looks}?"))
+    .starts_with("look at Name, character 5 ")
+}
+
+test "a candidate is counted and highlighted for each character that it could have" {
+  smudged = "*623*SE\r*O?\r\r\r\r"
+  asking = full_frame_after(smudged)
+  expect next_in(asking) == "look again at Name, mark 3  H ×2  N ×2  S ×1"
+  expect spotlit_names_in(asking) == ["IAN JO[H]NSTO[N]", "LENA JO[H]NSTO[N]", "IAN FO[S]TER"]
+  expect listed_in(full_frame_after(smudged + "S")) == ["IAN FOSTER 5"]
+}
+
+test "a smudge doesn't separate candidates that could have the same character under it" {
+  frame = full_frame_after("*623*SE\r*N?*TON")
+  expect listed_in(frame) == ["IAN JOHNSTON 5", "LENA JOHNSTON 5"]
+  expect next_in(frame).starts_with("look at Street, character 2 ")
+}
+
+test "* ends the questions about a line, whether it answers for a mark or a position" {
+  gone = full_frame_after("*6236??SE{to_the_looks}*")
+  expect value_in(gone, :scrap(:tracking)) == "*6236??SE*"
+  expect value_in(gone, :looks) == "Tracking mark 6: *  Name 5:"
+
+  // Tab goes on from the answers to the number.
+  expect value_in(frame_after("{to_the_looks}*\tRB1234567?"), :looks) == "Tracking 10: *  Name 7:"
+}
+
+test "changing a line by hand drops the answers about its marks, and moving in it doesn't" {
+  to_the_name = "\t\t"
+  moved = "{smudged_morris}M{to_the_name}{home}{backspace}{end}{left}"
+  expect value_in(full_frame_after(moved), :looks).starts_with("Name mark 2: M ")
+
+  changed = full_frame_after(moved + "S\t\t\t\t")
+  expect value_in(changed, :scrap(:name)) == "*MORRIS*"
+    and value_in(changed, :looks) == "Tracking 1:"
+  expect full_frame_after(moved + "S\t\t\t\t{backspace}").runs() == changed.runs()
+
+  reopened = full_frame_after(smudged_morris + each("?", "*") + to_the_name + "S")
+  expect next_in(reopened) == "look again at Name, mark 2  M ×2  N ×1"
 }
 
 test "the check digit tells a misread number from one that isn't listed" {
