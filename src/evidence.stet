@@ -11,7 +11,12 @@ pub data Evidence {
 }
 
 // What the form points to: a position to count to, or one of the clerk's own marks.
-pub type Question = position(Spot) | smudge(TypedMark)
+pub type Question =
+  | position(Spot)
+  // A `?` or a doubtful character that separates the candidates.
+  | smudge(TypedMark)
+  // A character that keeps a shipment from fitting, when nothing fits.
+  | suspect(TypedMark)
 
 // One of a line's marks, from 0, as it was when the form asked about it.
 pub data TypedMark { line: Line, index: Size, mark: Mark }
@@ -23,14 +28,14 @@ pub data Look { question: Question, mark: Mark }
 pub fn Question.line(self) -> Line {
   match self {
     :position(spot) => spot.line
-    :smudge(typed) => typed.line
+    :smudge(typed) | :suspect(typed) => typed.line
   }
 }
 
 pub fn Question.typed(self) -> TypedMark? {
   match self {
     :position(_) => none
-    :smudge(typed) => typed
+    :smudge(typed) | :suspect(typed) => typed
   }
 }
 

@@ -2,14 +2,16 @@
 import ./evidence { Candidate, Evidence, Question, TypedMark }
 import ./places { characters_under, places_under }
 import ./scrap
-import ./shipment { Line, Spot }
+import ./shipment { Line, Shipment, Spot }
+import ./suspects { best_suspect, characters_for, would_fit }
 
 // Candidates that are further than this behind the best all count the same, so each counts a
 // little.
 const points_that_count = 6
 
 // The clerk's own smudges come before any position that they'd have to count to.
-pub fn best_question(candidates: [Candidate], known: Evidence) -> Question? {
+pub fn best_question(shipments: [Shipment], candidates: [Candidate], known: Evidence) -> Question? {
+  if candidates.is_empty() { return :suspect(try best_suspect(shipments, known)) }
   if best_smudge(candidates, known) is some(typed) { return :smudge(typed) }
   :position(try best_spot(candidates, known))
 }
@@ -17,16 +19,14 @@ pub fn best_question(candidates: [Candidate], known: Evidence) -> Question? {
 // The open smudge that best separates the candidates, and the earliest of any that tie. It's none
 // if none of them tells any two candidates apart.
 fn best_smudge(candidates: [Candidate], known: Evidence) -> TypedMark? {
-  // A scrap that fits no shipment may have any number of smudges.
-  if candidates.is_empty() { return none }
-
   var best: TypedMark? = none, most = 0
   for line in Line.all {
     for index, mark in known.scraps[Int(line)] {
       // A doubtful blank is a blank for every candidate.
       if not mark.is_smudge() or mark.fits_a_margin() or not known.is_open(line, index) { continue }
-      separated = smudge_separation(candidates, characters_under(known, line, index, candidates))
-      if separated > most { (best, most) = (TypedMark { line, index, mark }, separated) }
+      typed = TypedMark { line, index, mark }
+      separated = smudge_separation(candidates, characters_under(known, typed, candidates))
+      if separated > most { (best, most) = (typed, separated) }
     }
   }
 
@@ -159,7 +159,7 @@ pub fn mark_hiding(known: Evidence, spot: Spot) -> Size? {
 pub fn mark_asked(known: Evidence, question: Question) -> Size? {
   match question {
     :position(spot) => mark_hiding(known, spot)
-    :smudge(typed) => typed.index
+    :smudge(typed) | :suspect(typed) => typed.index
   }
 }
 
@@ -171,16 +171,22 @@ pub fn places_asked(
 ) -> List<List<Size>> {
   match question {
     :position(spot) => List.filled(candidates.size, [spot.position])
-    :smudge(typed) => places_under(known, typed.line, typed.index, candidates)
+    :smudge(typed) | :suspect(typed) => places_under(known, typed, candidates)
   }
 }
 
 // What the clerk may find, and how many shipments could have each. The likeliest one's characters
 // are first.
-pub fn outcomes(candidates: [Candidate], known: Evidence, question: Question) -> Map<u8, Int> {
+pub fn outcomes(
+  shipments: [Shipment],
+  candidates: [Candidate],
+  known: Evidence,
+  question: Question,
+) -> Map<u8, Int> {
   characters = match question {
     :position(spot) => candidates.map(found => found.shipment.character_at(spot))
-    :smudge(typed) => characters_under(known, typed.line, typed.index, candidates).join([])
+    :smudge(typed) => characters_under(known, typed, candidates).join([])
+    :suspect(typed) => characters_for(known, typed, would_fit(shipments, known, typed))
   }
 
   var counts = Map<u8, Int>()

@@ -12,7 +12,8 @@ const check_digit = Spot { line: :tracking, position: 10 }
 
 test "the position that tells every candidate apart is the best" {
   expect spot_for(Evidence {}) == last_serial_digit
-  expect outcomes(Evidence {}.candidates(four_shipments()), Evidence {}, :position(check_digit))
+  shipments = four_shipments()
+  expect outcomes(shipments, Evidence {}.candidates(shipments), Evidence {}, :position(check_digit))
     == Map.of_pairs([('5', 2), ('7', 1), ('8', 1)])
 }
 

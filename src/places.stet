@@ -1,7 +1,6 @@
 // Where one mark of a scrap may lie. Past a tear, it has a place for each way that the marks fit.
-import ./evidence { Candidate, Evidence }
+import ./evidence { Candidate, Evidence, TypedMark }
 import ./scrap { Mark, allows, condensed, fits_to, penalties_so_far, shows_a_blank }
-import ./shipment { Line }
 
 // Whether some way of fitting the marks to the line has the one at `index` over this position.
 pub spec fn can_lie_at(marks: [Mark], index: Int, line: [u8], at: Int) -> Bool {
@@ -29,28 +28,27 @@ spec fn fits_from(marks: [Mark], line: [u8], start: Int, at: Int) -> Bool {
   at < line.size and allows(marks[start], line[at]) and fits_from(marks, line, start + 1, at + 1)
 }
 
-// For each candidate, the positions that this mark can lie over, from left to right.
+// For each candidate, the positions that this mark can lie over, from left to right. It stands in
+// for the one that's typed at its index.
 pub fn places_under(
   known: Evidence,
-  line: Line,
-  index: Size,
+  typed: TypedMark,
   candidates: [Candidate],
 ) -> List<List<Size>> {
-  longest = candidates.map(found => found.shipment.printed(line).size).max() else return []
-  around = Surroundings(known.scraps[Int(line)], index, longest)
-  candidates.map(found => around.places_in(found.shipment.printed(line)))
+  longest = candidates.map(found => found.shipment.printed(typed.line).size).max() else return []
+  around = Surroundings(known.scraps[Int(typed.line)], typed.index, longest)
+  candidates.map(found => around.places_in(found.shipment.printed(typed.line), typed.mark))
 }
 
 // For each candidate, the different characters that it has in those places.
 pub fn characters_under(
   known: Evidence,
-  line: Line,
-  index: Size,
+  typed: TypedMark,
   candidates: [Candidate],
 ) -> List<List<u8>> {
-  places = places_under(known, line, index, candidates)
+  places = places_under(known, typed, candidates)
   List.filled_by(candidates.size, rank => {
-    characters_at(candidates[rank].shipment.printed(line), places[rank])
+    characters_at(candidates[rank].shipment.printed(typed.line), places[rank])
   })
 }
 
@@ -61,10 +59,9 @@ fn characters_at(line: [u8], places: [Size]) -> List<u8> {
   characters
 }
 
-// A mark and those on each side of it, ready to be laid over many lines.
+// The marks on each side of one, ready to be laid over many lines.
 type Surroundings {
   before: List<Mark>,
-  mark: Mark,
   // From the scrap's end inwards.
   after: List<Mark>,
 }
@@ -73,19 +70,18 @@ type Surroundings {
 fn Surroundings.new(marks: [Mark], index: Size, longest: Size) -> Surroundings {
   Surroundings {
     before: condensed(marks[..index], longest),
-    mark: marks[index],
     after: condensed(marks[index + 1..].reversed(), longest),
   }
 }
 
-// The positions that the mark can lie over, from left to right.
-fn Surroundings.places_in(self, line: [u8]) -> List<Size> {
+// The positions that a mark between them can lie over, from left to right.
+fn Surroundings.places_in(self, line: [u8], mark: Mark) -> List<Size> {
   from_left = penalties_so_far(@before, line)
   from_right = penalties_so_far(@after, line.reversed())
   var places = List<Size>()
   for at, printed in line {
     is_between = from_left[at] is not none and from_right[line.size - at - 1] is not none
-    if is_between and @mark.penalty(printed) is not none { places.push(at) }
+    if is_between and mark.penalty(printed) is not none { places.push(at) }
   }
 
   places

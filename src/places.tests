@@ -1,7 +1,8 @@
 import ./samples { lists_of, marks_of, slow_places }
 
 fn places_of(typed: Str, index: Size, line: Str) -> List<Size> {
-  Surroundings(marks_of(typed), index, line.size).places_in(line)
+  marks = marks_of(typed)
+  Surroundings(marks, index, line.size).places_in(line, marks[index])
 }
 
 test "before a tear, a mark lies where it's counted" {
@@ -35,7 +36,7 @@ test "each mark of every short scrap has the places that trying every way finds"
     for index, mark in marks {
       if mark is :gap | :certain(' ') { continue }
       for line in lines {
-        expect Surroundings(marks, index, line.size).places_in(line)
+        expect Surroundings(marks, index, line.size).places_in(line, mark)
           == slow_places(marks, index, line)
       }
     }

@@ -26,7 +26,7 @@ pub type Recovery {
   // Nor are their ranks, the check digit's verdict or the question.
   claim @candidates == @evidence.candidates(@shipments)
   claim @check == verdict(@evidence)
-  claim @question == best_question(@candidates, @evidence)
+  claim @question == best_question(@shipments, @candidates, @evidence)
   // A shipment that was a candidate twice would look like two, which nothing could separate.
   claim numbers_differ(@shipments)
   claim @candidates.all_distinct(found => found.shipment.tracking)
@@ -37,7 +37,7 @@ pub fn Recovery.new(take shipments: List<Shipment>) -> Recovery {
   claim result.shipments == shipments and result.picked is none
 
   candidates = Evidence {}.candidates(shipments)
-  question = best_question(candidates, Evidence {})
+  question = best_question(shipments, candidates, Evidence {})
   Recovery { shipments, evidence: Evidence {}, candidates, check: verdict(Evidence {}), question }
 }
 
@@ -47,7 +47,7 @@ pub fn Recovery.revise(edit self, take revised: Evidence) {
 
   @candidates = revised.candidates(@shipments)
   @check = verdict(revised)
-  @question = best_question(@candidates, revised)
+  @question = best_question(@shipments, @candidates, revised)
   (@evidence, @picked) = (revised, none)
 }
 

@@ -140,7 +140,7 @@ fn look_cells(search: Recovery) -> List<Run> {
 fn short_name(question: Question) -> Text {
   match question {
     :position(spot) => "{spot.line.title} {spot.position + 1}"
-    :smudge(typed) => "{typed.line.title} mark {typed.index + 1}"
+    :smudge(typed) | :suspect(typed) => "{typed.line.title} mark {typed.index + 1}"
   }
 }
 
@@ -184,13 +184,15 @@ fn check_digit_line(check: Verdict) {
 fn next_step(search: Recovery) {
   var runs: List<Run> = [Run { text: " Next: ", style: muted }]
   if search.question is some(asked) {
-    shown = next_look.outcomes(search.candidates, search.evidence, asked).map((printed, count) => {
+    counts = next_look.outcomes(search.shipments, search.candidates, search.evidence, asked)
+    shown = counts.map((printed, count) => {
       if printed == ' ' { "blank ×{count}" } else { "{Char(printed)} ×{count}" }
     })
 
     (request, within_line) = match asked {
       :position(spot) => ("look at ", "character {spot.position + 1}")
       :smudge(typed) => ("look again at ", "mark {typed.index + 1}")
+      :suspect(typed) => ("nothing fits. Recheck ", "mark {typed.index + 1}")
     }
 
     runs.push(Run { text: request })

@@ -586,6 +586,56 @@ test "changing a line by hand drops the answers about its marks, and moving in i
   expect next_in(reopened) == "look again at Name, mark 2  M ×2  N ×1"
 }
 
+const no_suspect = "nothing fits. Doubt a character with ~, or check the gaps at the ends."
+
+// These keys end in the field for answers.
+const misread_b = "R8950623688SE{shift_tab}"
+
+test "when nothing fits, a suspect is highlighted, and its shipment can't be labelled" {
+  frame = full_frame_after(misread_b)
+  expect next_in(frame) == "nothing fits. Recheck Tracking, mark 2  B ×1"
+  expect frame.text().contains(" 0 candidates") and not frame.text().contains("JOHNSTON")
+  expect spotlit_in(frame, :tracking) == ["8"] and frame.text().contains("Tracking mark 2:")
+  expect frame.runs()[2].any(run => run.text == "950623688SE")
+
+  screen = full_screen_after(misread_b + each("", down) + "\r")
+  expect screen.contains("No listed shipment fits") and not screen.contains("Write this label?")
+}
+
+test "a suspect can be corrected, made unreadable or doubted" {
+  (keys, number, dots) =
+    each(("B", "RB950623688SE*", 5), ("?", "R?950623688SE*", 5), ("8~", "R8950623688SE*", 4))
+
+  frame = full_frame_after(misread_b + keys)
+  expect value_in(frame, :scrap(:tracking)) == number
+  expect listed_in(frame) == ["LENA JOHNSTON {dots}"]
+}
+
+test "a suspect that's confirmed isn't asked about again, nor one whose line is gone" {
+  frame = full_frame_after(misread_b + each("8", "*"))
+  expect next_in(frame) == no_suspect and value_in(frame, :scrap(:tracking)) == "R8950623688SE*"
+}
+
+test "a suspect with a close look-alike comes first, and Ctrl-U puts back what was typed" {
+  misread = "CP530112923DE{shift_tab}"
+  asking = full_frame_after(misread)
+  expect next_in(asking) == "nothing fits. Recheck Tracking, mark 11  8 ×1"
+  expect next_in(full_frame_after(misread + "3")) == "nothing fits. Recheck Tracking, mark 10  9 ×1"
+
+  found = full_frame_after(misread + "39")
+  expect listed_in(found) == ["SARA PATEL 5"] and found.text().contains("CP530112993DE SARA")
+  expect full_frame_after(misread + "39" + ctrl_u).runs() == asking.runs()
+}
+
+test "one misreading in any line has a suspect, and two have none" {
+  expect next_in(full_frame_after("RB950623688SE\tLENA J0HN"))
+    == "nothing fits. Recheck Name, mark 7  O ×1"
+
+  frame = full_frame_after("R8950623688SE\tLENA J0HN")
+  expect next_in(frame) == no_suspect
+  expect frame.runs().all(row => row.all(run => run.style != spotlight))
+}
+
 test "the check digit tells a misread number from one that isn't listed" {
   misread = screen_after("RB473124828GB")
   expect misread.contains("no reading passes") and misread.contains("0 candidates")
