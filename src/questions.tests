@@ -1,0 +1,209 @@
+// Whole conversations about damaged labels, against a slow model of the questions about marks.
+import time { Date }
+import ./app { Action, App }
+import ./day_list
+import ./evidence { Candidate, Evidence, Question, TypedMark }
+import ./look_alikes
+import ./next_look
+import ./recovery { Recovery }
+import ./samples { slow_places }
+import ./shipment { Grams, Line, Shipment, Spot, weight_text }
+
+const thursday = Date { year: 2027, month: 1, day: 7 }
+
+fn typed_marks(known: Evidence) -> List<TypedMark> {
+  var all = List<TypedMark>()
+  for line in Line.all {
+    for index, mark in known.scraps[Int(line)] { all.push(TypedMark { line, index, mark }) }
+  }
+
+  all
+}
+
+fn open_marks(known: Evidence) -> List<TypedMark> {
+  typed_marks(known).filter(typed => {
+    known.looks.filter(look => look.question.line() == typed.line).all(look => {
+      look.mark is not :gap and look.question.typed()?.index != typed.index
+    })
+  })
+}
+
+fn slow_characters(known: Evidence, typed: TypedMark, found: Candidate) -> List<u8> {
+  printed = found.shipment.printed(typed.line)
+  marks = known.scraps[Int(typed.line)]
+  if marks[typed.index] is :doubtful(' ') { return [' '] }
+  Set.of(slow_places(marks, typed.index, printed).map(at => printed[at])).keys()
+}
+
+// A question about a mark, and the characters that "Next" counts for it.
+data Expected { question: Question, characters: List<u8> }
+
+fn slow_smudge(search: Recovery) -> Expected? {
+  var best: Expected? = none, most = 0
+  for typed in open_marks(search.evidence) {
+    if typed.mark is not (:unreadable | :doubtful(_)) { continue }
+    under = search.candidates.map(found => slow_characters(search.evidence, typed, found))
+    odds = search.candidates.map(found => {
+      4096 >> (2 * min(found.penalty - search.candidates[0].penalty, 6))
+    })
+
+    var pairs = 0
+    for a in 0..under.size {
+      for b in 0..a {
+        if not under[a].any(printed => under[b].has(printed)) { pairs += odds[a] * odds[b] }
+      }
+    }
+
+    if pairs > most {
+      (best, most) = (Expected { question: :smudge(typed), characters: under.join([]) }, pairs)
+    }
+  }
+
+  best
+}
+
+fn slow_suspect(search: Recovery) -> Expected? {
+  var suspects = List<(Int, Expected)>()
+  for typed in open_marks(search.evidence) {
+    (:certain(seen) | :doubtful(seen)) = typed.mark else continue
+    var supposed = copy search.evidence
+    supposed.scraps[Int(typed.line)][typed.index] = :unreadable
+    fitting = supposed.candidates(search.shipments)
+    if fitting.is_empty() { continue }
+
+    characters = fitting.flat_map(found => slow_characters(supposed, typed, found))
+    likenesses = characters.map(printed => look_alikes.distance(seen, printed))
+    turn = if likenesses.has(1) { 0 } else if likenesses.has(2) { 1 } else { 2 }
+    suspects.push((turn, Expected { question: :suspect(typed), characters }))
+  }
+
+  (try suspects.min_by(suspect => suspect.0)).1
+}
+
+fn check_question(search: Recovery) {
+  expected = if search.candidates.is_empty() { slow_suspect(search) } else { slow_smudge(search) }
+  Expected { question, characters } = expected else {
+    expect search.question?.typed() is none
+    return
+  }
+
+  expect search.question == question
+  counts = next_look.outcomes(search.shipments, search.candidates, search.evidence, question)
+  expect counts.keys() == Set.of(characters).keys()
+  expect counts.all((printed, count) => count == characters.count(each => each == printed))
+}
+
+type Reading = read | smudged | doubted | torn | misread
+
+// Part of a line. It's short, so that several shipments often fit.
+data Piece { start: u8, readings: [Reading; 3], has_margin: Bool }
+
+// The keys for a piece, and the position that each of its marks really lies over.
+fn keys_for(line: [u8], piece: Piece, is_true: Bool) -> (Text, List<Size?>) {
+  start = piece.start % (line.size - 2)
+  opening = if start > 0 { "*" } else if piece.has_margin and line.has(' ') { " " } else { "" }
+  var keys = Text(opening), positions: List<Size?> = if opening == "" { [] } else { [none] }
+  for offset, reading in piece.readings {
+    printed = line[start + offset]
+    if reading is :torn and keys.ends_with("*") { continue }
+    keys.add(match reading {
+      :smudged => "?"
+      :doubted => "{Char(look_alike_of(printed))}~"
+      :torn => "*"
+      :misread if not is_true => if offset == 0 { "X" } else { "{Char(look_alike_of(printed))}" }
+      else => "{Char(printed)}"
+    })
+
+    positions.push(start + offset)
+  }
+
+  (keys, positions)
+}
+
+fn look_alike_of(printed: u8) -> u8 {
+  "0123456789EHIKMNPU".bytes.first_where(seen => {
+    look_alikes.distance(seen, printed) is some(1 | 2)
+  }) else printed
+}
+
+// A parcel from the start of the day's list, and what survives of each line.
+data Scraps { which: u8, pieces: [Piece?; 4], weight: u16 }
+
+fn parcel_of(scraps: Scraps, state: App) -> Shipment {
+  state.recovery.shipments[scraps.which % state.recovery.shipments.size]
+}
+
+// The form with the scraps typed in, and the focus on the answers.
+fn filled_in(scraps: Scraps, is_true: Bool) -> App {
+  var state = App(thursday, day_list.made_up(thursday)[..60])
+  parcel = parcel_of(scraps, state)
+  for line in Line.all {
+    if scraps.pieces[Int(line)] is some(piece) {
+      _ = state.apply(:pasted(keys_for(parcel.printed(line), piece, is_true).0))
+    }
+
+    _ = state.apply(:next_field)
+  }
+
+  if Grams.of(scraps.weight) is some(grams) { _ = state.apply(:pasted(weight_text(grams))) }
+  _ = state.apply(:next_field)
+  state
+}
+
+table Reply  | action: Action {
+  unreadable | :typed('?')
+  letter     | :typed('a')
+  digit      | :typed('1')
+  blank      | :typed(' ')
+  doubt      | :typed('~')
+  gone       | :typed('*')
+  undo       | :change(:erase_left)
+}
+
+test "the form asks about the mark that the model does" (scraps: Scraps, replies: [Reply; 4]) {
+  var state = filled_in(scraps, is_true: false)
+  check_question(state.recovery)
+  for reply in replies {
+    _ = state.apply(reply.action)
+    check_question(state.recovery)
+  }
+}
+
+test "undoing any answers puts the form back as it was before each" (
+  scraps: Scraps,
+  replies: [Reply; 8],
+) {
+  var state = filled_in(scraps, is_true: false), before_each = List<Recovery>()
+  at_first = copy state.recovery
+  for reply in replies {
+    before = copy state.recovery
+    _ = state.apply(reply.action)
+    if state.recovery.evidence.looks.size > before.evidence.looks.size { before_each.push(before) }
+    if reply is :undo { expect state.recovery == (before_each.pop() else at_first) }
+  }
+
+  _ = state.apply(:change(:clear))
+  expect state.recovery == at_first
+}
+
+test "true answers keep the parcel, wherever the marks lie" (scraps: Scraps, doubts: [Bool; 6]) {
+  var state = filled_in(scraps, is_true: true)
+  parcel = parcel_of(scraps, state)
+  for is_doubted in doubts {
+    asked = state.recovery.question else return
+    line = asked.line()
+    position = match asked {
+      :position(spot) => spot.position
+      :smudge(typed) => {
+        piece = scraps.pieces[Int(line)] else panic("a smudge was typed")
+        keys_for(parcel.printed(line), piece, is_true: true).1[typed.index]
+          else panic("a smudge lies over a character")
+      }
+      :suspect(_) => panic("the parcel fits")
+    }
+
+    _ = state.apply(:typed(Char(parcel.character_at(Spot { line, position }))))
+    if is_doubted { _ = state.apply(:typed('~')) }
+    expect state.recovery.candidates.any(found => found.shipment == parcel)
+  }
+}
