@@ -1,4 +1,5 @@
 // Whole conversations about damaged labels, against a slow model of the questions about marks.
+import random { Rng }
 import time { Date }
 import ./app { Action, App }
 import ./day_list
@@ -160,50 +161,79 @@ table Reply  | action: Action {
   undo       | :change(:erase_left)
 }
 
-test "the form asks about the mark that the model does" (scraps: Scraps, replies: [Reply; 4]) {
-  var state = filled_in(scraps, is_true: false)
-  check_question(state.recovery)
-  for reply in replies {
-    _ = state.apply(reply.action)
-    check_question(state.recovery)
-  }
-}
+// Generated values favor zeros and empty lines, which seldom leave two marks to choose between.
+fn random_scraps(edit rng: Rng) -> Scraps {
+  var pieces: [Piece?; 4] = [none; 4]
+  for edit piece in pieces {
+    if rng.below(3) == 0 { continue }
+    var readings = [Reading.read; 3]
+    for edit reading in readings { reading = Reading.all[rng.below(Reading.all.size)] }
 
-test "undoing any answers puts the form back as it was before each" (
-  scraps: Scraps,
-  replies: [Reply; 8],
-) {
-  var state = filled_in(scraps, is_true: false), before_each = List<Recovery>()
-  at_first = copy state.recovery
-  for reply in replies {
-    before = copy state.recovery
-    _ = state.apply(reply.action)
-    if state.recovery.evidence.looks.size > before.evidence.looks.size { before_each.push(before) }
-    if reply is :undo { expect state.recovery == (before_each.pop() else at_first) }
+    piece = Piece { start: u8(rng.below(256)), readings, has_margin: rng.below(2) == 0 }
   }
 
-  _ = state.apply(:change(:clear))
-  expect state.recovery == at_first
+  Scraps { which: u8(rng.below(256)), pieces, weight: u16(rng.below(2) * rng.below(3000)) }
 }
 
-test "true answers keep the parcel, wherever the marks lie" (scraps: Scraps, doubts: [Bool; 6]) {
-  var state = filled_in(scraps, is_true: true)
-  parcel = parcel_of(scraps, state)
-  for is_doubted in doubts {
-    asked = state.recovery.question else return
-    line = asked.line()
-    position = match asked {
-      :position(spot) => spot.position
-      :smudge(typed) => {
-        piece = scraps.pieces[Int(line)] else panic("a smudge was typed")
-        keys_for(parcel.printed(line), piece, is_true: true).1[typed.index]
-          else panic("a smudge lies over a character")
-      }
-      :suspect(_) => panic("the parcel fits")
+fn random_reply(edit rng: Rng) -> Reply { Reply.all[rng.below(Reply.all.size)] }
+
+test "the form asks about the mark that the model does" {
+  var rng = random.new(1), smudges = 0, suspects = 0
+  for _ in 0..400 {
+    var state = filled_in(random_scraps(edit rng), is_true: false)
+    for _ in 0..4 {
+      check_question(state.recovery)
+      if state.recovery.question is some(:smudge(_)) { smudges += 1 }
+      if state.recovery.question is some(:suspect(_)) { suspects += 1 }
+      _ = state.apply(random_reply(edit rng).action)
+    }
+  }
+
+  expect smudges > 100 and suspects > 100
+}
+
+test "undoing any answers puts the form back as it was before each" {
+  var rng = random.new(2)
+  for _ in 0..300 {
+    var state = filled_in(random_scraps(edit rng), is_true: false), before_each = List<Recovery>()
+    at_first = copy state.recovery
+    for _ in 0..8 {
+      (before, reply) = (copy state.recovery, random_reply(edit rng))
+      _ = state.apply(reply.action)
+      is_answer = state.recovery.evidence.looks.size > before.evidence.looks.size
+      if is_answer { before_each.push(before) }
+      if reply is :undo { expect state.recovery == (before_each.pop() else at_first) }
     }
 
-    _ = state.apply(:typed(Char(parcel.character_at(Spot { line, position }))))
-    if is_doubted { _ = state.apply(:typed('~')) }
-    expect state.recovery.candidates.any(found => found.shipment == parcel)
+    _ = state.apply(:change(:clear))
+    expect state.recovery == at_first
+  }
+}
+
+// The position that the clerk reads when they're asked.
+fn position_meant(asked: Question, scraps: Scraps, parcel: Shipment) -> Size {
+  match asked {
+    :position(spot) => spot.position
+    :smudge(typed) => {
+      piece = scraps.pieces[Int(typed.line)] else panic("a smudge was typed")
+      (_, positions) = keys_for(parcel.printed(typed.line), piece, is_true: true)
+      positions[typed.index] else panic("a smudge lies over a character")
+    }
+    :suspect(_) => panic("the parcel fits")
+  }
+}
+
+test "true answers keep the parcel, wherever the marks lie" {
+  var rng = random.new(3)
+  for _ in 0..500 {
+    scraps = random_scraps(edit rng)
+    var state = filled_in(scraps, is_true: true)
+    parcel = parcel_of(scraps, state)
+    while state.recovery.question is some(asked) {
+      spot = Spot { line: asked.line(), position: position_meant(asked, scraps, parcel) }
+      _ = state.apply(:typed(Char(parcel.character_at(spot))))
+      if rng.below(2) == 0 { _ = state.apply(:typed('~')) }
+      expect state.recovery.candidates.any(found => found.shipment == parcel)
+    }
   }
 }
