@@ -34,5 +34,18 @@ for tabs, piece in [
     press("\t" * tabs + paste + "12345é", "plain ASCII")
     press("\x0e", "Ctrl-N")
 
+# A scrap among that many blanks can still have a smudge or a suspect. Each of the 40 keys after it
+# works out the question again, and is waited for.
+for margin in [" ", "* ", " ~"]:
+    for scrap, question in [("*?ORRI*", "again"), ("*XORRI*", "Recheck")]:
+        paper = margin * (size // 2 // len(margin))
+        press("\t\x1b[200~" + paper + scrap + paper + "\x1b[201~", question)
+        start = time.monotonic()
+        for _ in range(20):
+            press(" é", "plain ASCII")
+            press("\x7f", "Ctrl-N")
+        assert time.monotonic() - start < 20, "it didn't keep up"
+        press("\x0e", "300 candidates")
+
 press("\x11", "")
 assert os.waitpid(pid, 0)[1] == 0
