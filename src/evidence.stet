@@ -1,5 +1,6 @@
 // All that the clerk has found out about one parcel, and the shipments that it could be.
 import arrays
+import ./long_scraps
 import ./scrap { Mark, Penalty, allows, can_count_to, fits, mark_over }
 import ./shipment { Grams, Line, Shipment, Spot, longest_line, numbers_differ }
 
@@ -122,7 +123,13 @@ pub fn Evidence.candidates(self, shipments: [Shipment]) -> List<Candidate> {
 }
 
 fn Evidence.condensed(self, longest: Size) -> Evidence {
-  Evidence { ..self, scraps: arrays.map(@scraps, marks => scrap.condensed(marks, longest)) }
+  claim every listed: Shipment {
+    if every line: Line { listed.printed(line).size <= longest } {
+      agrees(result, listed) == agrees(self, listed)
+    }
+  }
+
+  Evidence { ..self, scraps: arrays.map(@scraps, marks => long_scraps.condensed(marks, longest)) }
 }
 
 fn Evidence.penalty(self, listed: Shipment) -> Penalty? {

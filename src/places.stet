@@ -1,6 +1,7 @@
 // Where one mark of a scrap may lie. Past a tear, it has a place for each way that the marks fit.
 import ./evidence { Candidate, Evidence, TypedMark }
-import ./scrap { Mark, allows, condensed, fits_to, penalties_so_far, shows_a_blank }
+import ./long_scraps { condensed }
+import ./scrap { Mark, allows, fits_to, penalties_so_far, shows_a_blank }
 
 // Whether some way of fitting the marks to the line has the one at `index` over this position.
 pub spec fn can_lie_at(marks: [Mark], index: Int, line: [u8], at: Int) -> Bool {

@@ -114,32 +114,6 @@ fn lower(a: Penalty?, b: Penalty?) -> Penalty? {
 // The penalty for two readings together, which is none if either is ruled out.
 pub fn add(a: Penalty?, b: Penalty?) -> Penalty? { (try a) + (try b) }
 
-// A scrap that lies over any line of up to `longest` characters just as this one does. It leaves
-// out the marks that can make no difference, so that a stray paste isn't laid over every shipment.
-pub fn condensed(marks: [Mark], longest: Size) -> List<Mark> {
-  first_ink = marks.find_where(mark => not mark.fits_a_margin()) else marks.size
-
-  // All that comes before an opening gap can lie in the left margin, and so can spare blanks.
-  opening = marks[(marks[..first_ink].find_last(:gap) else 0)..first_ink].first_items(longest + 1)
-
-  // Once the line is full, blanks and gaps lie in the right margin, and any ink rules it out.
-  full = end_of_characters(marks, first_ink, longest)
-  var kept = opening + marks[first_ink..full]
-  if marks[full..].any(mark => not mark.fits_a_margin()) { kept.push(:unreadable) }
-  kept
-}
-
-// Where the marks from `start` on have shown this many characters, or else where they end.
-fn end_of_characters(marks: [Mark], start: Size, characters: Size) -> Size {
-  var end = start, shown = 0
-  while end < marks.size and shown < characters {
-    if marks[end] is not :gap { shown += 1 }
-    end += 1
-  }
-
-  end
-}
-
 // Whether the clerk can count to this position from the line's start. A tear, which is a gap with
 // anything but gaps after it, stops the count.
 pub fn can_count_to(marks: [Mark], position: Size) -> Bool {
@@ -225,7 +199,7 @@ spec fn needs_a_place(marks: [Mark], index: Int) -> Bool {
   not (shows_no_ink(marks, 0, index + 1) or shows_no_ink(marks, index, marks.size))
 }
 
-spec fn shows_no_ink(marks: [Mark], start: Int, end: Int) -> Bool {
+pub spec fn shows_no_ink(marks: [Mark], start: Int, end: Int) -> Bool {
   every at in max(start, 0)..min(end, marks.size) { marks[at] is :gap or shows_a_blank(marks[at]) }
 }
 

@@ -31,6 +31,10 @@ pub fn Shipment.printed(self, line: Line) -> [u8] {
 }
 
 pub fn longest_line(shipments: [Shipment]) -> Size {
+  claim every listed in shipments {
+    every line: Line { listed.printed(line).size <= result }
+  }
+
   var longest: Size = 0
   for listed in shipments {
     for line in Line.all { longest = max(longest, listed.printed(line).size) }
