@@ -1,6 +1,6 @@
 // The state of the form, and what the clerk can do to it. It knows nothing about the terminal.
 import time { Date }
-import ./answers { answered }
+import ./answers { follows, is_retyped, keeps_other_marks }
 import ./editor { Edit, Editor, edit_for, edited }
 import ./evidence { Evidence }
 import ./recovery { Recovery }
@@ -60,17 +60,18 @@ spec fn App.leads_to(self, change: Edit, now: Evidence) -> Bool {
   was = @recovery.evidence
   match @focus {
     :scrap(line) => now.scraps[Int(line)] == edited(was.scraps[Int(line)], @cursor, change)
-    :looks => now.looks == answered(was.looks, @recovery.question, change)
+    :looks => follows(was, @recovery.question, change, now)
     :weight => true  // Typing the weight is only tested.
   }
 }
 
+// An answer reaches only the mark that it's about, and a line only the answers about its marks.
 spec fn differ_only_in(field: Field, was: Evidence, now: Evidence) -> Bool {
-  every line: Line {
-    field == :scrap(line) or now.scraps[Int(line)] == was.scraps[Int(line)]
+  match field {
+    :scrap(line) => is_retyped(was, line, now)
+    :weight => now.scraps == was.scraps and now.looks == was.looks
+    :looks => keeps_other_marks(was, now) and now.weight == was.weight
   }
-    and (field is :weight or now.weight == was.weight)
-    and (field is :looks or now.looks == was.looks)
 }
 
 pub fn App.new(day: Date, take shipments: List<Shipment>) -> App {

@@ -60,6 +60,11 @@ pub spec fn agrees(evidence: Evidence, listed: Shipment) -> Bool {
     }
 }
 
+// Whether that mark is in its line now.
+pub spec fn Evidence.holds(self, typed: TypedMark) -> Bool {
+  @scraps[Int(typed.line)].get(typed.index) == typed.mark
+}
+
 // Whether the clerk can count to this spot, no smudge covers it, and they haven't answered it or
 // given up on its line.
 pub fn Evidence.can_ask_about(self, spot: Spot) -> Bool {

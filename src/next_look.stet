@@ -11,6 +11,10 @@ const points_that_count = 6
 
 // The clerk's own smudges come before any position that they'd have to count to.
 pub fn best_question(shipments: [Shipment], candidates: [Candidate], known: Evidence) -> Question? {
+  claim if result?.typed() is some(typed) {
+    known.holds(typed) and known.is_open(typed.line, typed.index)
+  }
+
   if candidates.is_empty() { return :suspect(try best_suspect(shipments, known)) }
   if best_smudge(candidates, known) is some(typed) { return :smudge(typed) }
   :position(try best_spot(candidates, known))
@@ -19,6 +23,8 @@ pub fn best_question(shipments: [Shipment], candidates: [Candidate], known: Evid
 // The open smudge that best separates the candidates, and the earliest of any that tie. It's none
 // if none of them tells any two candidates apart.
 fn best_smudge(candidates: [Candidate], known: Evidence) -> TypedMark? {
+  claim if result is some(best) { known.holds(best) and known.is_open(best.line, best.index) }
+
   var best: TypedMark? = none, most = 0
   for line in Line.all {
     for index, mark in known.scraps[Int(line)] {

@@ -11,6 +11,8 @@ const unalike = 3
 // The open suspect with the closest look-alike, and the earliest of any that tie. It's only for
 // evidence that no shipment fits.
 pub fn best_suspect(shipments: [Shipment], known: Evidence) -> TypedMark? {
+  claim if result is some(best) { known.holds(best) and known.is_open(best.line, best.index) }
+
   var best: TypedMark? = none, closest: Int? = none
   for line in Line.all {
     // Only these can be brought back by a change to this line.
