@@ -1,14 +1,15 @@
 // Where one mark of a scrap may lie. Past a tear, it has a place for each way that the marks fit.
 import ./evidence { Candidate, Evidence, TypedMark }
-import ./long_scraps { condensed }
-import ./scrap { Mark, allows, fits_to, penalties_so_far, shows_a_blank }
+import ./long_scraps { condensed, reach_alike, same_marks_reach_alike }
+import ./scrap { Mark, allows, fits, fits_to, penalties_so_far, shows_a_blank }
 
-// Whether some way of fitting the marks to the line has the one at `index` over this position.
-pub spec fn can_lie_at(marks: [Mark], index: Int, line: [u8], at: Int) -> Bool {
+// Whether some way of fitting the marks to the line, with `mark` as the one at `index`, has it over
+// this position.
+pub spec fn can_lie_at(marks: [Mark], index: Int, mark: Mark, line: [u8], at: Int) -> Bool {
   0 <= index < marks.size
     and 0 <= at < line.size
     and fits_to(marks, line, index, at)
-    and allows(marks[index], line[at])
+    and allows(mark, line[at])
     and fits_from(marks, line, index + 1, at + 1)
 }
 
@@ -86,4 +87,39 @@ fn Surroundings.places_in(self, line: [u8], mark: Mark) -> List<Size> {
   }
 
   places
+}
+
+// If a mark lies over some character, any other that allows the character fits in its place.
+pub proof fn a_true_mark_fits(marks: [Mark], index: Int, answer: Mark, line: [u8], at: Int) {
+  require can_lie_at(marks, index, answer, line, at), answer is not :gap
+  claim fits(marks.with_item_at(index, answer), line)
+
+  changed = marks.with_item_at(index, answer)
+  same_marks_reach_alike(marks, 0, changed, 0, index, line, at)
+  prove fits_to(changed, line, index + 1, at + 1)
+  carries_on(marks, changed, index + 1, line, at + 1)
+}
+
+// A fit up to some point carries on to the end, with the marks that fit from there on.
+proof fn carries_on(marks: [Mark], changed: [Mark], start: Int, line: [u8], at: Int) {
+  require fits_from(marks, line, start, at), changed.size == marks.size
+  require every index in start..marks.size { changed[index] == marks[index] }
+  require fits_to(changed, line, start, at)
+    or (start < marks.size and marks[start] is :gap and fits_to(changed, line, start + 1, at))
+  claim fits(changed, line)
+  decreases (marks.size - start, line.size - at)
+
+  if start == marks.size { return }
+  if marks[start] is :gap {
+    prove fits_to(changed, line, start + 1, at)
+    if fits_from(marks, line, start + 1, at) {
+      carries_on(marks, changed, start + 1, line, at)
+    } else {
+      carries_on(marks, changed, start, line, at + 1)
+    }
+  } else {
+    is_in_margin = shows_a_blank(marks[start]) and (at == 0 or at == line.size)
+    next = if is_in_margin and fits_from(marks, line, start + 1, at) { at } else { at + 1 }
+    carries_on(marks, changed, start + 1, line, next)
+  }
 }

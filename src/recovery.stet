@@ -1,7 +1,9 @@
 // The search for one parcel's shipment: the evidence, the candidates that it leaves, and the one
 // that the clerk has picked.
-import ./evidence { Candidate, Evidence, Look, Question, agrees }
+import ./answers { follows }
+import ./evidence { Candidate, Evidence, Look, Question, TypedMark, agrees }
 import ./next_look { best_question, mark_hiding }
+import ./places { a_true_mark_fits, can_lie_at }
 import ./readings { Verdict, verdict }
 import ./scrap { Mark, allows, can_lie_over, lies_where_counted }
 import ./shipment { Shipment, Spot, numbers_differ }
@@ -75,8 +77,9 @@ pub fn Recovery.choice(self) -> Shipment? {
   only.shipment
 }
 
-// The clerk answers about the highlighted mark, which really lies over position `at` of the
-// parcel's line. A closing gap stands for the rest of the line, so there they count.
+// The clerk is asked about a position, and answers about the highlighted mark, which really lies
+// over position `at` of the parcel's line. A closing gap stands for the rest of the line, so there
+// they count.
 pub proof fn a_true_answer_keeps_the_parcel(
   asking: Recovery,
   answered: Recovery,
@@ -108,4 +111,27 @@ pub proof fn a_true_answer_keeps_the_parcel(
   if can_lie_over(marks, highlighted, line, at) {
     lies_where_counted(marks, spot.position, highlighted, line, at)
   }
+}
+
+// The same for a question about one of their own marks, which may lie anywhere that it can.
+pub proof fn a_true_answer_about_a_mark_keeps_the_parcel(
+  asking: Recovery,
+  answered: Recovery,
+  parcel: Shipment,
+  typed: TypedMark,
+  answer: Mark,
+  at: Size,
+) {
+  spec marks = asking.evidence.scraps[Int(typed.line)]
+  spec line = parcel.printed(typed.line)
+
+  require asking.shipments.has(parcel), agrees(asking.evidence, parcel)
+  require asking.question?.typed() == typed
+  require can_lie_at(marks, typed.index, typed.mark, line, at), allows(answer, line[at])
+  require answered.shipments == asking.shipments
+  require follows(asking.evidence, asking.question, :write(answer), answered.evidence)
+
+  claim any found in answered.candidates { found.shipment == parcel }
+
+  if answer is not :gap { a_true_mark_fits(marks, typed.index, answer, line, at) }
 }
