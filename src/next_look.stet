@@ -1,6 +1,6 @@
 // What to look at next.
 import ./evidence { Candidate, Evidence, Question, TypedMark }
-import ./places { characters_under, places_under }
+import ./places { characters_under, could_have, places_under }
 import ./scrap
 import ./shipment { Line, Shipment, Spot }
 import ./suspects { best_suspect, characters_for, would_fit }
@@ -15,47 +15,139 @@ pub fn best_question(shipments: [Shipment], candidates: [Candidate], known: Evid
     known.holds(typed) and known.is_open(typed.line, typed.index)
   }
 
-  if candidates.is_empty() { return :suspect(try best_suspect(shipments, known)) }
-  if best_smudge(candidates, known) is some(typed) { return :smudge(typed) }
-  :position(try best_spot(candidates, known))
-}
+  claim if result is some(asked) { (asked is :suspect(_)) == candidates.is_empty() }
+  claim if result is some(:smudge(best)) {
+    is_open_smudge(known, best) and pairs_apart_under(candidates, known, best) > 0
+  }
 
-// The open smudge that best separates the candidates, and the earliest of any that tie. It's none
-// if none of them tells any two candidates apart.
-fn best_smudge(candidates: [Candidate], known: Evidence) -> TypedMark? {
-  claim if result is some(best) { known.holds(best) and known.is_open(best.line, best.index) }
-
-  var best: TypedMark? = none, most = 0
-  for line in Line.all {
-    for index, mark in known.scraps[Int(line)] {
-      // A doubtful blank is a blank for every candidate.
-      if not mark.is_smudge() or mark.fits_a_margin() or not known.is_open(line, index) { continue }
-      typed = TypedMark { line, index, mark }
-      separated = smudge_separation(candidates, characters_under(known, typed, candidates))
-      if separated > most { (best, most) = (typed, separated) }
+  claim every typed: TypedMark {
+    if is_open_smudge(known, typed) {
+      pairs_apart_under(candidates, known, typed)
+        <= if result is some(:smudge(best)) {
+          pairs_apart_under(candidates, known, best)
+        } else {
+          0
+        }
     }
   }
 
-  best
+  claim if not candidates.is_empty() and result is not some(:smudge(_)) {
+    result == best_spot(candidates, known).map(spot => Question.position(spot))
+  }
+
+  if candidates.is_empty() { return :suspect(try best_suspect(shipments, known)) }
+
+  var best: TypedMark? = none, most = 0
+  smudges = open_smudges(known)
+  for at, typed in smudges {
+    invariant every tried in smudges[..at] { pairs_apart_under(candidates, known, tried) <= most }
+    invariant if best is some(leader) {
+      is_open_smudge(known, leader)
+        and most == pairs_apart_under(candidates, known, leader)
+        and most > 0
+    } else {
+      most == 0
+    }
+
+    separated = smudge_separation(candidates, known, typed)
+    if separated > most { (best, most) = (typed, separated) }
+  }
+
+  if best is some(typed) { :smudge(typed) } else { :position(try best_spot(candidates, known)) }
 }
 
-// `under` has each candidate's characters under one smudge.
-fn smudge_separation(candidates: [Candidate], under: [List<u8>]) -> Int {
+// A doubtful blank is left out, since it's a blank for every candidate.
+spec fn is_open_smudge(known: Evidence, typed: TypedMark) -> Bool {
+  known.holds(typed)
+    and known.is_open(typed.line, typed.index)
+    and typed.mark is :unreadable | :doubtful(_)
+    and typed.mark != :doubtful(' ')
+}
+
+// In reading order, which settles a tie.
+fn open_smudges(known: Evidence) -> List<TypedMark> {
+  claim every typed: TypedMark { result.has(typed) == is_open_smudge(known, typed) }
+
+  var smudges = List<TypedMark>()
+  for at, line in Line.all {
+    invariant every typed: TypedMark {
+      smudges.has(typed) == (is_open_smudge(known, typed) and Int(typed.line) < at)
+    }
+
+    for index, mark in known.scraps[Int(line)] {
+      invariant every typed: TypedMark {
+        is_passed = Int(typed.line) < at or (typed.line == line and typed.index < index)
+        smudges.has(typed) == (is_open_smudge(known, typed) and is_passed)
+      }
+
+      if mark.is_smudge() and not mark.fits_a_margin() and known.is_open(line, index) {
+        smudges.push(TypedMark { line, index, mark })
+      }
+    }
+  }
+
+  smudges
+}
+
+// Counts the pairs of candidates that have no character in common under this smudge, each by how
+// likely both of them are.
+spec fn pairs_apart_under(candidates: [Candidate], known: Evidence, typed: TypedMark) -> Int {
+  last = candidates.last() else return 0
+  (others, lowest) = (candidates[..candidates.size - 1], candidates[0].penalty)
+  unlike_last = odds_apart_from(last, others, known, typed, lowest)
+  pairs_apart_under(others, known, typed) + odds_of(last, lowest) * unlike_last
+}
+
+spec fn odds_apart_from(
+  one: Candidate,
+  others: [Candidate],
+  known: Evidence,
+  typed: TypedMark,
+  lowest: Int,
+) -> Int {
+  others.sum(other => if overlap(known, typed, one, other) { 0 } else { odds_of(other, lowest) })
+}
+
+spec fn overlap(known: Evidence, typed: TypedMark, a: Candidate, b: Candidate) -> Bool {
+  any printed: u8 {
+    could_have(known, typed, a, printed) and could_have(known, typed, b, printed)
+  }
+}
+
+fn smudge_separation(candidates: [Candidate], known: Evidence, typed: TypedMark) -> Int {
+  claim result == pairs_apart_under(candidates, known, typed)
+
   lowest = candidates.first()?.penalty else return 0
   odds = candidates.map(found => likelihood(found.penalty - lowest))
+  under = characters_under(known, typed, candidates)
   var separated = 0
   for rank, own in under {
-    var is_own = [false; 256], apart = 0
-    for character in own { is_own[character] = true }
+    invariant separated == pairs_apart_under(candidates[..rank], known, typed)
 
+    is_own = flags_for(own)
+    var apart = 0
     for earlier in 0..rank {
-      if not under[earlier].any(character => is_own[character]) { apart += odds[earlier] }
+      invariant apart
+        == odds_apart_from(candidates[rank], candidates[..earlier], known, typed, lowest)
+
+      has_in_common = under[earlier].any(character => is_own[character])
+      prove has_in_common == overlap(known, typed, candidates[rank], candidates[earlier])
+      if not has_in_common { apart += odds[earlier] }
     }
 
     separated += odds[rank] * apart
   }
 
   separated
+}
+
+fn flags_for(characters: [u8]) -> [Bool; 256] {
+  claim every character: u8 { result[character] == characters.has(character) }
+
+  var flags = [false; 256]
+  for character in characters { flags[character] = true }
+
+  flags
 }
 
 // The position that best separates the candidates, among those that can be asked about. It's none

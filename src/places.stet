@@ -30,6 +30,14 @@ spec fn fits_from(marks: [Mark], line: [u8], start: Int, at: Int) -> Bool {
   at < line.size and allows(marks[start], line[at]) and fits_from(marks, line, start + 1, at + 1)
 }
 
+// Whether the candidate could have this character under the mark.
+pub spec fn could_have(known: Evidence, typed: TypedMark, found: Candidate, printed: u8) -> Bool {
+  (marks, line) = (known.scraps[Int(typed.line)], found.shipment.printed(typed.line))
+  any at in 0..line.size {
+    line[at] == printed and can_lie_at(marks, typed.index, typed.mark, line, at)
+  }
+}
+
 // For each candidate, the positions that this mark can lie over, from left to right. It stands in
 // for the one that's typed at its index.
 pub fn places_under(
@@ -37,6 +45,15 @@ pub fn places_under(
   typed: TypedMark,
   candidates: [Candidate],
 ) -> List<List<Size>> {
+  spec marks = known.scraps[Int(typed.line)]
+  claim result.size == candidates.size
+  claim every rank in 0..candidates.size {
+    line = candidates[rank].shipment.printed(typed.line)
+    every at: Size {
+      result[rank].has(at) == can_lie_at(marks, typed.index, typed.mark, line, at)
+    }
+  }
+
   longest = candidates.map(found => found.shipment.printed(typed.line).size).max() else return []
   around = Surroundings(known.scraps[Int(typed.line)], typed.index, longest)
   candidates.map(found => around.places_in(found.shipment.printed(typed.line), typed.mark))
@@ -48,6 +65,13 @@ pub fn characters_under(
   typed: TypedMark,
   candidates: [Candidate],
 ) -> List<List<u8>> {
+  claim result.size == candidates.size
+  claim every rank in 0..candidates.size {
+    every printed: u8 {
+      result[rank].has(printed) == could_have(known, typed, candidates[rank], printed)
+    }
+  }
+
   places = places_under(known, typed, candidates)
   List.filled_by(candidates.size, rank => {
     characters_at(candidates[rank].shipment.printed(typed.line), places[rank])
@@ -55,6 +79,10 @@ pub fn characters_under(
 }
 
 fn characters_at(line: [u8], places: [Size]) -> List<u8> {
+  claim every printed: u8 {
+    result.has(printed) == any at in places { line[at] == printed }
+  }
+
   var characters = List<u8>()
   for at in places { characters.push_unique(line[at]) }
 
@@ -70,14 +98,51 @@ type Surroundings {
 
 // For lines of up to `longest` characters.
 fn Surroundings.new(marks: [Mark], index: Size, longest: Size) -> Surroundings {
-  Surroundings {
-    before: condensed(marks[..index], longest),
-    after: condensed(marks[index + 1..].reversed(), longest),
+  claim every line: [u8] {
+    if line.size <= longest { result.stand_for(marks, index, line) }
   }
+
+  (before, after) = (marks[..index], marks[index + 1..].reversed())
+  around = Surroundings { before: condensed(before, longest), after: condensed(after, longest) }
+  prove every line: [u8] {
+    if line.size <= longest { around.stand_for(marks, index, line) }
+  } by {
+    if line.size <= longest {
+      prove reach_alike(before, before.size, around.before, around.before.size, line)
+      prove reach_alike(after, after.size, around.after, around.after.size, line.reversed())
+      prove every at in 0..line.size {
+        fits_to(marks, line, index, at) == fits_to(before, line, index, at)
+          and fits_from(marks, line, index + 1, at + 1)
+            == fits_to(after, line.reversed(), after.size, line.size - at - 1)
+      } by {
+        same_marks_reach_alike(marks, 0, before, 0, index, line, at)
+        fits_backwards(marks, after, index + 1, line, at + 1)
+      }
+    }
+  }
+
+  around
+}
+
+// Whether they leave the same positions between them as the marks around `index` do.
+spec fn Surroundings.stand_for(self, marks: [Mark], index: Int, line: [u8]) -> Bool {
+  index < marks.size and every at in 0..line.size {
+    @leave(line, at)
+      == (fits_to(marks, line, index, at) and fits_from(marks, line, index + 1, at + 1))
+  }
+}
+
+spec fn Surroundings.leave(self, line: [u8], at: Int) -> Bool {
+  fits_to(@before, line, @before.size, at)
+    and fits_to(@after, line.reversed(), @after.size, line.size - at - 1)
 }
 
 // The positions that a mark between them can lie over, from left to right.
 fn Surroundings.places_in(self, line: [u8], mark: Mark) -> List<Size> {
+  claim every at: Size {
+    result.has(at) == (at < line.size and @leave(line, at) and allows(mark, line[at]))
+  }
+
   from_left = penalties_so_far(@before, line)
   from_right = penalties_so_far(@after, line.reversed())
   var places = List<Size>()
@@ -87,6 +152,25 @@ fn Surroundings.places_in(self, line: [u8], mark: Mark) -> List<Size> {
   }
 
   places
+}
+
+// The end of a scrap fits the end of a line just when it does with both of them turned around.
+proof fn fits_backwards(marks: [Mark], turned: [Mark], start: Int, line: [u8], at: Int) {
+  require 0 <= marks.size - turned.size <= start <= marks.size, 0 <= at <= line.size
+  require every index in 0..turned.size { turned[index] == marks[marks.size - 1 - index] }
+  claim fits_from(marks, line, start, at)
+    == fits_to(turned, line.reversed(), marks.size - start, line.size - at)
+  decreases (marks.size - start, line.size - at)
+
+  if start < marks.size {
+    prove turned[marks.size - start - 1] == marks[start]
+    fits_backwards(marks, turned, start + 1, line, at)
+    if at < line.size {
+      prove line.reversed()[line.size - at - 1] == line[at]
+      fits_backwards(marks, turned, start + 1, line, at + 1)
+      fits_backwards(marks, turned, start, line, at + 1)
+    }
+  }
 }
 
 // If a mark lies over some character, any other that allows the character fits in its place.
