@@ -1,6 +1,6 @@
 # Torn Label Recovery
 
-A terminal form for a carrier's recovery desk. Type what survives of a parcel's label, and it ranks the day's shipments, highlights the position to look at next, and writes a replacement label once you confirm one.
+A terminal form for a carrier's recovery desk. Type what survives of a parcel's label, and it ranks the day's shipments, highlights the mark or position to look at next, and writes a replacement label once you confirm one.
 
     stet build
     tmp/main --day 2027-01-07
@@ -11,36 +11,52 @@ It needs a terminal of 80 by 24. Without `--day` it uses today's list. The list 
 With the list for 2027-01-07:
 
 1. Type `r8~95?623*se`. That's an R, a doubtful 8, 95, an unreadable character, 623, a gap and SE. Four candidates remain.
-2. Press Enter four times, and type the weight, `0.95`. Ian Johnston's parcel is now the likeliest, and the form asks you to look at the fifth character of the name. It doesn't ask about the number's gap, since you can't count past a tear.
+2. Press Enter four times, and type the weight, `0.95`. Ian Johnston's parcel is now the likeliest, and the form asks you to look at the fifth character of the name. The doubtful 8 and the `?` wouldn't tell the four apart, and you can't count past the number's tear.
 3. Press Enter, and type what you find there. It's a blank, so press Space. That leaves Lena Johnston's.
 4. Press Enter, and then Ctrl-Y. The label is in labels/2027-01-07-RB950623688SE.txt.
+
+The form points at your own marks when it can, even past a tear. A line's marks count from 1 as shown, gaps included.
+
+**A smudge** is a `?` or a doubtful character. One that separates candidates is asked about before any position. On a blank form, type `*6236??SE`:
+
+    Next: look again at Tracking, mark 6  6 ×1  7 ×1  8 ×1  9 ×1
+
+Press Shift-Tab to go to "Look at", and type `8`. That replaces the first `?`, and leaves Lena Johnston's parcel. Backspace puts the `?` back.
+
+**A suspect** is a character that may be misread: nothing fits, but a shipment would if that one mark were `?`. Press Ctrl-N, and type `R8950623688SE`:
+
+    Next: nothing fits. Recheck Tracking, mark 2  B ×1
+
+Answer `B` in "Look at", and her parcel is a candidate. Until you correct or doubt that mark, it isn't one, and can't be labelled.
 
 ## Keys
 | Key | In a line of the label | In "Look at" |
 |-|-|-|
-| a character | it's certain | it's what is at that position, and Space means a blank |
+| a character | it's certain | it's what is there, and replaces a mark that's asked about. Space means a blank, and does nothing for a mark in the number |
 | `~` | doubts the character before the cursor, or takes that back | the same, for the last answer |
-| `?` | one unreadable character | can't be read, so ask for another position |
+| `?` | one unreadable character | can't be read, so ask about something else. A suspect becomes `?` |
 | `*` | a gap of any length, or none | that line is gone, so ask about another |
-| Backspace, Ctrl-U | erase one, or all | undo one answer, or all |
+| Backspace, Ctrl-U | erase one, or all | undo one answer, or all, and put back the marks |
 
 A line starts as one gap, and you type in front of it. So begin with `*` if the line's start is torn off, and press Delete at the end if you can see that the line ends there. ←, →, Home and End move within a line.
 
-A gap with anything but gaps after it is a tear. You can't count past one, so the form only asks about what you typed before a line's first tear.
+A gap with anything but gaps after it is a tear. You can't count past one, so the form only asks about positions before a line's first tear, and about your marks anywhere. If you change a line by hand, the answers about its marks leave "Look at", and what they wrote stays.
 
 Tab, Shift-Tab, ↑ and ↓ move between fields, and ↓ goes on into the candidates to pick one. Esc drops the pick. Enter goes to the next field, and from the weight on it asks to write the label. Ctrl-Y then writes it, and N or Esc goes back. The question warns if the weight is off by more than 80 g and more than 8%. Ctrl-N starts a new parcel, and Ctrl-Q quits.
 
 ## What's proved
-- **Typing.** A character that you type in a line becomes a certain mark of that character at the cursor, in capitals, and `?`, `*`, `~` and the erasing keys' edits do what the table says. A space in a number is skipped. An answer is kept for the position that was asked about. Typing or pasting in one field changes no other, and a character that no label has changes none. The text of a paste, where the cursor goes, typing the weight and which key erases or moves are only tested.
-- **Candidates.** A candidate never contradicts a character that the form holds as certain, where the paper beside a line counts as blank. Every listed shipment that fits the marks and answers is a candidate, once. Each scrap is compared with its own line of the shipment. The table of look-alikes is only tested, pair by pair.
+- **Typing.** A character that you type in a line becomes a certain mark of that character at the cursor, in capitals, and `?`, `*`, `~` and the erasing keys' edits do what the table says. A space in a number is skipped. An answer is kept for the question that was asked, and does to a mark what the table says. Typing or pasting in one field changes no other, except that an answer changes the mark that it's about, and changing a line drops the answers about its marks. A character that no label has changes none. The text of a paste, where the cursor goes, typing the weight and which key erases or moves are only tested.
+- **Undoing.** Whatever keys you've pressed in "Look at", undoing back to any answer puts back exactly the marks that you had before it.
+- **Candidates.** A candidate never contradicts a character that the form holds as certain, where the paper beside a line counts as blank. The candidates are just the listed shipments that fit the marks and answers, each once, so one that only nearly fits isn't among them. Each scrap is compared with its own line of the shipment. The table of look-alikes is only tested, pair by pair.
 - **Ranks.** Candidates are in order of their penalties. What a difference in weight costs is proved too. What a look-alike costs, adding up the costs and the order of ties are only tested.
 - **Choosing.** While several shipments fit, one can only be proposed after you've picked it with ↑ or ↓. Only Enter proposes one, and the form can't change while the question is open. Only Ctrl-Y confirms it, and never a typed character or a paste. With no question open, Ctrl-Y changes nothing. That plain text is never decoded as Ctrl-Y is only tested.
 - **The weight's warning.** A weight counts as far off just when it differs from the listed one by more than 80 g and more than 8%, and the difference and its direction are right. Showing that in the question is only tested.
 - **Labels.** A label is only written for the shipment that you confirmed, which is on the list. Its text and its file's name hold that shipment's number, and its text holds the name, street and town too. That number passes its check digit, and no other on the list is the same. A label only counts as written once it's saved, and the program writes files in no other way. The label's layout, date and weight are only tested, and so is that a second label is refused.
-- **Where to look.** The form never asks about a position past a tear, where blanks at the start of the line cover none. Of the other positions that you haven't answered or given up on, none separates more pairs of candidates than the one that's suggested, counting likelier pairs for more. That covers the first 13 characters of the number, 15 of the name, 16 of the street and 14 of the town. That no listed line is longer is only tested.
-- **Answering.** The mark that's chosen to be highlighted is never a certain one or a tear. If what you typed fits your parcel, a true answer about that mark keeps its shipment a candidate. In a closing gap, that's an answer about the position that you count to. This takes for granted that no listed line starts with a blank, which is only tested, and so is that there's always a mark to highlight.
-- **Nothing is stale.** The candidates, their ranks, the position to look at and the check digit's verdict are always worked out from what the form holds now. That the verdict is right is only tested.
+- **Smudges and suspects.** The form never asks about a mark while an answer about it stands, or in a line that you've given up on. Of the other smudges, none separates more pairs of candidates than the one that's asked about, over every way that the marks fit, and counting likelier pairs for more. That leaves out doubted blanks, which can only be blanks. A position is only asked about if none of them separates a pair, and a suspect only if nothing fits. Finding the suspects, their order, ties and the counts in "Next" are only tested, against a slow model.
+- **Positions.** The form never asks about a position that a smudge covers, or one past a tear, where blanks at the start of the line cover none. Of the other positions that you haven't answered or given up on, none separates more pairs of candidates than the one that's suggested, counting likelier pairs for more. That covers the first 13 characters of the number, 15 of the name, 16 of the street and 14 of the town. That no listed line is longer is only tested.
+- **Answering.** If what you typed fits your parcel, a true answer about the highlighted mark keeps its shipment a candidate, wherever that mark lies. For a position, the mark that's chosen to be highlighted is never a certain one or a tear, and in a closing gap you answer about the position that you count to. The proof for positions takes for granted that no listed line starts with a blank, which is only tested, and so is that there's always a mark to highlight.
+- **Nothing is stale.** The candidates, their ranks, the question and the check digit's verdict are always worked out from what the form holds now. That the verdict is right is only tested.
 
-The proofs begin at the key that the terminal library reports, and end at the call that saves the file. So these are only tested too: decoding keys, handing each one to the form, all that's drawn on the screen, today's date, the rest of the made-up list, a full disk, and two desks that label one shipment at once.
+The proofs begin at the key that the terminal library reports, and end at the call that saves the file. So these are only tested too: decoding keys, handing each one to the form, all that's drawn on the screen, today's date, the rest of the made-up list, keeping up after a long paste, a full disk, and two desks that label one shipment at once.
 
 It isn't proved that the program never panics. Some indexes and sums are checked at run time, and if such a check fails on a key, the form says so and stays as it was.
