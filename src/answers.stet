@@ -137,8 +137,6 @@ fn undo_all(edit known: Evidence) {
 
   spec was = known
   while not known.looks.is_empty() {
-    invariant known.weight == was.weight and was.looks.starts_with(known.looks)
-    invariant keeps_other_marks(was, known)
     invariant every line: Line {
       rewound(known.scraps[Int(line)], line, known.looks, 0)
         == rewound(was.scraps[Int(line)], line, was.looks, 0)

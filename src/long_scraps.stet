@@ -38,8 +38,6 @@ fn end_of_characters(marks: [Mark], start: Size, characters: Size) -> Size {
 
   var end = start, shown = 0
   while end < marks.size and shown < characters {
-    invariant start <= end <= marks.size and shown == characters_in(marks, start, end)
-
     if marks[end] is not :gap { shown += 1 }
     end += 1
   }
@@ -77,7 +75,6 @@ pub proof fn same_marks_reach_alike(
   decreases (more, length)
 
   if more > 0 {
-    prove a[a_used + more - 1] == b[b_used + more - 1]
     same_marks_reach_alike(a, a_used, b, b_used, more - 1, line, length)
     if length > 0 {
       same_marks_reach_alike(a, a_used, b, b_used, more - 1, line, length - 1)
@@ -104,12 +101,10 @@ proof fn openings_reach_alike(
   skipped = if start > 0 { 1 } else { 0 }
   prove reach_alike(marks, start + skipped, kept, skipped, line) by {
     if start > 0 {
-      prove kept[0] is :gap
       prove every length in 0..=line.size {
         fits_to(marks, line, start + 1, length) and fits_to(kept, line, 1, length)
       } by {
         an_opening_gap_reaches_all(marks, start, line, length)
-        an_opening_gap_reaches_all(kept, 0, line, length)
       }
     }
   }
@@ -148,11 +143,7 @@ proof fn spare_blanks(marks: [Mark], enough: Int, used: Int, line: [u8], length:
   claim fits_to(marks, line, used, length) == fits_to(marks, line, enough, length)
   decreases used
 
-  if length == 0 {
-    fits_the_left_margin(marks, used, line)
-    fits_the_left_margin(marks, enough, line)
-  } else if used > enough {
-    prove shows_a_blank(marks[used - 1]) and shows_a_blank(marks[enough - 1])
+  if length > 0 and used > enough {
     spare_blanks(marks, enough, used - 1, line, length)
     spare_blanks(marks, enough - 1, used - 1, line, length - 1)
   }
@@ -193,7 +184,6 @@ proof fn the_rest_reaches_alike(
       fits_to(marks, line, marks.size, length) == fits_to(kept, line, kept.size, length)
     } by {
       only_the_margin_is_left(marks, full, marks.size, line, length)
-      only_the_margin_is_left(kept, kept_full, kept.size, line, length)
     }
   }
 }

@@ -70,10 +70,6 @@ fn open_smudges(known: Evidence) -> List<TypedMark> {
 
   var smudges = List<TypedMark>()
   for at, line in Line.all {
-    invariant every typed: TypedMark {
-      smudges.has(typed) == (is_open_smudge(known, typed) and Int(typed.line) < at)
-    }
-
     for index, mark in known.scraps[Int(line)] {
       invariant every typed: TypedMark {
         is_passed = Int(typed.line) < at or (typed.line == line and typed.index < index)

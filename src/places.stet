@@ -108,8 +108,6 @@ fn Surroundings.new(marks: [Mark], index: Size, longest: Size) -> Surroundings {
     if line.size <= longest { around.stand_for(marks, index, line) }
   } by {
     if line.size <= longest {
-      prove reach_alike(before, before.size, around.before, around.before.size, line)
-      prove reach_alike(after, after.size, around.after, around.after.size, line.reversed())
       prove every at in 0..line.size {
         fits_to(marks, line, index, at) == fits_to(before, line, index, at)
           and fits_from(marks, line, index + 1, at + 1)
@@ -163,10 +161,8 @@ proof fn fits_backwards(marks: [Mark], turned: [Mark], start: Int, line: [u8], a
   decreases (marks.size - start, line.size - at)
 
   if start < marks.size {
-    prove turned[marks.size - start - 1] == marks[start]
     fits_backwards(marks, turned, start + 1, line, at)
     if at < line.size {
-      prove line.reversed()[line.size - at - 1] == line[at]
       fits_backwards(marks, turned, start + 1, line, at + 1)
       fits_backwards(marks, turned, start, line, at + 1)
     }
@@ -180,7 +176,6 @@ pub proof fn a_true_mark_fits(marks: [Mark], index: Int, answer: Mark, line: [u8
 
   changed = marks.with_item_at(index, answer)
   same_marks_reach_alike(marks, 0, changed, 0, index, line, at)
-  prove fits_to(changed, line, index + 1, at + 1)
   carries_on(marks, changed, index + 1, line, at + 1)
 }
 
@@ -195,7 +190,6 @@ proof fn carries_on(marks: [Mark], changed: [Mark], start: Int, line: [u8], at: 
 
   if start == marks.size { return }
   if marks[start] is :gap {
-    prove fits_to(changed, line, start + 1, at)
     if fits_from(marks, line, start + 1, at) {
       carries_on(marks, changed, start + 1, line, at)
     } else {
