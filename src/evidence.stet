@@ -1,5 +1,4 @@
 // All that the clerk has found out about one parcel, and the shipments that it could be.
-import arrays
 import ./long_scraps
 import ./scrap { Mark, Penalty, allows, can_count_to, fits, mark_over }
 import ./shipment { Grams, Line, Shipment, Spot, longest_line, numbers_differ }
@@ -134,7 +133,10 @@ fn Evidence.condensed(self, longest: Size) -> Evidence {
     }
   }
 
-  Evidence { ..self, scraps: arrays.map(@scraps, marks => long_scraps.condensed(marks, longest)) }
+  var short = Evidence { weight: @weight, looks: @looks }
+  for at, marks in @scraps { short.scraps[at] = long_scraps.condensed(marks, longest) }
+
+  short
 }
 
 fn Evidence.penalty(self, listed: Shipment) -> Penalty? {
