@@ -10,13 +10,18 @@ None.
 4. While several candidates remain, the form never chooses one for me.
 5. No label is written until I confirm it, and it's for the shipment that I confirmed.
 6. I'm sent to the open smudge that best separates the candidates. Only if none separates a pair am I sent to a position: the best of those that I can count to and that no smudge covers. When nothing fits, I'm sent to a suspect, if one is open.
-7. If all that I type is true of the parcel, and I answer truly about the mark that's highlighted, its shipment stays a candidate, wherever that mark lies.
+7. If all that I type is true of the parcel, and I answer truly about the mark that's highlighted, its shipment stays a candidate on its day's list, wherever that mark lies and whichever list was shown when I answered.
 8. No plain text, typed or pasted on any terminal, can write a label.
 9. A mark changes only by my typing or by my answer about that mark. If I type nothing in between, undoing my answers puts back exactly the marks that I had.
 10. A shipment that only nearly fits is never a candidate, and can't be labelled.
+11. Changing the day changes nothing that I typed or answered.
+12. The candidates, their order and the question always come from the list that the heading names.
+13. A label is the very file that I'd get by starting with `--day` for its shipment's day, so a second one is refused either way.
 
 ## Other rules
 - The day's list is made up from the date, and no list is read.
+- Page Up and Page Down reach the starting day's list and those of the seven days before it, but none before 0000-01-01. At either end the key changes only the status line, so a pick or an open question stays.
+- The two keys also work while a candidate is picked or "Write this label?" is open. Changing the day drops the pick and closes that question, since both were about a shipment on the other list. The cursor goes back to the field that it was in.
 - Tracking numbers follow the postal standard UPU S10, as in RB123456785GB. A replacement label keeps the shipment's own number, so that tracking carries on.
 - `?` is always a character of the line, even at its edge, so `CHEN?` rules out CHEN. A clerk who isn't sure that there is one types `*`.
 - A doubtful character is what was typed or one of its look-alikes, and any other character rules a shipment out. A clerk with no real guess types `?`. A blank has no look-alikes, so doubting one changes nothing.
@@ -45,5 +50,5 @@ None.
 - If the typed weight differs from the listed one by more than 80 g and also by more than 8% of the listed weight, the question warns of it in its alarm style, as in "0.081 kg lighter than listed." The label can still be written. An empty or ignored weight gets no warning. The whole question fits a screen of 80 by 24.
 - While a candidate is picked, the fields can't be edited. Going back to them drops the pick.
 - A shipment gets one label in a folder. A second is refused, even from another desk, until the file is removed. The shipment stays a candidate, since the first label may have been the mistake.
-- The form is cleared once a label is saved, and kept if it can't be. Nothing else is saved at quitting.
-- Today is the local date when the program starts, and the list doesn't change at midnight.
+- Once a label is saved, the form is cleared and goes back to the starting day's list. If it can't be saved, the form and its day are kept. Nothing else is saved at quitting.
+- Today is the local date when the program starts. Neither the list nor the days that can be reached change at midnight.
