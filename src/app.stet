@@ -1,6 +1,7 @@
 // The state of the form, and what the clerk can do to it. It knows nothing about the terminal.
 import time { Date }
 import ./answers { follows, is_retyped, keeps_other_marks }
+import ./day_list
 import ./editor { Edit, Editor, edit_for, edited }
 import ./evidence { Evidence }
 import ./recovery { Recovery }
@@ -30,10 +31,18 @@ pub type Action =
   | confirm
   | back
   | new_parcel
+  | day_before
+  | day_after
 
 pub type Notice = done(Text) | refused(Text)
 
+const max_days_back = 7
+
 pub type App {
+  // Each new parcel begins with these.
+  starting_day: Date,
+  starting_list: List<Shipment>,
+  // The day whose list is shown and searched.
   pub readonly day: Date,
   pub readonly recovery: Recovery,
   pub readonly focus: Field = :scrap(:tracking),
@@ -79,7 +88,13 @@ pub fn App.new(day: Date, take shipments: List<Shipment>) -> App {
   claim result.recovery.shipments == shipments and result.recovery.evidence == Evidence {}
   claim result.recovery.picked is none and result.proposed is none
 
-  App { day, recovery: Recovery(shipments) }
+  App { starting_day: day, starting_list: shipments, day, recovery: Recovery(shipments) }
+}
+
+pub fn App.days_back(self) -> Int { @starting_day.day_number() - @day.day_number() }
+
+fn App.list_for(self, day: Date) -> List<Shipment> {
+  if day == @starting_day { @starting_list } else { day_list.made_up(day) }
 }
 
 // Returns the shipment to write a label for, if the clerk has just confirmed one.
@@ -95,22 +110,23 @@ pub fn App.apply(edit self, action: Action) -> Shipment? {
       and (@proposed == old @proposed or action is :enter and @proposed == @recovery.choice())
   }
 
-  // Enter does propose one when it may, and the question stays until it's answered.
+  // Enter does propose one when it may, and the question stays until it's answered or the day
+  // changes.
   claim if action is :enter and old @proposed is none and (old self).is_past_the_scraps() {
     @proposed == (old @recovery).choice()
   }
 
   claim if old @proposed is not none {
-    (@proposed is none) == (action is :confirm | :typed('n' | 'N') | :back)
+    (@proposed is none) == (action is :confirm | :typed('n' | 'N') | :back or @day != old @day)
   }
 
   // The key that answers it edits no field, and keeps the pick.
-  claim if old @proposed is not none { @recovery == old @recovery }
+  claim if old @proposed is not none and @day == old @day { @recovery == old @recovery }
 
   // A label has to be confirmed, and is for the listed shipment that the question was about.
   claim result == if action is :confirm { old @proposed } else { none }
   claim if result is some(parcel) { @recovery.shipments.has(parcel) and @proposed is none }
-  claim @recovery.shipments == old @recovery.shipments
+  claim if @day == old @day { @recovery.shipments == old @recovery.shipments }
 
   // With no question open, confirming does nothing, so a held key leaves its message in sight.
   claim if action is :confirm and old @proposed is none { self == old self }
@@ -141,7 +157,7 @@ pub fn App.apply(edit self, action: Action) -> Shipment? {
   if action is :confirm and @proposed is none { return none }
 
   @notice = none
-  if @proposed is not none { return @answer(action) }
+  if @proposed is not none and action is not (:day_before | :day_after) { return @answer(action) }
 
   match action {
     :typed(key) => @type_keys([key])
@@ -154,7 +170,9 @@ pub fn App.apply(edit self, action: Action) -> Shipment? {
     :enter => @enter()
     :confirm => {}
     :back => @recovery.pick(none)
-    :new_parcel => self = App(@day, @recovery.shipments)
+    :new_parcel => self = App(@starting_day, @starting_list)
+    :day_before => @change_day(-1, at_the_end: "That's the earliest list.")
+    :day_after => @change_day(1, at_the_end: "That's the latest list.")
   }
 
   none
@@ -162,10 +180,21 @@ pub fn App.apply(edit self, action: Action) -> Shipment? {
 
 pub fn App.label_was_written(edit self, file: Str) {
   claim @recovery.picked is none and @proposed is none and @recovery.evidence == Evidence {}
-  claim @recovery.shipments == old @recovery.shipments
+  claim @day == old @starting_day and @recovery.shipments == old @starting_list
 
-  self = App(@day, @recovery.shipments)
+  self = App(@starting_day, @starting_list)
   @notice = :done("Wrote {file}. Ready for the next parcel.")
+}
+
+// The pick and the proposed label are dropped, since they're for a shipment on the other list.
+fn App.change_day(edit self, days: Int, at_the_end: Str) {
+  is_within_reach = 0 <= @days_back() - days <= max_days_back
+  if is_within_reach and @day.plus_days(days) is some(day) {
+    searched = Recovery(@list_for(day), @recovery.evidence)
+    (@day, @recovery, @proposed) = (day, searched, none)
+  } else {
+    @refuse(at_the_end)
+  }
 }
 
 fn App.answer(edit self, action: Action) -> Shipment? {

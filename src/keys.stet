@@ -30,6 +30,8 @@ pub fn action_for(event: Event) -> Action? {
     :key(:tab, :shift) => :previous_field
     :key(:up, _) => :up
     :key(:down, _) => :down
+    :key(:page_up, _) => :day_before
+    :key(:page_down, _) => :day_after
     :key(:enter, _) => :enter
     :key(:char('y'), :ctrl) => :confirm
     :key(:escape, _) => :back

@@ -34,13 +34,17 @@ pub type Recovery {
   claim @candidates.all_distinct(found => found.shipment.tracking)
   claim if @picked is some(rank) { rank < @candidates.size }
 
-pub fn Recovery.new(take shipments: List<Shipment>) -> Recovery {
+pub fn Recovery.new(
+  take shipments: List<Shipment>,
+  take known: Evidence = Evidence {},
+) -> Recovery {
   proved require numbers_differ(shipments)
-  claim result.shipments == shipments and result.picked is none
+  claim result.shipments == shipments and result.evidence == known and result.picked is none
 
-  candidates = Evidence {}.candidates(shipments)
-  question = best_question(shipments, candidates, Evidence {})
-  Recovery { shipments, evidence: Evidence {}, candidates, check: verdict(Evidence {}), question }
+  candidates = known.candidates(shipments)
+  question = best_question(shipments, candidates, known)
+  check = verdict(known)
+  Recovery { shipments, evidence: known, candidates, check, question }
 }
 
 // New evidence drops the pick, since another shipment may now be in its row.
