@@ -19,6 +19,9 @@ const alarming = Style { color: :red, bold: true }
 // For what to look at. It's reversed, so that it still shows without colors.
 const spotlight = Style { color: :magenta, reverse: true, bold: true }
 
+// For the heading of an earlier day's list, which mustn't be taken for today's.
+const backdated = Style { color: :yellow, reverse: true, bold: true }
+
 // This runs several times for each key, so it only changes the app inside a handler. It returns the
 // shipment to write a label for, once, when the clerk confirms it.
 pub fn show(edit state: App) -> Shipment? {
@@ -53,7 +56,12 @@ fn heading(state: App) {
   ui.row(padding: (1, 0), () => {
     ui.label("Torn Label Recovery", style: strong)
     ui.spacer()
-    ui.label("{state.recovery.shipments.size} shipments listed for {state.day}", style: muted)
+    listed = "{state.recovery.shipments.size} shipments listed for {state.day}"
+    if state.days_back() == 0 {
+      ui.label(listed, style: muted)
+    } else {
+      ui.label("{listed}, {state.days_back().with_noun("day", "days")} back", style: backdated)
+    }
   })
 }
 
@@ -211,9 +219,13 @@ table advice_without_a_question(candidates: Size) -> Str {
   else => "nothing you can count to separates them. Type more, or pick one with ↓."
 }
 
+// These are in the list's title, and in the status line while the question covers that.
+const day_keys: List<Text> = ["Page Up day before", "Page Down day after"]
+
 fn candidate_list(state: App) {
   candidates = state.recovery.candidates
-  ui.panel(candidates.size.with_noun("candidate", "candidates"), height: :fill, () => {
+  count = candidates.size.with_noun("candidate", "candidates")
+  ui.panel("{count} ─ {day_keys.join(" ─ ")}", height: :fill, () => {
     titles = Line.all.map(line => line.title.pad_end(line.width + 1)).join("")
     ui.label("  {titles}    kg Fit", style: muted)
     ui.with_size((_, rows) => {
@@ -261,7 +273,8 @@ fn status_line(state: App) {
   match state.notice {
     some(:done(text)) => ui.text(" {text}", style: Style { color: :green, bold: true })
     some(:refused(text)) => ui.text(" {text}", style: alarming)
-    none if state.proposed is not none => ui.label(" Ctrl-Q quit", style: muted)
+    none if state.proposed is not none =>
+      ui.label(" {day_keys.join("   ")}   Ctrl-Q quit", style: muted)
     none => ui.label(" {key_help(state)}   Ctrl-N new parcel   Ctrl-Q quit", style: muted)
   }
 }

@@ -662,7 +662,7 @@ test "Page Up searches the list of the day before, and Page Down comes back" {
   expect heading_in(at_first) == "300 shipments listed for 2027-01-07"
 
   earlier = full_frame_after(late_parcel + page_up)
-  expect heading_in(earlier) == "300 shipments listed for 2027-01-06"
+  expect heading_in(earlier) == "300 shipments listed for 2027-01-06, 1 day back"
   expect listed_in(earlier) == ["CARA HALL 5"]
 
   expect full_frame_after(late_parcel + page_up + page_down).runs() == at_first.runs()
@@ -682,7 +682,7 @@ test "Backspace undoes an answer that was given on another day's list" {
   expect listed_in(full_frame_after(answered)) == ["MARK NORRIS 5"]
 
   earlier = full_frame_after(answered + page_up.repeat(3))
-  expect heading_in(earlier) == "300 shipments listed for 2027-01-04"
+  expect heading_in(earlier) == "300 shipments listed for 2027-01-04, 3 days back"
   expect value_in(earlier, :scrap(:name)) == "*NORRI*" and listed_in(earlier) == ["IAN NORRIS 5"]
 
   undone = full_frame_after(answered + page_up.repeat(3) + backspace)
@@ -715,7 +715,7 @@ test "the lists reach seven days back and none ahead, and Ctrl-N returns to the 
   expect latest.runs()[..23] == full_frame_after(number).runs()[..23]
 
   week_back = full_frame_after(number + page_up.repeat(7))
-  expect heading_in(week_back) == "300 shipments listed for 2026-12-31"
+  expect heading_in(week_back) == "300 shipments listed for 2026-12-31, 7 days back"
   expect listed_in(week_back) == ["IVAN WATSON 5"] and not week_back.text().contains("That's")
 
   earliest = full_frame_after(number + page_up.repeat(8))
@@ -749,4 +749,18 @@ test "at either end the pick and the question stay" {
   frame = frame_after(before + further)
   expect frame.runs()[..23] == frame_after(before).runs()[..23]
   expect status_in(frame).starts_with("That's the ")
+}
+
+test "the heading stands out on an earlier list alone, even behind the question" {
+  keys = each("", to_the_list() + "\r")
+  expect full_frame_after(page_up.repeat(2) + keys).runs()[0].any(run => {
+    run.text == "300 shipments listed for 2027-01-05, 2 days back" and run.style.reverse
+  })
+
+  expect full_frame_after(keys).runs()[0].all(run => not run.style.reverse)
+}
+
+test "the two keys are named on the screen" {
+  screen = full_screen_after(each("", late_parcel, page_down, to_the_list(), to_the_list() + "\r"))
+  expect screen.contains("Page Up day before") and screen.contains("Page Down day after")
 }
