@@ -12,6 +12,7 @@ const find_parcel = "RB95062367\r\r\r\r\r"
 const label_file = "2027-01-07-RB950623674SE.txt"
 
 const ctrl_y = "\x19"
+const page_up = "\x1b[5~"
 
 fn screen(desk: HostProcess) -> Text {
   var pane = tui.Pane.new(80, 24, 0)
@@ -24,8 +25,8 @@ fn press(desk: HostProcess, keys: Str, expected: Str) {
   expect becomes_true(5s, () => screen(desk).contains(expected))
 }
 
-fn open_desk(options: Str = "") -> HostProcess {
-  desk = start_command("--day 2027-01-07 {options}", has_terminal: true)
+fn open_desk(options: Str = "", day: Str = "2027-01-07") -> HostProcess {
+  desk = start_command("--day {day} {options}", has_terminal: true)
   press(desk, "", "300 candidates")
   desk
 }
@@ -149,5 +150,66 @@ test "a shipment can be labeled again once its file is removed, and not before" 
 
     remove_file("labels/{label_file}")
     press(desk, "\r{ctrl_y}", "Wrote labels/")
+  })
+}
+
+// Cara Hall's parcel is on the list for 2027-01-06. These keys end in the field for answers.
+const late_parcel = "EE468320919SE\x1b[Z"
+const late_label_file = "labels/2027-01-06-EE468320919SE.txt"
+
+test "a late parcel's label is the one that its own day gives, once" with scenarios {
+  scenarios.run(main.main, autostart: false, () => {
+    desk = open_desk()
+    blank = screen(desk).lines()[..23].join("\n")
+    press(desk, "{late_parcel}{page_up}\r", "REPLACEMENT LABEL         2027-01-06")
+    press(desk, ctrl_y, "Wrote {late_label_file}")
+    written = read_file(late_label_file) else panic("there's no label")
+    expect written.contains("REPLACEMENT LABEL         2027-01-06")
+    expect screen(desk).starts_with(blank)
+
+    press(desk, "{late_parcel}{page_up}\r{ctrl_y}", "already has a label")
+    expect screen(desk).contains("listed for 2027-01-06, 1 day back")
+    expect screen(desk).contains("Tracking  EE468320919SE*")
+
+    on_its_day = open_desk(day: "2027-01-06")
+    press(on_its_day, "{late_parcel}\r{ctrl_y}", "already has a label")
+
+    remove_file(late_label_file)
+    press(on_its_day, "\r{ctrl_y}", "Wrote {late_label_file}")
+    expect read_file(late_label_file) == written
+    press(desk, "\r{ctrl_y}", "already has a label")
+  })
+}
+
+test "a full disk keeps the earlier day" with scenarios {
+  scenarios.run(main.main, autostart: false, () => {
+    desk = open_desk()
+    main_host().edit_disk(disk => disk.free_bytes = 0)
+    press(desk, "{late_parcel}{page_up}\r{ctrl_y}", "Can't write the label")
+    expect screen(desk).contains("listed for 2027-01-06, 1 day back")
+
+    main_host().edit_disk(disk => disk.free_bytes = 1 << 20)
+    press(desk, "\r{ctrl_y}", "Wrote {late_label_file}")
+  })
+}
+
+test "a Page Up that arrives with Ctrl-Y doesn't change the label's day" with scenarios {
+  scenarios.run(main.main, autostart: false, () => {
+    press(open_desk(), "{late_parcel}{page_up}\r{ctrl_y}{page_up}cp", "Tracking  CP*")
+    expect read_file(late_label_file) is some(text) and text.contains("2027-01-06")
+  })
+}
+
+test "of two desks that started on different days, one is refused a late parcel" with scenarios {
+  scenarios.run(main.main, autostart: false, () => {
+    desks = [open_desk(), open_desk(day: "2027-01-06")]
+    press(desks[0], "{late_parcel}{page_up}\r", "Write this label?")
+    press(desks[1], "{late_parcel}\r", "Write this label?")
+    for desk in desks { desk.type_text(ctrl_y) }
+
+    expect becomes_true(5s, () => {
+      desks.count(desk => screen(desk).contains("Wrote {late_label_file}")) == 1
+        and desks.count(desk => screen(desk).contains("already has a label")) == 1
+    })
   })
 }
