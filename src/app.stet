@@ -40,8 +40,8 @@ const max_days_back = 7
 
 pub type App {
   // Each new parcel begins with these.
-  starting_day: Date,
-  starting_list: List<Shipment>,
+  pub readonly starting_day: Date,
+  pub readonly starting_list: List<Shipment>,
   // The day whose list is shown and searched.
   pub readonly day: Date,
   pub readonly recovery: Recovery,
@@ -58,6 +58,11 @@ pub type App {
   claim if @proposed is some(parcel) { @recovery.choice() == parcel }
   claim if @focus is :scrap(line) { @cursor <= @recovery.evidence.scraps[Int(line)].size }
   claim @recovery.evidence.weight == parse_weight(@typed_weight)
+  // The list that's searched is the shown day's, which is within a week before the starting day.
+  claim @recovery.shipments
+    == if @day == @starting_day { @starting_list } else { day_list.made_up(@day) }
+  claim 0 <= @starting_day.day_number() - @day.day_number() <= 7
+  claim numbers_differ(@starting_list)
 
 // The edit that a key makes in a field, if it makes any.
 spec fn edit_in(field: Field, key: Char) -> Edit? {
@@ -87,6 +92,7 @@ pub fn App.new(day: Date, take shipments: List<Shipment>) -> App {
   proved require numbers_differ(shipments)
   claim result.recovery.shipments == shipments and result.recovery.evidence == Evidence {}
   claim result.recovery.picked is none and result.proposed is none
+  claim result.day == day and result.starting_day == day and result.starting_list == shipments
 
   App { starting_day: day, starting_list: shipments, day, recovery: Recovery(shipments) }
 }
@@ -127,6 +133,28 @@ pub fn App.apply(edit self, action: Action) -> Shipment? {
   claim result == if action is :confirm { old @proposed } else { none }
   claim if result is some(parcel) { @recovery.shipments.has(parcel) and @proposed is none }
   claim if @day == old @day { @recovery.shipments == old @recovery.shipments }
+
+  // Only the two keys and a new parcel change the day. The calendar has no day before 0000-01-01.
+  claim @starting_day == old @starting_day and @starting_list == old @starting_list
+  claim match action {
+    :day_before if (old self).days_back() < 7 => @day == ((old @day).plus_days(-1) else old @day)
+    :day_after if (old self).days_back() > 0 => (old @day).plus_days(1) == @day
+    :new_parcel if old @proposed is none => @day == @starting_day
+    else => @day == old @day
+  }
+
+  // They leave the clerk's work and place alone, and at either end they only say so.
+  claim if action is :day_before | :day_after {
+    @recovery.evidence == old @recovery.evidence
+      and @typed_weight == old @typed_weight
+      and @focus == old @focus
+      and @cursor == old @cursor
+      and if @day == old @day {
+        @recovery == old @recovery and @proposed == old @proposed and @notice is some(:refused(_))
+      } else {
+        @recovery.picked is none and @proposed is none
+      }
+  }
 
   // With no question open, confirming does nothing, so a held key leaves its message in sight.
   claim if action is :confirm and old @proposed is none { self == old self }
@@ -181,6 +209,7 @@ pub fn App.apply(edit self, action: Action) -> Shipment? {
 pub fn App.label_was_written(edit self, file: Str) {
   claim @recovery.picked is none and @proposed is none and @recovery.evidence == Evidence {}
   claim @day == old @starting_day and @recovery.shipments == old @starting_list
+  claim @starting_day == old @starting_day and @starting_list == old @starting_list
 
   self = App(@starting_day, @starting_list)
   @notice = :done("Wrote {file}. Ready for the next parcel.")

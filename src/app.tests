@@ -1,3 +1,4 @@
+import random { Rng }
 import ./samples { four_shipments }
 
 // Few keys, so that random ones often fit a shipment and reach the question.
@@ -18,6 +19,8 @@ table Press  | action: Action {
   enter      | :enter
   back       | :back
   new_parcel | :new_parcel
+  day_before | :day_before
+  day_after  | :day_after
 }
 
 fn new_app() -> App { App(Date { year: 2027, month: 1, day: 7 }, four_shipments()) }
@@ -123,4 +126,56 @@ test "a weight's last character can be erased, or all of it" {
 test "a paste that isn't all a weight is refused whole" {
   state = after_actions(:weight, [:pasted(each("1 25", "1?5", "12~5", "125g", "-1"))])
   expect state.typed_weight == "" and state.notice is some(:refused(_))
+}
+
+// All that the clerk has put in the form, and where they are in it.
+fn App.clerks_work(self) -> (Evidence, Text, Field, Size) {
+  (@recovery.evidence, @typed_weight, @focus, @cursor)
+}
+
+// Single presses seldom reach the earliest list or a label, so some come in runs.
+fn random_presses(edit rng: Rng) -> List<Press> {
+  match rng.below(12) {
+    0 => List.filled(rng.between(1, 8), Press.day_before)
+    1 => List.filled(fields.size, Press.down) + [:enter]
+    2 => [:enter, :confirm]
+    else => [Press.all[rng.below(Press.all.size)]]
+  }
+}
+
+test "whatever is pressed, the form searches the day that the keys lead to, and keeps the work" {
+  set_time_limit(120s)
+  week = Date { year: 2026, month: 12, day: 31 }.through(Date { year: 2027, month: 1, day: 7 })
+  lists = week.map(day_list.made_up)
+  var rng = random.new(4), state = App(week[7], lists[7]), shown = 7
+  var visited = Set<Int>(), late_labels = 0
+  for _ in 0..300 {
+    for press in random_presses(edit rng) {
+      (work, is_asking) = (state.clerks_work(), state.proposed is not none)
+      if state.apply(press.action) is some(parcel) {
+        expect state.day == week[shown] and lists[shown].has(parcel)
+        if shown < 7 { late_labels += 1 }
+        state.label_was_written("its file")
+        shown = 7
+      }
+
+      match press {
+        :day_before => shown = max(shown - 1, 0)
+        :day_after => shown = min(shown + 1, 7)
+        :new_parcel if not is_asking => shown = 7
+        else => {}
+      }
+
+      visited.add(shown)
+      if press is :day_before | :day_after { expect state.clerks_work() == work }
+      expect state.day == week[shown] and state.days_back() == 7 - shown
+
+      var afresh = Recovery(lists[shown])
+      afresh.revise(state.recovery.evidence)
+      afresh.pick(state.recovery.picked)
+      expect state.recovery == afresh
+    }
+  }
+
+  expect visited.size == 8 and late_labels > 0
 }

@@ -12,6 +12,10 @@ pub fn action_for(event: Event) -> Action? {
   claim (result is some(:up | :down)) == (event is :key(:up | :down, _))
   claim (result is some(:enter)) == (event is :key(:enter, _))
 
+  // Page Up goes back a day, and Page Down forward.
+  claim (result is some(:day_before)) == (event is :key(:page_up, _))
+  claim (result is some(:day_after)) == (event is :key(:page_down, _))
+
   // Only Ctrl-Y confirms one, since a terminal may send a paste as plain keys.
   claim (result is some(:confirm)) == (event is :key(:char('y'), :ctrl))
 

@@ -38,6 +38,15 @@ fn today() -> Date {
 
 // The form is only cleared once the label is saved, so the clerk can try again.
 fn write_label(edit state: App, folder: Path, parcel: Shipment) {
+  // The label is dated and named for the day whose list its shipment is on.
+  proved require state.recovery.shipments.has(parcel)
+  claim before label.write(_, labelled, day) { labelled == parcel and day == (old state).day }
+
+  // If it isn't written, the day stays, with the rest of the form.
+  claim if App.label_was_written never called {
+    state.day == (old state).day and state.recovery == (old state).recovery
+  }
+
   outcome = label.write(folder, parcel, state.day) catch e {
     return state.refuse("Can't write the label: {e.unquoted()}")
   }

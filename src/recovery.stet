@@ -83,7 +83,7 @@ pub fn Recovery.choice(self) -> Shipment? {
 
 // The clerk is asked about a position, and answers about the highlighted mark, which really lies
 // over position `at` of the parcel's line. A closing gap stands for the rest of the line, so there
-// they count.
+// they count. The question may have come from another day's list than the parcel's.
 pub proof fn a_true_answer_keeps_the_parcel(
   asking: Recovery,
   answered: Recovery,
@@ -96,7 +96,7 @@ pub proof fn a_true_answer_keeps_the_parcel(
   spec marks = asking.evidence.scraps[Int(spot.line)]
   spec line = parcel.printed(spot.line)
 
-  require asking.shipments.has(parcel), agrees(asking.evidence, parcel)
+  require answered.shipments.has(parcel), agrees(asking.evidence, parcel)
   require not line.starts_with(" ")
   require asking.question == :position(spot), mark_hiding(asking.evidence, spot) == highlighted
   require if every later in highlighted..marks.size { marks[later] is :gap } {
@@ -106,7 +106,7 @@ pub proof fn a_true_answer_keeps_the_parcel(
   }
 
   require allows(answer, parcel.character_at(Spot { ..spot, position: at }))
-  require answered.shipments == asking.shipments, answered.evidence.scraps == asking.evidence.scraps
+  require answered.evidence.scraps == asking.evidence.scraps
   require answered.evidence.looks
     == asking.evidence.looks + [Look { question: :position(spot), mark: answer }]
 
@@ -129,10 +129,9 @@ pub proof fn a_true_answer_about_a_mark_keeps_the_parcel(
   spec marks = asking.evidence.scraps[Int(typed.line)]
   spec line = parcel.printed(typed.line)
 
-  require asking.shipments.has(parcel), agrees(asking.evidence, parcel)
+  require answered.shipments.has(parcel), agrees(asking.evidence, parcel)
   require asking.question?.typed() == typed
   require can_lie_at(marks, typed.index, typed.mark, line, at), allows(answer, line[at])
-  require answered.shipments == asking.shipments
   require follows(asking.evidence, asking.question, :write(answer), answered.evidence)
 
   claim any found in answered.candidates { found.shipment == parcel }

@@ -26,6 +26,7 @@ const backdated = Style { color: :yellow, reverse: true, bold: true }
 // shipment to write a label for, once, when the clerk confirms it.
 pub fn show(edit state: App) -> Shipment? {
   claim if result is some(parcel) { App.apply returned some(parcel) }
+  claim if result is some(parcel) { state.recovery.shipments.has(parcel) }
   claim before App.apply(_, action) { last keys.action_for returned some(action) }
 
   // A paste can arrive as keys, so a label takes one that no plain text holds.

@@ -45,6 +45,13 @@ for margin in [" ", "* ", " ~"]:
             press(" é", "plain ASCII")
             press("\x7f", "Ctrl-N")
         assert time.monotonic() - start < 20, "it didn't keep up"
+
+        # So does each change of day.
+        start = time.monotonic()
+        press("\x1b[5~" * 8, "earliest")
+        press("\x1b[6~", "Ctrl-N")
+        press("\x1b[6~" * 7, "latest")
+        assert time.monotonic() - start < 8, "it didn't keep up with the days"
         press("\x0e", "300 candidates")
 
 press("\x11", "")
