@@ -136,9 +136,10 @@ pub fn App.apply(edit self, action: Action) -> Shipment? {
 
   // Only the two keys and a new parcel change the day. The calendar has no day before 0000-01-01.
   claim @starting_day == old @starting_day and @starting_list == old @starting_list
+  spec was_back = (old @starting_day).day_number() - (old @day).day_number()
   claim match action {
-    :day_before if (old self).days_back() < 7 => @day == ((old @day).plus_days(-1) else old @day)
-    :day_after if (old self).days_back() > 0 => (old @day).plus_days(1) == @day
+    :day_before if was_back < 7 => @day == ((old @day).plus_days(-1) else old @day)
+    :day_after if was_back > 0 => (old @day).plus_days(1) == @day
     :new_parcel if old @proposed is none => @day == @starting_day
     else => @day == old @day
   }

@@ -70,6 +70,9 @@ fn serve_clerk(edit state: App, folder: Path) {
 }
 
 fn run_on_screen(edit state: App, folder: Path) -> ui.Ending {
+  // The form makes up the other days' lists itself, and this one is made in the same way.
+  proved require state.starting_list == day_list.made_up(state.starting_day)
+
   options = ui.Options { uses_mouse: false, uses_alt: false }
   (ending, received) = terminal.full_screen(time_to_stop, screen => with ScreenIo = screen.io() {
     ui.run(edit state, options, (edit draft, edit provider) => with ui.View = edit provider {
