@@ -53,19 +53,21 @@ Tab, Shift-Tab, ↑ and ↓ move between fields, and ↓ goes on into the candid
 Page Up changes to the list of the day before, up to seven days back, and Page Down to the day after, up to the starting day. They work wherever you are, and your lines, weight, answers and cursor stay. Changing the day drops a pick, and closes the question about its label. A new parcel begins on the starting day's list, whether after Ctrl-N or a saved label.
 
 ## What's proved
-- **Typing.** A character that you type in a line becomes a certain mark of that character at the cursor, in capitals, and `?`, `*`, `~` and the erasing keys' edits do what the table says. A space in a number is skipped. An answer is kept for the question that was asked, and does to a mark what the table says. Typing or pasting in one field changes no other, except that an answer changes the mark that it's about, and changing a line drops the answers about its marks. A character that no label has changes none. The text of a paste, where the cursor goes, typing the weight and which key erases or moves are only tested.
-- **Undoing.** Whatever keys you've pressed in "Look at", undoing back to any answer puts back exactly the marks that you had before it.
+Here "the question" is what "Next" asks you to look at, and "the dialog" is "Write this label?".
+
+- **Typing.** A character that you type in a line becomes a certain mark at the cursor, in capitals, and a space in a number is skipped. `?`, `*`, `~`, erasing and answering do what the table says. An answer is kept for the question that was asked. Typing or pasting in one field changes no other, except that an answer changes the mark that it's about, and changing a line drops the answers about its marks. A character that no label has changes nothing. What a paste puts in its field, where the cursor goes and typing the weight are only tested.
+- **Undoing.** If you've typed in no line since an answer, undoing back to it puts back exactly the marks that you had before it.
 - **Candidates.** A candidate never contradicts a character that the form holds as certain, where the paper beside a line counts as blank. The candidates are just the listed shipments that fit the marks and answers, each once, so one that only nearly fits isn't among them. Each scrap is compared with its own line of the shipment. The table of look-alikes is only tested, pair by pair.
-- **Ranks.** Candidates are in order of their penalties. What a difference in weight costs is proved too. What a look-alike costs, adding up the costs and the order of ties are only tested.
-- **Choosing.** While several shipments fit, one can only be proposed after you've picked it with ↑ or ↓. Only Enter proposes one, and the form can't change while the question is open: changing the day closes it. Only Ctrl-Y confirms it, and never a typed character or a paste. With no question open, Ctrl-Y changes nothing. That plain text is never decoded as Ctrl-Y is only tested.
-- **Days.** Page Up and Page Down move one day, within the starting day and the seven before it, and change nothing that you typed or answered, nor the field or the cursor. At either end they keep the pick and the question too. The list that's searched is always the one that's made up for the form's day. A new parcel begins on the starting day, and a label that isn't written leaves the day as it was. That the heading names the form's day, and the words at either end, are only tested.
-- **The weight's warning.** A weight counts as far off just when it differs from the listed one by more than 80 g and more than 8%, and the difference and its direction are right. Showing that in the question is only tested.
-- **Labels.** A label is only written for the shipment that you confirmed, which is on the list of the day that it's written for. Its text and its file's name hold that shipment's number, and its text holds the name, street and town too. That number passes its check digit, and no other on the list is the same. A label only counts as written once it's saved, and the program writes files in no other way. The label's layout and weight, and the date in its text and its file's name, are only tested, and so is that a second label is refused, whichever day the form started with.
-- **Smudges and suspects.** The form never asks about a mark while an answer about it stands, or in a line that you've given up on. Of the other smudges, none separates more pairs of candidates than the one that's asked about, over every way that the marks fit, and counting likelier pairs for more. That leaves out doubted blanks, which can only be blanks. A position is only asked about if none of them separates a pair, and a suspect only if nothing fits. Finding the suspects, their order, ties and the counts in "Next" are only tested, against a slow model.
-- **Positions.** The form never asks about a position that a smudge covers, or one past a tear, where blanks at the start of the line cover none. Of the other positions that you haven't answered or given up on, none separates more pairs of candidates than the one that's suggested, counting likelier pairs for more. That covers the first 13 characters of the number, 15 of the name, 16 of the street and 14 of the town. That no listed line is longer is only tested.
-- **Answering.** If what you typed fits your parcel, a true answer about the highlighted mark keeps its shipment a candidate on its day's list, wherever that mark lies and whichever list was shown when you answered. For a position, the mark that's chosen to be highlighted is never a certain one or a tear, and in a closing gap you answer about the position that you count to. The proof for positions takes for granted that no listed line starts with a blank, which is only tested, and so is that there's always a mark to highlight.
+- **Ranks.** A candidate gets points against it for look-alikes and for its weight, and each point puts out a dot under "Fit". Those with the fewest points come first, and a given difference in weight costs what NOTES.md says. Working out that difference, what a look-alike costs, adding up the points and the order of ties are only tested.
+- **Choosing.** While several shipments fit, the dialog only opens for one that you've picked with ↑ or ↓. Only Enter opens it. The form can't change while it's open, and changing the day closes it. Only Ctrl-Y confirms the label, and never a typed character or a paste. With no dialog open, Ctrl-Y changes nothing. That plain text is never decoded as Ctrl-Y is only tested.
+- **Days.** Page Up and Page Down move one day, within the starting day and the seven before it. They change nothing that you typed or answered, nor the field or the cursor. At either end they keep the pick and the dialog too. The list that's searched is always that of the form's day. A new parcel begins on the starting day, and a label that isn't written leaves the day as it was. That Ctrl-N and a saved label do start a new parcel is only tested, and so is that the heading names the form's day.
+- **The weight's warning.** A weight counts as far off just when it differs from the listed one by more than 80 g and more than 8%, and the difference and its direction are right. Showing that in the dialog is only tested.
+- **Labels.** A label is only written for the shipment that you confirmed, which is on the list of the day that it's written for. Its text and its file's name hold that shipment's number, and its text holds the name, street and town too. That number passes its check digit, and no other on the list is the same. A label only counts as written once it's saved, and the program writes files in no other way. The label's layout and weight, and the date in its text and its file's name, are only tested. So is that a second label is refused, whichever day the form started with.
+- **Smudges and suspects.** The form never asks about a mark while an answer about it stands, or in a line that you've said is gone. Of the other smudges, it asks about one that separates the most pairs of candidates, where likelier pairs count for more. A smudge separates two candidates if they can't have the same character under it, however the marks fit. A doubted blank doesn't count as a smudge. A position is only asked about if none of those smudges separates a pair, and a suspect only if nothing fits. Finding the suspects, their order, ties and the counts in "Next" are only tested, against a slow model.
+- **Positions.** The form never asks about a position that a smudge covers, or one past a tear. Blanks at the start of a line don't count as positions. Of the other positions that you haven't answered or given up on, it asks about one that separates the most pairs, counted in the same way. That covers the first 13 characters of the number, 15 of the name, 16 of the street and 14 of the town. The mark that it highlights is never a certain one or a tear. That no listed line is longer, and that there's always a mark to highlight, are only tested.
+- **Answering.** If what you typed fits your parcel, a true answer keeps its shipment a candidate on its day's list, whichever list was shown when you answered. That's proved for a mark that lies over any character of the line, even past a tear, and for a position that you count to. It isn't proved for a blank that you typed for the paper beside a line. There it can fail: answering `?` rules your parcel out (see REVIEWS.md). The proof for positions takes for granted that no listed line starts with a blank, which is only tested.
 - **Nothing is stale.** The candidates, their ranks, the question and the check digit's verdict are always worked out from what the form holds now. That the verdict is right is only tested.
 
-The proofs begin at the key that the terminal library reports, and end at the call that saves the file. So these are only tested too: decoding keys, handing each one to the form, all that's drawn on the screen, today's date, the rest of the made-up list, keeping up after a long paste, a full disk, and two desks that label one shipment at once.
+The proofs begin at the key that the terminal library reports, and end at the call that saves the file. So these are only tested too: decoding keys, handing each one to the form, which key erases or moves the cursor, all that's drawn on the screen, reading `--day` and `--labels`, today's date, the rest of the made-up list, keeping up after a long paste, a full disk, and two desks that label one shipment at once.
 
 It isn't proved that the program never panics. Some indexes and sums are checked at run time, and if such a check fails on a key, the form says so and stays as it was.
