@@ -764,3 +764,29 @@ test "the two keys are named on the screen" {
   screen = full_screen_after(each("", late_parcel, page_down, to_the_list(), to_the_list() + "\r"))
   expect screen.contains("Page Up day before") and screen.contains("Page Down day after")
 }
+
+test "a late parcel stays a candidate when the paper before its line can't be read" {
+  asking = "\t\t{each(" ~", " ")}37 MILL LANE\t1088\t\t"
+  expect next_in(full_frame_after(asking)) == "nothing fits. Recheck Street, mark 1  1 ×1"
+
+  answered = full_frame_after(asking + "?")
+  expect value_in(answered, :scrap(:street)) == "*37 MILL LANE*"
+  expect listed_in(answered) == ["PRIYA JOHNSON 5"] and answered.text().contains(" 137 MILL LANE")
+  expect listed_in(full_frame_after(asking + "?" + page_up)) == ["ERIN DAVIS 5"]
+
+  undone = full_frame_after(asking + "?" + page_up + backspace)
+  expect undone.runs() == full_frame_after(asking + page_up).runs()
+  expect listed_in(undone) == ["ERIN DAVIS 5"]
+}
+
+test "a suspect blank that can't be read becomes a gap at a scrap's edge, and ? inside it" {
+  (name, mark, written) =
+    each(("LENA JOHNSTO ", 13, "LENA JOHNSTO**"), ("LENA JOH STON", 9, "LENA JOH?STON*"))
+
+  asking = "RB9506236\t{name}\t\t\t\t"
+  expect next_in(full_frame_after(asking)) == "nothing fits. Recheck Name, mark {mark}  N ×1"
+
+  answered = full_frame_after(asking + "?")
+  expect value_in(answered, :scrap(:name)) == written and listed_in(answered) == ["LENA JOHNSTON 5"]
+  expect value_in(answered, :looks) == "Name mark {mark}: ?"
+}
