@@ -5,7 +5,9 @@ import ./evidence { Candidate, Evidence, Look, Question, TypedMark, agrees }
 import ./next_look { best_question, mark_hiding }
 import ./places { a_true_mark_fits, can_lie_at }
 import ./readings { Verdict, verdict }
-import ./scrap { Mark, allows, can_lie_over, lies_where_counted }
+import ./scrap {
+  Mark, a_looser_mark_fits, allows, can_lie_over, is_looser, lies_where_counted, shows_a_blank,
+}
 import ./shipment { Shipment, Spot, numbers_differ }
 
 pub type Recovery {
@@ -137,4 +139,30 @@ pub proof fn a_true_answer_about_a_mark_keeps_the_parcel(
   claim any found in answered.candidates { found.shipment == parcel }
 
   if answer is not :gap { a_true_mark_fits(marks, typed.index, answer, line, at) }
+}
+
+// "Can't be read" is true whatever the question, and so is a blank for a blank that was typed. So
+// these keep the parcel even if the mark lies over no character, but on the paper beside the line.
+pub proof fn an_answer_that_adds_nothing_keeps_the_parcel(
+  asking: Recovery,
+  answered: Recovery,
+  parcel: Shipment,
+  answer: Mark,
+) {
+  require answered.shipments.has(parcel), agrees(asking.evidence, parcel)
+  require answer is :unreadable | :gap
+    or (asking.question?.typed() is some(typed)
+      and shows_a_blank(typed.mark)
+      and shows_a_blank(answer))
+  require follows(asking.evidence, asking.question, :write(answer), answered.evidence)
+
+  claim any found in answered.candidates { found.shipment == parcel }
+
+  if asking.question?.typed() is some(typed) {
+    marks = asking.evidence.scraps[Int(typed.line)]
+    now = answered.evidence.scraps[Int(typed.line)][typed.index]
+    if is_looser(marks, typed.index, now) {
+      a_looser_mark_fits(marks, typed.index, now, parcel.printed(typed.line))
+    }
+  }
 }

@@ -258,3 +258,40 @@ spec fn place_of(marks: [Mark], line: [u8], used: Int, length: Int, index: Int) 
   (fewer, shorter) = step_back(marks, line, used, length)
   place_of(marks, line, fewer, shorter, index)
 }
+
+// Any mark can give way to a gap, and a blank to a blank. Only one that has to lie over a character
+// can give way to `?`.
+pub proof fn a_looser_mark_fits(marks: [Mark], index: Int, looser: Mark, line: [u8]) {
+  require fits(marks, line), is_looser(marks, index, looser)
+  claim fits(marks.with_item_at(index, looser), line)
+
+  looser_fits_to(marks, index, looser, line, marks.size, line.size)
+}
+
+pub spec fn is_looser(marks: [Mark], index: Int, looser: Mark) -> Bool {
+  0 <= index < marks.size and match looser {
+    :gap => true
+    :unreadable => needs_a_place(marks, index)
+    else => shows_a_blank(looser) and shows_a_blank(marks[index])
+  }
+}
+
+proof fn looser_fits_to(
+  marks: [Mark],
+  index: Int,
+  looser: Mark,
+  line: [u8],
+  used: Int,
+  length: Int,
+) {
+  require fits_to(marks, line, used, length), is_looser(marks, index, looser)
+  require if length == line.size { shows_no_ink(marks, used, marks.size) }
+  claim fits_to(marks.with_item_at(index, looser), line, used, length)
+  decreases (used, length)
+
+  if used > 0 {
+    if length == 0 { left_margin_is_blank(marks, line, used) }
+    (fewer, shorter) = step_back(marks, line, used, length)
+    looser_fits_to(marks, index, looser, line, fewer, shorter)
+  }
+}
