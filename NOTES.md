@@ -10,7 +10,7 @@ None.
 4. While several candidates remain, the form never chooses one for me.
 5. No label is written until I confirm it, and it's for the shipment that I confirmed.
 6. I'm sent to the open smudge that best separates the candidates. Only if none separates a pair am I sent to a position: the best of those that I can count to and that no smudge covers. When nothing fits, I'm sent to a suspect, if one is open.
-7. If all that I type is true of the parcel, and I answer truly about the mark that's highlighted, its shipment stays a candidate on its day's list, wherever that mark lies and whichever list was shown when I answered.
+7. If all that I type is true of the parcel, and I answer truly about the mark that's highlighted, its shipment stays a candidate on its day's list, wherever that mark lies and whichever list was shown when I answered. "Can't be read" is always true, even of blank paper.
 8. No plain text, typed or pasted on any terminal, can write a label.
 9. A mark changes only by my typing or by my answer about that mark. If I type nothing in between, undoing my answers puts back exactly the marks that I had.
 10. A shipment that only nearly fits is never a candidate, and can't be labelled.
@@ -35,6 +35,7 @@ None.
 - A smudge is a `?` or a doubtful character in one of the four lines. A candidate may have several characters under it, one for each way that the marks fit its line, however unlikely. It separates two candidates if they have no character in common there.
 - "Next" counts a candidate once for each different character that it could have under the mark, and the list highlights every place where the mark could lie. The counts start with the likeliest candidate's characters, from left to right.
 - When nothing fits, a suspect is a certain or doubtful character, or a blank, such that a listed shipment would fit every line and answer if that one mark were `?`. First come those where such a shipment could have a close look-alike of what was typed, then a loose one, then the rest. Ties go to the earliest on the label. "Next" counts those shipments as if they were the candidates.
+- Answering `?` makes a suspect blank a gap if it has only blanks and gaps, or nothing, on one side of it. Any other suspect becomes `?`. Either way "Look at" shows the answer as `?`, and the line's other marks stay open.
 - A line's marks count from 1 as shown, gaps and blanks included.
 - A mark is open unless an answer about it stands, or an answer of `*` about any mark or position in its line.
 - Space does nothing as an answer about a mark in the number. After an answer of `?` or `*`, `~` does nothing, so it never makes a doubtful smudge certain.

@@ -40,7 +40,7 @@ Cara Hall's parcel is the only candidate, and its label goes in labels/2027-01-0
 |-|-|-|
 | a character | it's certain | it's what is there, and replaces a mark that's asked about. Space means a blank, and does nothing for a mark in the number |
 | `~` | doubts the character before the cursor, or takes that back | the same, for the last answer |
-| `?` | one unreadable character | can't be read, so ask about something else. A suspect becomes `?` |
+| `?` | one unreadable character | can't be read, so ask about something else. A suspect becomes `?`, or a gap if it's a blank that may be the paper beside the line |
 | `*` | a gap of any length, or none | that line is gone, so ask about another |
 | Backspace, Ctrl-U | erase one, or all | undo one answer, or all, and put back the marks |
 
@@ -65,7 +65,7 @@ Here "the question" is what "Next" asks you to look at, and "the dialog" is "Wri
 - **Labels.** A label is only written for the shipment that you confirmed, which is on the list of the day that it's written for. Its text and its file's name hold that shipment's number, and its text holds the name, street and town too. That number passes its check digit, and no other on the list is the same. A label only counts as written once it's saved, and the program writes files in no other way. The label's layout and weight, and the date in its text and its file's name, are only tested. So is that a second label is refused, whichever day the form started with.
 - **Smudges and suspects.** The form never asks about a mark while an answer about it stands, or in a line that you've said is gone. Of the other smudges, it asks about one that separates the most pairs of candidates, where likelier pairs count for more. A smudge separates two candidates if they can't have the same character under it, however the marks fit. A doubted blank doesn't count as a smudge. A position is only asked about if none of those smudges separates a pair, and a suspect only if nothing fits. Finding the suspects, their order, ties and the counts in "Next" are only tested, against a slow model.
 - **Positions.** The form never asks about a position that a smudge covers, or one past a tear. Blanks at the start of a line don't count as positions. Of the other positions that you haven't answered or given up on, it asks about one that separates the most pairs, counted in the same way. That covers the first 13 characters of the number, 15 of the name, 16 of the street and 14 of the town. The mark that it highlights is never a certain one or a tear. That no listed line is longer, and that there's always a mark to highlight, are only tested.
-- **Answering.** If what you typed fits your parcel, a true answer keeps its shipment a candidate on its day's list, whichever list was shown when you answered. That's proved for a mark that lies over any character of the line, even past a tear, and for a position that you count to. It isn't proved for a blank that you typed for the paper beside a line. There it can fail: answering `?` rules your parcel out (see REVIEWS.md). The proof for positions takes for granted that no listed line starts with a blank, which is only tested.
+- **Answering.** If what you typed fits your parcel, a true answer keeps its shipment a candidate on its day's list, whichever list was shown when you answered. That's proved for a mark that lies over any character of the line, even past a tear, and for a position that you count to. An answer of `?` or `*` keeps it whatever was asked, and so does Space for a blank that you typed, even if that's the paper beside the line. The proof for positions takes for granted that no listed line starts with a blank, which is only tested.
 - **Nothing is stale.** The candidates, their ranks, the question and the check digit's verdict are always worked out from what the form holds now. That the verdict is right is only tested.
 
 The proofs begin at the key that the terminal library reports, and end at the call that saves the file. So these are only tested too: decoding keys, handing each one to the form, which key erases or moves the cursor, all that's drawn on the screen, reading `--day` and `--labels`, today's date, the rest of the made-up list, keeping up after a long paste, a full disk, and two desks that label one shipment at once.

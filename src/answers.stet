@@ -2,7 +2,7 @@
 import ./editor { Edit, with_doubt_toggled }
 import ./evidence { Evidence, Look, Question, TypedMark }
 import ./recovery { Recovery }
-import ./scrap { Mark }
+import ./scrap { Mark, covers_a_character, needs_a_place }
 import ./shipment { Line }
 
 // The answers after an edit. A new one is for the question that was asked, and only the last can be
@@ -25,6 +25,8 @@ spec fn answered(looks: [Look], asked: Question?, change: Edit) -> [Look] {
 spec fn written(marks: [Mark], line: Line, look: Look) -> [Mark] {
   match (look.question, look.mark) {
     (:smudge(typed), :certain(_) | :doubtful(_)) => with_mark(marks, line, typed, look.mark)
+    (:suspect(typed), :unreadable) if not needs_a_place(marks, typed.index) =>
+      with_mark(marks, line, typed, :gap)
     (:suspect(typed), :certain(_) | :doubtful(_) | :unreadable) =>
       with_mark(marks, line, typed, look.mark)
     else => marks
@@ -105,7 +107,11 @@ pub fn apply(edit known: Evidence, asked: Question?, change: Edit) {
 
 fn record(edit known: Evidence, look: Look) {
   if look.question.typed() is some(typed) and replaces_the_mark(look.question, look.mark) {
-    known.scraps[Int(typed.line)][typed.index] = look.mark
+    edit marks = known.scraps[Int(typed.line)]
+
+    // A `?` is always a character, and there may be none where the paper looks blank.
+    may_be_nothing = look.mark is :unreadable and not covers_a_character(marks, typed.index)
+    marks[typed.index] = if may_be_nothing { :gap } else { look.mark }
   }
 
   known.looks.push(look)

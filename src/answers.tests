@@ -30,6 +30,29 @@ test "an answer about a smudge goes into its line, and undoing it puts the smudg
   expect known == typed
 }
 
+test "? makes a suspect blank a gap if one side of it has no ink, and ~ then does nothing" {
+  (name, index, written) = each(
+    (" ANNA*", 0, "*ANNA*"),
+    (" * ~ ANNA*", 2, " ** ANNA*"),
+    ("ANNA ", 4, "ANNA*"),
+    ("ANNA * ~*", 4, "ANNA** ~*"),
+    ("ANNA *?", 4, "ANNA?*?"),
+    ("?* ANNA", 2, "?*?ANNA"),
+    (" ANNA*", 1, " ?NNA*"),
+  )
+
+  typed = evidence_of(name: name)
+  suspect = TypedMark { line: :name, index, mark: marks_of(name)[index] }
+  var known = after_keys(typed, :suspect(suspect), each("?", "?~"))
+  expect known.scraps == evidence_of(name: written).scraps
+
+  // Unlike an answer of *, it leaves the rest of the line open.
+  expect known.looks == [Look { question: :suspect(suspect), mark: :unreadable }]
+
+  apply(edit known, none, :erase_left)
+  expect known == typed
+}
+
 test "Space does nothing for a mark in the number, though it still answers for a position" {
   typed = evidence_of("R?*")
   expect after_keys(typed, smudge_in(typed, :tracking, 1), " ") == typed

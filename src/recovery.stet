@@ -138,7 +138,11 @@ pub proof fn a_true_answer_about_a_mark_keeps_the_parcel(
 
   claim any found in answered.candidates { found.shipment == parcel }
 
-  if answer is not :gap { a_true_mark_fits(marks, typed.index, answer, line, at) }
+  if answer is :unreadable | :gap {
+    an_answer_that_adds_nothing_keeps_the_parcel(asking, answered, parcel, answer)
+  } else {
+    a_true_mark_fits(marks, typed.index, answer, line, at)
+  }
 }
 
 // "Can't be read" is true whatever the question, and so is a blank for a blank that was typed. So

@@ -142,6 +142,16 @@ pub fn mark_over(marks: [Mark], position: Size) -> Size? {
   if index < marks.size { index } else { none }
 }
 
+// Whether this mark has to lie over a character. A blank with no ink on one side of it may be the
+// paper beside the line.
+pub fn covers_a_character(marks: [Mark], index: Size) -> Bool {
+  claim result == needs_a_place(marks, index)
+
+  marks[index] is not :gap
+    and marks[..index + 1].any(mark => not mark.fits_a_margin())
+    and marks[index..].any(mark => not mark.fits_a_margin())
+}
+
 // Whether the marks before `index` can end at this position, so that the one there lies over it.
 pub spec fn can_lie_over(marks: [Mark], index: Int, line: [u8], position: Int) -> Bool {
   position < line.size and fits_to(marks, line, index, position)
@@ -193,7 +203,7 @@ pub proof fn keeps_certain_marks(marks: [Mark], line: [u8], index: Int) {
   }
 }
 
-spec fn needs_a_place(marks: [Mark], index: Int) -> Bool {
+pub spec fn needs_a_place(marks: [Mark], index: Int) -> Bool {
   if not (0 <= index < marks.size) or marks[index] is :gap { return false }
 
   not (shows_no_ink(marks, 0, index + 1) or shows_no_ink(marks, index, marks.size))
