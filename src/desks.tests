@@ -94,6 +94,17 @@ test "the label is the same whatever the parcel weighs, warning or not" with sce
   })
 }
 
+test "a warning about guesses doesn't stop the label, or change it" with scenarios {
+  scenarios.run(main.main, autostart: false, () => {
+    desk = open_desk("--labels guessed")
+    press(desk, "RB95062367~\r\r\r\r\r", "3 more fit if your guesses are wrong.")
+    press(desk, ctrl_y, "Wrote guessed/{label_file}")
+
+    press(open_desk(), find_parcel + ctrl_y, "Wrote labels/{label_file}")
+    expect read_file("guessed/{label_file}") == read_file("labels/{label_file}")
+  })
+}
+
 test "of two desks that confirm one shipment at once, one is refused" with scenarios {
   scenarios.run(main.main, autostart: false, () => {
     desks = [open_desk(), open_desk()]

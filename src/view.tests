@@ -790,3 +790,32 @@ test "a suspect blank that can't be read becomes a gap at a scrap's edge, and ? 
   expect value_in(answered, :scrap(:name)) == written and listed_in(answered) == ["LENA JOHNSTON 5"]
   expect value_in(answered, :looks) == "Name mark {mark}: ?"
 }
+
+test "the question says how many more fit if a guess in a line is wrong" {
+  guessed = "RB95062367~\r\r\r\r"
+  expect listed_in(full_frame_after(guessed)) == ["DAN PATEL 5"]
+  expect alarms_in(full_frame_after(guessed + "\r")) == ["3 more fit if your guesses are wrong."]
+  expect alarms_in(question_about("RB950623688~SE", "")).is_empty()
+}
+
+test "a guess in an answer about a position counts too" {
+  asking = "RB95\t\t\t\t0.95\t"
+  expect next_in(full_frame_after(asking)).starts_with("look at Tracking, character 10 ")
+  expect alarms_in(full_frame_after(asking + "7~\r")) == ["3 more fit if your guesses are wrong."]
+}
+
+test "the whole question fits the screen, with three warnings" {
+  picked = "RB95062368~\r\r\r\r2{down}{down}"
+  expect picked_row(full_frame_after(picked)).contains("LENA JOHNSTON")
+
+  frame = full_frame_after(picked + "\r")
+  expect alarms_in(frame) == [
+    "1.072 kg heavier than listed.",
+    "2 other shipments fit too.",
+    "1 more fits if your guesses are wrong.",
+  ]
+
+  screen = frame.text()
+  expect screen.contains("Write this label?") and screen.count("+---") == 4
+  expect screen.contains("Ctrl-Y write it   N go back") and not screen.contains("…")
+}
