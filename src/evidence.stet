@@ -155,6 +155,34 @@ fn Evidence.penalty(self, listed: Shipment) -> Penalty? {
   total
 }
 
+// How many of the shipments aren't candidates, and would be if each doubtful character were `?`.
+pub fn Evidence.ruled_out_by_guesses(self, shipments: [Shipment]) -> Size {
+  claim result
+    == shipments.count(listed => agrees(@without_guesses(), listed) and not agrees(self, listed))
+
+  longest = longest_line(shipments)
+  (guessed, unguessed) = (@condensed(longest), @without_guesses().condensed(longest))
+  shipments.count(
+    listed => unguessed.penalty(listed) is not none and guessed.penalty(listed) is none
+  )
+}
+
+fn Evidence.without_guesses(self) -> Evidence {
+  claim every line: Line {
+    result.scraps[Int(line)] == @scraps[Int(line)].map(mark => mark.without_a_guess())
+  }
+
+  claim result.looks == @looks.map(look => Look { ..look, mark: look.mark.without_a_guess() })
+
+  var unguessed = Evidence { weight: @weight }
+  for at, marks in @scraps {
+    unguessed.scraps[at] = marks.map(mark => mark.without_a_guess())
+  }
+
+  unguessed.looks = @looks.map(look => Look { ..look, mark: look.mark.without_a_guess() })
+  unguessed
+}
+
 // How much heavier the parcel is than listed, or negative if it's lighter, when that's far off.
 pub fn Evidence.far_off_by(self, listed: Shipment) -> Int? {
   claim if @weight is some(weighed) {

@@ -27,6 +27,12 @@ test "a look narrows the list as a scrap does, and may find a blank" {
   expect ranked(Evidence { looks: [look_at(:name, 8, each(:unreadable, :gap))] }).size == 4
 }
 
+test "a doubted blank is no guess, in a line or in an answer" {
+  blank = Evidence { looks: [look_at(:name, 8, :doubtful(' '))] }
+  expect each(evidence_of(name: "??? ~*"), blank).ruled_out_by_guesses(four_shipments()) == 0
+  expect evidence_of(name: " ~X~*").ruled_out_by_guesses(four_shipments()) == 4
+}
+
 test "a blank at a torn edge may be between two words, or beside the line" {
   shipments = day_list.made_up(Date { year: 2027, month: 1, day: 7 })
   after = evidence_of(name: "*EN *", town: "*38 ASHCOMBE").candidates(shipments)

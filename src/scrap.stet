@@ -59,6 +59,13 @@ pub fn Mark.penalty(self, printed: u8) -> Penalty? {
 
 pub fn Mark.is_smudge(self) -> Bool { self is :unreadable | :doubtful(_) }
 
+// What's left of a mark if it's a guess that may be quite wrong. A doubted blank stays a blank.
+pub fn Mark.without_a_guess(self) -> Mark {
+  claim result == if self is :doubtful(_) and not shows_a_blank(self) { :unreadable } else { self }
+
+  if self is :doubtful(seen) and seen != ' ' { :unreadable } else { self }
+}
+
 // Whether the mark may stand for the blank paper beside a line.
 pub fn Mark.fits_a_margin(self) -> Bool { self is :gap | :certain(' ') | :doubtful(' ') }
 

@@ -291,6 +291,7 @@ fn key_help(state: App) -> Str {
 
 fn confirmation(state: App, parcel: Shipment) {
   others = state.recovery.candidates.size - 1
+  ruled_out = state.recovery.evidence.ruled_out_by_guesses(state.recovery.shipments)
   ui.dialog(
     "confirm",
     "Write this label?",
@@ -310,6 +311,13 @@ fn confirmation(state: App, parcel: Shipment) {
       if others > 0 {
         ui.label(
           "{others.with_noun("other shipment fits", "other shipments fit")} too.",
+          style: alarming,
+        )
+      }
+
+      if ruled_out > 0 {
+        ui.label(
+          "{ruled_out.with_noun("more fits", "more fit")} if your guesses are wrong.",
           style: alarming,
         )
       }
