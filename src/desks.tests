@@ -2,7 +2,8 @@
 import time { Date }
 import extra/tui
 import server/scenarios {
-  HostProcess, becomes_true, main_host, read_file, remove_file, start_command, wait, write_file,
+  HostProcess, becomes_true, main_host, move_clock, read_file, remove_file, start_command, wait,
+  write_file,
 }
 import ./day_list
 import ./main
@@ -13,6 +14,7 @@ const label_file = "2027-01-07-RB950623674SE.txt"
 
 const ctrl_y = "\x19"
 const page_up = "\x1b[5~"
+const page_down = "\x1b[6~"
 
 fn screen(desk: HostProcess) -> Text {
   var pane = tui.Pane.new(80, 24, 0)
@@ -137,18 +139,20 @@ test "keys that arrive with Ctrl-Y don't lose its label, and begin the next parc
   })
 }
 
-test "a desk that's open past midnight keeps its day, and labels the pick" with scenarios {
+test "a pick that's left past midnight keeps its day, and is labelled" with scenarios {
   scenarios.run(main.main, autostart: false, () => {
     desk = start_command("", has_terminal: true)
     press(desk, "", "listed for 2027-03-01")
-    wait(24h)
 
     // Down through the six fields, to the third candidate.
-    press(desk, "{"\x1b[B".repeat(8)}\r{ctrl_y}", "Wrote labels/")
+    press(desk, "\x1b[B".repeat(8), "↑↓ pick")
+    wait(24h)
+
+    press(desk, "\r{ctrl_y}", "Wrote labels/")
     third = day_list.made_up(Date { year: 2027, month: 3, day: 1 })[2]
     text = read_file("labels/2027-03-01-{third.tracking.text()}.txt") else ""
     expect text.contains("2027-03-01") and text.contains(third.name)
-    expect screen(desk).contains("listed for 2027-03-01")
+    expect screen(desk).contains("listed for 2027-03-02")
   })
 }
 
@@ -222,5 +226,65 @@ test "of two desks that started on different days, one is refused a late parcel"
       desks.count(desk => screen(desk).contains("Wrote {late_label_file}")) == 1
         and desks.count(desk => screen(desk).contains("already has a label")) == 1
     })
+  })
+}
+
+// The simulated clock starts on 2027-03-01, at 09:00 UTC. This moves it to 2027-01-07, at 23:00.
+fn go_to_thursday_night() { move_clock(14h - 24h * 53) }
+
+fn open_desk_for_today() -> HostProcess {
+  desk = start_command("", has_terminal: true)
+  press(desk, "", "300 candidates")
+  desk
+}
+
+fn heading_of(desk: HostProcess) -> Text {
+  screen(desk).lines()[0].trim().trim_prefix("Torn Label Recovery").trim()
+}
+
+test "a blank form moves to the new list after midnight, unless --day gave its day" with scenarios {
+  scenarios.run(main.main, autostart: false, () => {
+    go_to_thursday_night()
+    (desk, fixed) = (open_desk_for_today(), open_desk())
+    wait(2h)
+
+    press(desk, "CB396166492GR", "Tracking  CB396166492GR*")
+    expect heading_of(desk) == "300 shipments listed for 2027-01-08"
+    expect screen(desk).contains(" 1 candidate ") and screen(desk).contains("CARA MILLER")
+
+    press(fixed, "CB396166492GR{page_down}", "That's the latest list.")
+    expect heading_of(fixed) == "300 shipments listed for 2027-01-07"
+    expect screen(fixed).contains("nothing fits")
+  })
+}
+
+test "a label that's confirmed after midnight is the one that was asked about" with scenarios {
+  scenarios.run(main.main, autostart: false, () => {
+    go_to_thursday_night()
+    desk = open_desk_for_today()
+    press(desk, "RB950623688SE\r\r\r\r\r", "Write this label?")
+    wait(2h)
+
+    press(desk, ctrl_y, "Wrote labels/2027-01-07-RB950623688SE.txt")
+    expect read_file("labels/2027-01-07-RB950623688SE.txt") is some(text)
+      and text.contains("2027-01-07")
+      and text.contains("LENA JOHNSTON")
+    expect heading_of(desk) == "300 shipments listed for 2027-01-08"
+    expect screen(desk).contains("300 candidates")
+  })
+}
+
+test "a form that's in use keeps its list after midnight, which is then a day back" with scenarios {
+  scenarios.run(main.main, autostart: false, () => {
+    go_to_thursday_night()
+    desk = open_desk_for_today()
+    press(desk, "RB950623688SE\r\r\r\r\r", "Write this label?")
+    wait(2h)
+
+    press(desk, "N", "300 shipments listed for 2027-01-07, 1 day back")
+    expect screen(desk).contains(" 1 candidate ") and screen(desk).contains("LENA JOHNSTON")
+
+    press(desk, page_down, "nothing fits")
+    expect heading_of(desk) == "300 shipments listed for 2027-01-08"
   })
 }
