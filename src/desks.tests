@@ -288,3 +288,72 @@ test "a form that's in use keeps its list after midnight, which is then a day ba
     expect heading_of(desk) == "300 shipments listed for 2027-01-08"
   })
 }
+
+// How the clerk leaves the form in the evening, and whether it's then to stay on its list.
+table Evening       | keys: Str        | keeps_its_list: Bool {
+  blank             | ""               | false
+  erased            | "R\x7f\t"        | false
+  line              | "\tLENA"         | true
+  unreadable_weight | "\t\t\t\t0."     | true
+  answer            | "\x1b[Z?"        | true
+  pick              | "\x1b[Z\x1b[B"   | true
+  dialog            | "\x1b[Z\x1b[B\r" | true
+  earlier_list      | "\x1b[5~"        | true
+}
+
+fn screen_after(desk: HostProcess, keys: Str) -> List<Text> {
+  desk.type_text(keys)
+  wait(1s)
+  screen(desk).lines().map(row => Text(row))
+}
+
+test "whatever the first key after midnight is, it acts as on a desk that started that day"
+    with scenarios {
+  set_time_limit(120s)
+  evening = each(Evening.all)
+
+  // The last is F5, which the form has no use for.
+  key = each(
+    "n",
+    "\x1b[200~7\x1b[201~",
+    "\r",
+    "\x1b[B",
+    page_up,
+    page_down,
+    "\x0e",
+    ctrl_y,
+    "\x1b[15~",
+  )
+  (nights, today) = each((1, "2027-01-08"), (6, "2027-01-13"))
+  scenarios.run(main.main, autostart: false, () => {
+    go_to_thursday_night()
+    desk = open_desk_for_today()
+    _ = screen_after(desk, evening.keys)
+    move_clock(24h * nights - 22h)
+
+    fresh = open_desk("--labels afresh", today)
+    to_its_list = if evening.keeps_its_list { page_up.repeat(nights) } else { "" }
+    expected = screen_after(fresh, to_its_list + evening.keys + key)
+    expect screen_after(desk, key) == expected.map(row => row.replace("afresh/", "labels/"))
+  })
+}
+
+// A blank form nearly always asks about the name's sixth character, but on 2027-11-20 its first.
+test "the first answer after midnight is about the position that was highlighted" with scenarios {
+  (days_on, asked, today) = each(
+    (0, "Name 6:", "2027-03-02"),
+    (263, "Name 6:", "2027-11-20"),
+    (264, "Name 1:", "2027-11-21"),
+  )
+
+  key = each("a", "\x1b[200~a\x1b[201~")
+  scenarios.run(main.main, autostart: false, () => {
+    move_clock(24h * days_on)
+    desk = open_desk_for_today()
+    press(desk, "\x1b[Z", "› Look at   {asked}")
+    move_clock(24h)
+
+    expected = screen_after(open_desk(day: today), "\x1b[Z{page_up}{key}{page_down}")
+    expect screen_after(desk, key) == expected and screen(desk).contains("{asked} A")
+  })
+}
