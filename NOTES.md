@@ -18,10 +18,11 @@ None.
 12. The candidates, their order and the question always come from the list that the heading names.
 13. A label is the very file that I'd get by starting with `--day` for its shipment's day, so a second one is refused either way.
 14. A warning or a piece of advice changes no candidate, order or label.
+15. Midnight changes nothing that I typed or answered, nor the label that I'm being asked to confirm.
 
 ## Other rules
 - The day's list is made up from the date, and no list is read.
-- Page Up and Page Down reach the starting day's list and those of the seven days before it, but none before 0000-01-01. At either end the key changes only the status line, so a pick or an open question stays.
+- Page Up and Page Down reach the starting day's list and those of the seven days before it, but none before 0000-01-01. At either end the key changes only the status line, so a pick or an open question stays. Midnight can leave the form more than seven days back. Page Down then moves a day at a time, and Page Up says "That's the earliest list."
 - The two keys also work while a candidate is picked or "Write this label?" is open. Changing the day drops the pick and closes that question, since both were about a shipment on the other list. The cursor goes back to the field that it was in.
 - Tracking numbers follow the postal standard UPU S10, as in RB123456785GB. A replacement label keeps the shipment's own number, so that tracking carries on.
 - `?` is always a character of the line, even at its edge, so `CHEN?` rules out CHEN. A clerk who isn't sure that there is one types `*`.
@@ -54,4 +55,6 @@ None.
 - While a candidate is picked, the fields can't be edited. Going back to them drops the pick.
 - A shipment gets one label in a folder. A second is refused, even from another desk, until the file is removed. The shipment stays a candidate, since the first label may have been the mistake.
 - Once a label is saved, the form is cleared and goes back to the starting day's list. If it can't be saved, the form and its day are kept. Nothing else is saved at quitting.
-- Today is the local date when the program starts. Neither the list nor the days that can be reached change at midnight.
+- Without `--day`, the starting day moves forward to the local date at the first key or paste after midnight, even a key that does nothing else, and before it acts. It never moves back. The time zone is read once, when the program starts. With `--day`, midnight changes nothing.
+- A form with nothing typed or answered, no pick, and the starting day's list shown then moves to the new list, and the cursor stays in its field. A weight that's ignored counts as typed. Any other form keeps its list, pick and dialog.
+- If that first key is an answer in "Look at", it's taken for the position that was highlighted, and not for the one that the new list asks about, so that rule 7 holds. The form still moves to the new list.

@@ -5,7 +5,7 @@ A terminal form for a carrier's recovery desk. Type what survives of a parcel's 
     stet build
     tmp/main --day 2027-01-07
 
-It needs a terminal of 80 by 24. Without `--day` it uses today's list. The list is made up from the date, and has 300 shipments. Labels go in ./labels, or in the folder that `--labels` names.
+It needs a terminal of 80 by 24. Without `--day` it uses today's list, and moves on at midnight. The list is made up from the date, and has 300 shipments. Labels go in ./labels, or in the folder that `--labels` names.
 
 ## Try it
 With the list for 2027-01-07:
@@ -56,6 +56,8 @@ Tab, Shift-Tab, ↑ and ↓ move between fields, and ↓ goes on into the candid
 
 Page Up changes to the list of the day before, up to seven days back, and Page Down to the day after, up to the starting day. They work wherever you are, and your lines, weight, answers and cursor stay. Changing the day drops a pick, and closes the question about its label. A new parcel begins on the starting day's list, whether after Ctrl-N or a saved label.
 
+Without `--day`, the starting day moves forward at your first key after midnight. A blank form on the starting day's list moves to the new one. Any other keeps its list, pick and dialog, and the heading says how far back that now is. If it's over seven days, only Page Down moves.
+
 ## What's proved
 Here "the question" is what "Next" asks you to look at, and "the dialog" is "Write this label?".
 
@@ -64,7 +66,8 @@ Here "the question" is what "Next" asks you to look at, and "the dialog" is "Wri
 - **Candidates.** A candidate never contradicts a character that the form holds as certain, where the paper beside a line counts as blank. The candidates are just the listed shipments that fit the marks and answers, each once, so one that only nearly fits isn't among them. Each scrap is compared with its own line of the shipment. The table of look-alikes is only tested, pair by pair.
 - **Ranks.** A candidate gets points against it for look-alikes and for its weight, and each point puts out a dot under "Fit". Those with the fewest points come first, and a given difference in weight costs what NOTES.md says. Working out that difference, what a look-alike costs, adding up the points and the order of ties are only tested.
 - **Choosing.** While several shipments fit, the dialog only opens for one that you've picked with ↑ or ↓. Only Enter opens it. The form can't change while it's open, and changing the day closes it. Only Ctrl-Y confirms the label, and never a typed character or a paste. With no dialog open, Ctrl-Y changes nothing. That plain text is never decoded as Ctrl-Y is only tested.
-- **Days.** Page Up and Page Down move one day, within the starting day and the seven before it. They change nothing that you typed or answered, nor the field or the cursor. At either end they keep the pick and the dialog too. The list that's searched is always that of the form's day. A new parcel begins on the starting day, and a label that isn't written leaves the day as it was. That Ctrl-N and a saved label do start a new parcel is only tested, and so is that the heading names the form's day.
+- **Days.** Page Up and Page Down move one day. Page Up never goes to more than seven days before the starting day, nor Page Down past it. They change nothing that you typed or answered, nor the field or the cursor. At either end they keep the pick and the dialog too. The list that's searched is always that of the form's day. A new parcel begins on the starting day, and a label that isn't written leaves the day as it was. That Ctrl-N and a saved label do start a new parcel is only tested, and so is that the heading names the form's day.
+- **Midnight.** The starting day moves forward to the date that comes with a key, and never back. That changes nothing that you typed or answered, nor the field, the cursor, the pick or the dialog. A typed answer is kept for the question that was on the screen, and Ctrl-Y confirms the label that was, for the same day. Which forms move to the new list is only tested, and so is that the date is the local one, or always that of `--day`.
 - **The weight's warning.** A weight counts as far off just when it differs from the listed one by more than 80 g and more than 8%, and the difference and its direction are right. Showing that in the dialog is only tested.
 - **The warning about guesses.** Its count is just the number of listed shipments that don't fit, and would if every doubtful character but a blank were `?`. Showing that in the dialog, for the list that's shown, is only tested.
 - **Labels.** A label is only written for the shipment that you confirmed, which is on the list of the day that it's written for. Its text and its file's name hold that shipment's number, and its text holds the name, street and town too. That number passes its check digit, and no other on the list is the same. A label only counts as written once it's saved, and the program writes files in no other way. The label's layout and weight, and the date in its text and its file's name, are only tested. So is that a second label is refused, whichever day the form started with.

@@ -39,9 +39,11 @@ pub type Notice = done(Text) | refused(Text)
 const max_days_back = 7
 
 pub type App {
-  // Each new parcel begins with these.
+  // The form is given the list of the day that it's opened on, and makes up the others.
+  pub readonly opening_day: Date,
+  pub readonly opening_list: List<Shipment>,
+  // Each new parcel begins on this day, which may move forward at midnight.
   pub readonly starting_day: Date,
-  pub readonly starting_list: List<Shipment>,
   // The day whose list is shown and searched.
   pub readonly day: Date,
   pub readonly recovery: Recovery,
@@ -58,11 +60,11 @@ pub type App {
   claim if @proposed is some(parcel) { @recovery.choice() == parcel }
   claim if @focus is :scrap(line) { @cursor <= @recovery.evidence.scraps[Int(line)].size }
   claim @recovery.evidence.weight == parse_weight(@typed_weight)
-  // The list that's searched is the shown day's, which is within a week before the starting day.
+  // The list that's searched is the shown day's, which is never after the starting day.
   claim @recovery.shipments
-    == if @day == @starting_day { @starting_list } else { day_list.made_up(@day) }
-  claim 0 <= @starting_day.day_number() - @day.day_number() <= 7
-  claim numbers_differ(@starting_list)
+    == if @day == @opening_day { @opening_list } else { day_list.made_up(@day) }
+  claim @day.day_number() <= @starting_day.day_number()
+  claim numbers_differ(@opening_list)
 
 // The edit that a key makes in a field, if it makes any.
 spec fn edit_in(field: Field, key: Char) -> Edit? {
@@ -92,15 +94,90 @@ pub fn App.new(day: Date, take shipments: List<Shipment>) -> App {
   proved require numbers_differ(shipments)
   claim result.recovery.shipments == shipments and result.recovery.evidence == Evidence {}
   claim result.recovery.picked is none and result.proposed is none
-  claim result.day == day and result.starting_day == day and result.starting_list == shipments
+  claim result.day == day and result.starting_day == day
+  claim result.opening_day == day and result.opening_list == shipments
 
-  App { starting_day: day, starting_list: shipments, day, recovery: Recovery(shipments) }
+  recovery = Recovery(shipments)
+  App { opening_day: day, opening_list: shipments, starting_day: day, day, recovery }
 }
 
 pub fn App.days_back(self) -> Int { @starting_day.day_number() - @day.day_number() }
 
 fn App.list_for(self, day: Date) -> List<Shipment> {
-  if day == @starting_day { @starting_list } else { day_list.made_up(day) }
+  if day == @opening_day { @opening_list } else { day_list.made_up(day) }
+}
+
+// Whether nothing is typed, answered or picked, and the starting day's list is shown.
+fn App.is_unused(self) -> Bool {
+  @recovery.evidence == Evidence {}
+    and @typed_weight.is_empty()
+    and @recovery.picked is none
+    and @proposed is none
+    and @day == @starting_day
+}
+
+// Handles a key that's pressed on this date. Even one that has no action brings the new day.
+pub fn App.press(edit self, action: Action?, today: Date) -> Shipment? {
+  // The starting day follows the date, and never moves back.
+  claim @starting_day.day_number() == max((old @starting_day).day_number(), today.day_number())
+  claim @opening_day == old @opening_day and @opening_list == old @opening_list
+
+  // Whatever the date, the label is the one that was asked about, and is for the same day.
+  claim result == if action is some(:confirm) { old @proposed } else { none }
+  claim if result is some(parcel) { @day == old @day and @recovery.shipments.has(parcel) }
+
+  // Whatever the date, a key edits the form that the clerk saw, and answers the question on it.
+  claim if old @proposed is none and old @recovery.picked is none {
+    match action {
+      some(:typed(key)) if edit_in(old @focus, key) is some(change) =>
+        (old self).leads_to(change, @recovery.evidence)
+      some(:change(change)) => (old self).leads_to(change, @recovery.evidence)
+      else => true
+    }
+  }
+
+  claim match action {
+    some(:typed(_) | :pasted(_) | :change(_)) =>
+      differ_only_in(old @focus, old @recovery.evidence, @recovery.evidence)
+    some(:new_parcel) if old @proposed is none => @recovery.evidence == Evidence {}
+    else => @recovery.evidence == old @recovery.evidence and @typed_weight == old @typed_weight
+  }
+
+  // The new list may ask about another position, so an answer is taken before the list changes.
+  if @focus is :looks and action is some(answer) and answer is :typed(_) | :pasted(_) | :change(_) {
+    was_unused = @is_unused()
+    confirmed = @apply(answer)
+    @follow_the_date(today, with_the_list: was_unused)
+    return confirmed
+  }
+
+  @follow_the_date(today, with_the_list: @is_unused())
+  @apply(try action)
+}
+
+fn App.follow_the_date(edit self, today: Date, with_the_list: Bool) {
+  proved require if with_the_list { @recovery.picked is none and @proposed is none }
+
+  // Midnight leaves the clerk's work and place alone, and the label that they're asked about.
+  claim @recovery.evidence == old @recovery.evidence and @typed_weight == old @typed_weight
+  claim @focus == old @focus and @cursor == old @cursor
+  claim @recovery.picked == old @recovery.picked and @proposed == old @proposed
+  claim @opening_day == old @opening_day and @opening_list == old @opening_list
+  claim if today.day_number() > (old @starting_day).day_number() {
+    @starting_day == today
+      and if with_the_list {
+        @day == today
+      } else {
+        @day == old @day and @recovery == old @recovery
+      }
+  } else {
+    self == old self
+  }
+
+  if today <= @starting_day { return }
+
+  @starting_day = today
+  if with_the_list { @show_day(today) }
 }
 
 // Returns the shipment to write a label for, if the clerk has just confirmed one.
@@ -135,7 +212,8 @@ pub fn App.apply(edit self, action: Action) -> Shipment? {
   claim if @day == old @day { @recovery.shipments == old @recovery.shipments }
 
   // Only the two keys and a new parcel change the day. The calendar has no day before 0000-01-01.
-  claim @starting_day == old @starting_day and @starting_list == old @starting_list
+  claim @starting_day == old @starting_day
+  claim @opening_day == old @opening_day and @opening_list == old @opening_list
   spec was_back = (old @starting_day).day_number() - (old @day).day_number()
   claim match action {
     :day_before if was_back < 7 => @day == ((old @day).plus_days(-1) else old @day)
@@ -199,7 +277,7 @@ pub fn App.apply(edit self, action: Action) -> Shipment? {
     :enter => @enter()
     :confirm => {}
     :back => @recovery.pick(none)
-    :new_parcel => self = App(@starting_day, @starting_list)
+    :new_parcel => @start_a_parcel()
     :day_before => @change_day(-1, at_the_end: "That's the earliest list.")
     :day_after => @change_day(1, at_the_end: "That's the latest list.")
   }
@@ -209,22 +287,44 @@ pub fn App.apply(edit self, action: Action) -> Shipment? {
 
 pub fn App.label_was_written(edit self, file: Str) {
   claim @recovery.picked is none and @proposed is none and @recovery.evidence == Evidence {}
-  claim @day == old @starting_day and @recovery.shipments == old @starting_list
-  claim @starting_day == old @starting_day and @starting_list == old @starting_list
+  claim @day == old @starting_day and @starting_day == old @starting_day
+  claim @opening_day == old @opening_day and @opening_list == old @opening_list
 
-  self = App(@starting_day, @starting_list)
+  @start_a_parcel()
   @notice = :done("Wrote {file}. Ready for the next parcel.")
 }
 
-// The pick and the proposed label are dropped, since they're for a shipment on the other list.
+fn App.start_a_parcel(edit self) {
+  self = App {
+    opening_day: @opening_day,
+    opening_list: @opening_list,
+    starting_day: @starting_day,
+    day: @starting_day,
+    recovery: Recovery(@list_for(@starting_day)),
+  }
+}
+
+// Midnight can leave the form further back than Page Up reaches, and it can still come forward.
 fn App.change_day(edit self, days: Int, at_the_end: Str) {
-  is_within_reach = 0 <= @days_back() - days <= max_days_back
+  is_within_reach = if days < 0 {
+    @days_back() - days <= max_days_back
+  } else {
+    days <= @days_back()
+  }
+
   if is_within_reach and @day.plus_days(days) is some(day) {
-    searched = Recovery(@list_for(day), @recovery.evidence)
-    (@day, @recovery, @proposed) = (day, searched, none)
+    @show_day(day)
   } else {
     @refuse(at_the_end)
   }
+}
+
+// The pick and the proposed label are dropped, since they're for a shipment on the other list.
+fn App.show_day(edit self, day: Date) {
+  proved require day.day_number() <= @starting_day.day_number()
+
+  searched = Recovery(@list_for(day), @recovery.evidence)
+  (@day, @recovery, @proposed) = (day, searched, none)
 }
 
 fn App.answer(edit self, action: Action) -> Shipment? {

@@ -7,7 +7,7 @@ import screen_io { ScreenIo }
 import system
 import terminal
 import time { Date }
-import zone
+import zone { Zone }
 import extra/term_ui as ui
 import ./app { App }
 import ./day_list
@@ -23,17 +23,29 @@ data Options {
 
 Options is cli.Cli { day as "--day DATE", labels as "--labels FOLDER" }
 
-claim never uses files except [label.write, today]
+claim never uses files except [label.write, local_zone]
 claim never uses label.write except [serve_clerk]
 claim never uses App.label_was_written except [serve_clerk]
 
 // How long the program has to finish after a signal such as SIGTERM.
 const time_to_stop = 5s
 
-fn today() -> Date {
+fn local_zone() -> Zone {
   claim never uses files except [files.read]
 
-  zone.local(system.time_zone()).to_local(Clock.now()).date
+  zone.local(system.time_zone())
+}
+
+// Where the starting day comes from: --day, or the date in a time zone.
+type Calendar = fixed(Date) | local(Zone)
+
+fn Calendar.today(self) -> Date {
+  claim if self is :fixed(day) { result == day }
+
+  match self {
+    :fixed(day) => day
+    :local(here) => here.to_local(Clock.now()).date
+  }
 }
 
 // The form is only cleared once the label is saved, so the clerk can try again.
@@ -58,25 +70,27 @@ fn write_label(edit state: App, folder: Path, parcel: Shipment) {
   }
 }
 
-fn serve_clerk(edit state: App, folder: Path) {
+fn serve_clerk(edit state: App, calendar: Calendar, folder: Path) {
   // A label is only written for the shipment that the form has just returned as confirmed.
   claim before label.write(_, parcel, _) { view.show returned some(parcel) }
 
   // Confirming always tries to write one, and the clerk is only told that it's written if it is.
-  claim after view.show(_) returned some(_) { label.write called }
+  claim after view.show(_, _) returned some(_) { label.write called }
   claim before App.label_was_written(_, _) { label.write returned :written }
 
-  if view.show(edit state) is some(parcel) { write_label(edit state, folder, parcel) }
+  if view.show(edit state, calendar.today()) is some(parcel) {
+    write_label(edit state, folder, parcel)
+  }
 }
 
-fn run_on_screen(edit state: App, folder: Path) -> ui.Ending {
+fn run_on_screen(edit state: App, calendar: Calendar, folder: Path) -> ui.Ending {
   // The form makes up the other days' lists itself, and this one is made in the same way.
-  proved require state.starting_list == day_list.made_up(state.starting_day)
+  proved require state.opening_list == day_list.made_up(state.opening_day)
 
   options = ui.Options { uses_mouse: false, uses_alt: false }
   (ending, received) = terminal.full_screen(time_to_stop, screen => with ScreenIo = screen.io() {
     ui.run(edit state, options, (edit draft, edit provider) => with ui.View = edit provider {
-      serve_clerk(edit draft, folder)
+      serve_clerk(edit draft, calendar, folder)
     })
   })
 
@@ -87,13 +101,15 @@ fn run_on_screen(edit state: App, folder: Path) -> ui.Ending {
 
 fn main() -> u8 {
   options = cli.read<Options>("torn-label") catch e { return cli.report(e) }
-  day = (options.day else today()) catch e {
+  calendar = (options.day.map(day => Calendar.fixed(day))
+      else Calendar.local(local_zone())) catch e {
     return io.report(2, "torn-label: can't tell today's date, so give one with --day: {e}")
   }
 
+  day = calendar.today()
   var state = App(day, day_list.made_up(day))
   folder: Path = options.labels?.path() else "labels"
-  ending = run_on_screen(edit state, folder) catch e {
+  ending = run_on_screen(edit state, calendar, folder) catch e {
     return io.report(1, "torn-label: can't use the terminal: {e}")
   }
 

@@ -47,6 +47,25 @@ test "today is the local date" {
   expect main() == 0 and Stdout.out.contains("listed for {day}")
 }
 
+// In Hawaii it's then 23:00, and in UTC the date won't change for 15 hours.
+test "midnight is the local one" {
+  run_as_written()
+  (rule, has_moved) = each(("UTC", false), ("HST10", true))
+  Env.vars["TZ"] = rule
+  Stdin.after(1s, "rb")
+  Stdin.after(2h, "9")
+  Stdin.after(3h, "\x11")
+  expect main() == 0 and Stdout.out.contains("1 day back") == has_moved
+}
+
+test "--day needs no time zone" {
+  run_as_written()
+  Env.vars["TZ"] = "Nowhere/Special"
+  Env.arguments = ["--day", "2027-01-07"]
+  Stdin.after(1s, "r\x11")
+  expect main() == 0
+}
+
 test "it doesn't guess the date in an unknown time zone" {
   Env.vars["TZ"] = "Nowhere/Special"
   expect main() == 2 and Log.lines.any(line => line.contains("give one with --day"))

@@ -1,4 +1,5 @@
 // The screen, from top to bottom. It's laid out for 80 columns.
+import time { Date }
 import extra/term_ui as ui
 import extra/tui { Event, Frame, Run, Style }
 import ./app { App, Field, fields }
@@ -24,7 +25,7 @@ const backdated = Style { color: :yellow, reverse: true, bold: true }
 
 // This runs several times for each key, so it only changes the app inside a handler. It returns the
 // shipment to write a label for, once, when the clerk confirms it.
-pub fn show(edit state: App) -> Shipment? {
+pub fn show(edit state: App, today: Date) -> Shipment? {
   claim if result is some(parcel) { App.apply returned some(parcel) }
   claim if result is some(parcel) { state.recovery.shipments.has(parcel) }
   claim before App.apply(_, action) { last keys.action_for returned some(action) }
@@ -36,11 +37,12 @@ pub fn show(edit state: App) -> Shipment? {
   ui.intercept_keys(event => {
     if event is :key(:char('q'), :ctrl) {
       ui.quit()
-    } else {
-      confirmed = state.apply(keys.action_for(event) else return false)
+      return true
     }
 
-    true
+    action = keys.action_for(event)
+    confirmed = state.press(action, today)
+    action is not none
   })
 
   heading(state)

@@ -1,6 +1,5 @@
 // A Session runs the view with no terminal.
 import random { Rng }
-import time { Date }
 import ./day_list
 import ./evidence { Evidence }
 import ./samples { Damage, damaged, four_shipments, look_at, marks_of, ways_to_lay }
@@ -27,10 +26,11 @@ fn pasted(text: Str) -> Text { "\x1b[200~{text}\x1b[201~" }
 
 const thursday = Date { year: 2027, month: 1, day: 7 }
 
-fn send(edit state: App, typed: Str, size: (Int, Int) = (80, 24)) -> Frame {
+fn send(edit state: App, typed: Str, size: (Int, Int) = (80, 24), on: Date? = none) -> Frame {
+  today = on else state.starting_day
   var session = ui.Session.new(size)
   session.send_keys(typed, uses_alt: false)
-  session.render((edit provider) => with ui.View = edit provider { _ = show(edit state) })
+  session.render((edit provider) => with ui.View = edit provider { _ = show(edit state, today) })
 }
 
 fn frame_after(typed: Str, size: (Int, Int) = (80, 24)) -> Frame {
@@ -288,7 +288,7 @@ fn is_confirmed_by(typed: Str) -> Bool {
   var is_confirmed = false
   session.send_keys(typed, uses_alt: false)
   _ = session.render((edit provider) => with ui.View = edit provider {
-    if show(edit state) is not none { is_confirmed = true }
+    if show(edit state, thursday) is not none { is_confirmed = true }
   })
 
   is_confirmed
@@ -894,4 +894,38 @@ test "whatever is guessed, the question counts the shipments that the guesses ru
   }
 
   expect strangers > 5 and unwarned > 20
+}
+
+fn january(day: Int) -> Date { Date.of(2027, 1, day) else panic("January has no day {day}") }
+
+test "a form that's left for over a week stands out, and only Page Down moves it" {
+  var state = App(thursday, day_list.made_up(thursday))
+  _ = send(edit state, light_parcel)
+  frame = send(edit state, page_up, on: january(17))
+  expect status_in(frame) == "That's the earliest list." and listed_in(frame) == ["LENA JOHNSTON 5"]
+  expect frame.runs()[0].any(run => {
+    run.text == "300 shipments listed for 2027-01-07, 10 days back" and run.style == backdated
+  })
+
+  for (keys, shown) in [
+    (page_down, "2027-01-08, 9 days back"),
+    (page_up, "2027-01-08, 9 days back"),
+    (page_down.repeat(3) + page_up.repeat(2), "2027-01-10, 7 days back"),
+    (page_down.repeat(8), "2027-01-17"),
+  ] {
+    expect heading_in(send(edit state, keys)) == "300 shipments listed for {shown}"
+  }
+}
+
+test "the starting day doesn't move back with the clock" {
+  var state = App(thursday, day_list.made_up(thursday))
+  moved = send(edit state, left + right, on: january(8))
+  expect heading_in(moved) == "300 shipments listed for 2027-01-08"
+  expect heading_in(send(edit state, each("R", ctrl_n), on: january(each(6, 7))))
+    == heading_in(moved)
+}
+
+test "the starting day waits for a key" {
+  var state = App(thursday, day_list.made_up(thursday))
+  expect send(edit state, "", on: january(8)).runs() == full_frame_after("").runs()
 }
