@@ -85,7 +85,7 @@ test "the label is the same whatever the parcel weighs, warning or not" with sce
     file = "labels/2027-01-07-RB950623688SE.txt"
     var labels = Set<Text>()
     desk = open_desk()
-    for weight in ["", "1.008", "0.848", "1.009", "0.847", "20"] {
+    for weight in ["", "1.008", "0.848", "1.009", "0.847", "20", "20.0001", "0.00"] {
       press(desk, "RB950623688SE\r\r\r\r{weight}\r", "Write this label?")
       press(desk, ctrl_y, "Wrote {file}")
       labels.add(read_file(file) else panic("there's no label"))

@@ -254,8 +254,12 @@ test "a weight that's further off gets a warning" {
   expect alarms_in(question_about(number, weight)) == [warning]
 }
 
-test "a weight that's ignored gets no warning" {
-  expect not question_about(light_parcel, each("20.0001", "0")).text().contains("than listed")
+const ignored_weight = "The weight was ignored, and not checked."
+
+test "a weight that's ignored gets a warning of its own, and isn't compared" {
+  frame = question_about(light_parcel, each("20.0001", "0", "0.00", "."))
+  expect alarms_in(frame).has(ignored_weight) and not frame.text().contains("than listed")
+  expect not question_about(light_parcel, each("0.928", "")).text().contains(ignored_weight)
 }
 
 test "the whole question fits the screen, with both of its warnings" {
