@@ -2,7 +2,7 @@
 import random { Rng }
 import ./day_list
 import ./evidence { Evidence }
-import ./samples { Damage, damaged, four_shipments, look_at, marks_of, ways_to_lay }
+import ./samples { Damage, damaged, four_shipments, lists_of, look_at, marks_of, ways_to_lay }
 import ./answers
 import ./shipment { Spot }
 
@@ -260,6 +260,17 @@ test "a weight that's ignored gets a warning of its own, and isn't compared" {
   frame = question_about(light_parcel, each("20.0001", "0", "0.00", "."))
   expect alarms_in(frame).has(ignored_weight) and not frame.text().contains("than listed")
   expect not question_about(light_parcel, each("0.928", "")).text().contains(ignored_weight)
+}
+
+test "whatever weight is typed, the question gives it or says that it was ignored, and not both" {
+  pieces: List<Text> = ["0", "2", ",", "0001", "9".repeat(17)]
+  to_the_question = each("\r", "\t\r", "{down}{down}\r")
+  for weight in lists_of(pieces, 3).map(typed => typed.join("")) {
+    frame = frame_after("*37gb\t\t\t\t{weight}{to_the_question}")
+    is_given = frame.text().contains("The parcel weighs")
+    expect frame.text().contains("Ctrl-Y write it")
+    expect alarms_in(frame).has(ignored_weight) == (weight != "" and not is_given)
+  }
 }
 
 test "the whole question fits the screen, with both of its warnings" {
