@@ -50,7 +50,7 @@ None.
 - The form keeps up with typing, even after a long stray paste.
 - Letters are taken as capitals, and spaces in a tracking number are skipped. A character outside printable ASCII is refused, with the whole of any paste that holds it, though line breaks at a paste's ends are dropped.
 - Only Ctrl-Y confirms a label. A plain `y` or `Y` leaves the question open, and the status line says to press Ctrl-Y. With no question open, Ctrl-Y does nothing, and leaves the status line as it is.
-- If the typed weight differs from the listed one by more than 80 g and also by more than 8% of the listed weight, the question warns of it in its alarm style, as in "0.081 kg lighter than listed." The label can still be written. An empty or ignored weight gets no warning. The whole question fits a screen of 80 by 24.
+- If the typed weight differs from the listed one by more than 80 g and also by more than 8% of the listed weight, the question warns of it in its alarm style, as in "0.081 kg lighter than listed." The label can still be written. An empty weight gets no warning. For any other that can't be read, even `0.00` or `.`, the question says "The weight was ignored, and not checked." in its alarm style. The whole question fits a screen of 80 by 24.
 - The question also counts the shipments on the shown list that aren't candidates, and would be if every doubtful character, in lines and answers, were `?`. A doubted blank stays a blank. If there are any, it says "3 more fit if your guesses are wrong." or "1 more fits if your guesses are wrong." in its alarm style. The label can still be written.
 - While a candidate is picked, the fields can't be edited. Going back to them drops the pick.
 - A shipment gets one label in a folder. A second is refused, even from another desk, until the file is removed. The shipment stays a candidate, since the first label may have been the mistake.

@@ -52,7 +52,7 @@ A line starts as one gap, and you type in front of it. So begin with `*` if the 
 
 A gap with anything but gaps after it is a tear. You can't count past one, so the form only asks about positions before a line's first tear, and about your marks anywhere. If you change a line by hand, the answers about its marks leave "Look at", and what they wrote stays.
 
-Tab, Shift-Tab, ↑ and ↓ move between fields, and ↓ goes on into the candidates to pick one. Esc drops the pick. Enter goes to the next field, and from the weight on it asks to write the label. Ctrl-Y then writes it, and N or Esc goes back. The question warns if the weight is off by more than 80 g and more than 8%. Ctrl-N starts a new parcel, and Ctrl-Q quits.
+Tab, Shift-Tab, ↑ and ↓ move between fields, and ↓ goes on into the candidates to pick one. Esc drops the pick. Enter goes to the next field, and from the weight on it asks to write the label. Ctrl-Y then writes it, and N or Esc goes back. The question warns if the weight is off by more than 80 g and more than 8%, or if it couldn't be read and was ignored. Ctrl-N starts a new parcel, and Ctrl-Q quits.
 
 Page Up changes to the list of the day before, up to seven days back, and Page Down to the day after, up to the starting day. They work wherever you are, and your lines, weight, answers and cursor stay. Changing the day drops a pick, and closes the question about its label. A new parcel begins on the starting day's list, whether after Ctrl-N or a saved label.
 
@@ -68,7 +68,7 @@ Here "the question" is what "Next" asks you to look at, and "the dialog" is "Wri
 - **Choosing.** While several shipments fit, the dialog only opens for one that you've picked with ↑ or ↓. Only Enter opens it. The form can't change while it's open, and changing the day closes it. Only Ctrl-Y confirms the label, and never a typed character or a paste. With no dialog open, Ctrl-Y changes nothing. That plain text is never decoded as Ctrl-Y is only tested.
 - **Days.** Page Up and Page Down move one day. Page Up never goes to more than seven days before the starting day, nor Page Down past it. They change nothing that you typed or answered, nor the field or the cursor. At either end they keep the pick and the dialog too. The list that's searched is always that of the form's day. A new parcel begins on the starting day, and a label that isn't written leaves the day as it was. That Ctrl-N and a saved label do start a new parcel is only tested, and so is that the heading names the form's day.
 - **Midnight.** The starting day moves forward to the date that comes with a key, and never back. That changes nothing that you typed or answered, nor the field, the cursor, the pick or the dialog. A typed answer is kept for the question that was on the screen, and Ctrl-Y confirms the label that was, for the same day. Which forms move to the new list is only tested, and so is that the date is the local one, or always that of `--day`.
-- **The weight's warning.** A weight counts as far off just when it differs from the listed one by more than 80 g and more than 8%, and the difference and its direction are right. Showing that in the dialog is only tested.
+- **The weight's warning.** A weight counts as far off just when it differs from the listed one by more than 80 g and more than 8%, and the difference and its direction are right. Showing that in the dialog is only tested, and so is the warning that a weight was ignored.
 - **The warning about guesses.** Its count is just the number of listed shipments that don't fit, and would if every doubtful character but a blank were `?`. Showing that in the dialog, for the list that's shown, is only tested.
 - **Labels.** A label is only written for the shipment that you confirmed, which is on the list of the day that it's written for. Its text and its file's name hold that shipment's number, and its text holds the name, street and town too. That number passes its check digit, and no other on the list is the same. A label only counts as written once it's saved, and the program writes files in no other way. The label's layout and weight, and the date in its text and its file's name, are only tested. So is that a second label is refused, whichever day the form started with.
 - **Smudges and suspects.** The form never asks about a mark while an answer about it stands, or in a line that you've said is gone. Of the other smudges, it asks about one that separates the most pairs of candidates, where likelier pairs count for more. A smudge separates two candidates if they can't have the same character under it, however the marks fit. A doubted blank doesn't count as a smudge. A position is only asked about if none of those smudges separates a pair, and a suspect only if nothing fits. Finding the suspects, their order, ties and the counts in "Next" are only tested, against a slow model.

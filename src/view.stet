@@ -303,6 +303,8 @@ fn confirmation(state: App, parcel: Shipment) {
 
       if state.recovery.evidence.weight is some(weighed) {
         ui.text("The parcel weighs {weight_text(weighed)} kg.")
+      } else if not state.typed_weight.is_empty() {
+        ui.label("The weight was ignored, and not checked.", style: alarming)
       }
 
       if state.recovery.evidence.far_off_by(parcel) is some(excess) {
