@@ -944,3 +944,24 @@ test "the starting day waits for a key" {
   var state = App(thursday, day_list.made_up(thursday))
   expect send(edit state, "", on: january(8)).runs() == full_frame_after("").runs()
 }
+
+// These keys answer L for the number's first character, and end in the number.
+const wrong_answer = "\t*MORRI\t\t3806\t\tL\t"
+
+test "when only an answer about a position keeps a shipment out, Next names that answer" {
+  frame = full_frame_after(wrong_answer + "CP")
+  expect next_in(frame) == "nothing fits. Recheck your answer for Tracking, character 1."
+  expect listed_in(frame).is_empty() and value_in(frame, :looks) == "Tracking 1: L"
+
+  undone = full_frame_after("{wrong_answer}CP{shift_tab}{backspace}")
+  expect listed_in(undone) == ["MARK MORRIS 5"] and undone.text().contains("CP216265916BE MARK")
+
+  expect next_in(full_frame_after(wrong_answer + "CB")) == no_suspect
+}
+
+test "the advice about an answer takes no answer" {
+  advised = "{wrong_answer}CP{shift_tab}"
+  frame = full_frame_after(advised + each("C", "?", "*"))
+  expect status_in(frame) == "There's no position to look at."
+  expect frame.runs()[..23] == full_frame_after(advised).runs()[..23]
+}
