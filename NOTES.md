@@ -38,6 +38,7 @@ None.
 - "Next" counts a candidate once for each different character that it could have under the mark, and the list highlights every place where the mark could lie. The counts start with the likeliest candidate's characters, from left to right.
 - When nothing fits, a suspect is a certain or doubtful character, or a blank, such that a listed shipment would fit every line and answer if that one mark were `?`. First come those where such a shipment could have a close look-alike of what was typed, then a loose one, then the rest. Ties go to the earliest on the label. "Next" counts those shipments as if they were the candidates.
 - Answering `?` makes a suspect blank a gap if it has only blanks and gaps, or nothing, on one side of it. Any other suspect becomes `?`. Either way "Look at" shows the answer as `?`, and the line's other marks stay open.
+- When nothing fits and no suspect is open, but a shipment on the shown list would fit without one of my answers about a position, "Next" names that answer, or the latest of several: "nothing fits. Recheck your answer for Tracking, character 1." That's advice, so it isn't highlighted and takes no answer.
 - A line's marks count from 1 as shown, gaps and blanks included.
 - A mark is open unless an answer about it stands, or an answer of `*` about any mark or position in its line.
 - Space does nothing as an answer about a mark in the number. After an answer of `?` or `*`, `~` does nothing, so it never makes a doubtful smudge certain.

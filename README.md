@@ -29,6 +29,10 @@ Press Shift-Tab to go to "Look at", and type `8`. That replaces the first `?`, a
 
 Answer `B` in "Look at", and her parcel is a candidate. Until you correct or doubt that mark, it isn't one, and can't be labelled.
 
+If there's no suspect, but a shipment would fit without one of your answers about a position, the form names the latest such answer. Undo back to it with Backspace in "Look at".
+
+    Next: nothing fits. Recheck your answer for Tracking, character 1.
+
 **A wrong guess** can rule your parcel out, since a doubtful character only stands for itself and its look-alikes. If you have no real guess, type `?`. Lena Johnston's number begins RB95062368, but `RB95062367~` leaves only Dan Patel's. "Write this label?" then warns you:
 
     3 more fit if your guesses are wrong.
@@ -71,7 +75,7 @@ Here "the question" is what "Next" asks you to look at, and "the dialog" is "Wri
 - **The weight's warning.** A weight counts as far off just when it differs from the listed one by more than 80 g and more than 8%, and the difference and its direction are right. Showing that in the dialog is only tested, and so is the warning that a weight was ignored.
 - **The warning about guesses.** Its count is just the number of listed shipments that don't fit, and would if every doubtful character but a blank were `?`. Showing that in the dialog, for the list that's shown, is only tested.
 - **Labels.** A label is only written for the shipment that you confirmed, which is on the list of the day that it's written for. Its text and its file's name hold that shipment's number, and its text holds the name, street and town too. That number passes its check digit, and no other on the list is the same. A label only counts as written once it's saved, and the program writes files in no other way. The label's layout and weight, and the date in its text and its file's name, are only tested. So is that a second label is refused, whichever day the form started with.
-- **Smudges and suspects.** The form never asks about a mark while an answer about it stands, or in a line that you've said is gone. Of the other smudges, it asks about one that separates the most pairs of candidates, where likelier pairs count for more. A smudge separates two candidates if they can't have the same character under it, however the marks fit. A doubted blank doesn't count as a smudge. A position is only asked about if none of those smudges separates a pair, and a suspect only if nothing fits. Finding the suspects, their order, ties and the counts in "Next" are only tested, against a slow model.
+- **Smudges and suspects.** The form never asks about a mark while an answer about it stands, or in a line that you've said is gone. Of the other smudges, it asks about one that separates the most pairs of candidates, where likelier pairs count for more. A smudge separates two candidates if they can't have the same character under it, however the marks fit. A doubted blank doesn't count as a smudge. A position is only asked about if none of those smudges separates a pair, and a suspect only if nothing fits. Finding the suspects, their order, ties, the counts in "Next" and which answer it says to recheck are only tested, against a slow model.
 - **Positions.** The form never asks about a position that a smudge covers, or one past a tear. Blanks at the start of a line don't count as positions. Of the other positions that you haven't answered or given up on, it asks about one that separates the most pairs, counted in the same way. That covers the first 13 characters of the number, 15 of the name, 16 of the street and 14 of the town. The mark that it highlights is never a certain one or a tear. That no listed line is longer, and that there's always a mark to highlight, are only tested.
 - **Answering.** If what you typed fits your parcel, a true answer keeps its shipment a candidate on its day's list, whichever list was shown when you answered. That's proved for a mark that lies over any character of the line, even past a tear, and for a position that you count to. An answer of `?` or `*` keeps it whatever was asked, and so does Space for a blank that you typed, even if that's the paper beside the line. The proof for positions takes for granted that no listed line starts with a blank, which is only tested.
 - **Nothing is stale.** The candidates, their ranks, the question and the check digit's verdict are always worked out from what the form holds now. That the verdict is right is only tested.

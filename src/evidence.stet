@@ -183,6 +183,30 @@ fn Evidence.without_guesses(self) -> Evidence {
   unguessed
 }
 
+// The position of the latest answer that a shipment would fit without. It's only for evidence that
+// no shipment fits.
+pub fn Evidence.answer_to_recheck(self, shipments: [Shipment]) -> Spot? {
+  if @looks.is_empty() { return none }
+
+  // The lines are only laid over the shipments once, however many answers there are.
+  fitting_the_lines = Evidence { scraps: @scraps }.candidates(shipments)
+  for at, look in reverse @looks {
+    :position(spot) = look.question else continue
+    others = @looks[..at] + @looks[at + 1..]
+    if fitting_the_lines.any(found => others.all(other => other.admits(found.shipment))) {
+      return spot
+    }
+  }
+
+  none
+}
+
+// An answer about a mark only counts in its line.
+fn Look.admits(self, listed: Shipment) -> Bool {
+  :position(spot) = @question else return true
+  @mark.penalty(listed.character_at(spot)) is not none
+}
+
 // How much heavier the parcel is than listed, or negative if it's lighter, when that's far off.
 pub fn Evidence.far_off_by(self, listed: Shipment) -> Int? {
   claim if @weight is some(weighed) {

@@ -209,6 +209,10 @@ fn next_step(search: Recovery) {
     runs.push(Run { text: request })
     runs.push(Run { text: "{asked.line().title}, {within_line}", style: spotlight })
     runs.push(Run { text: "  {shown.join("  ")}", style: muted })
+  } else if search.candidates.is_empty()
+      and search.evidence.answer_to_recheck(search.shipments) is some(spot) {
+    answered = "{spot.line.title}, character {spot.position + 1}"
+    runs.push(Run { text: "nothing fits. Recheck your answer for {answered}." })
   } else {
     runs.push(Run { text: advice_without_a_question(search.candidates.size) })
   }
