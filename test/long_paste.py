@@ -54,5 +54,24 @@ for margin in [" ", "* ", " ~"]:
         assert time.monotonic() - start < 8, "it didn't keep up with the days"
         press("\x0e", "300 candidates")
 
+# The advice about an answer, and the warning about guesses, search the list again as they're drawn.
+for margin in [" ", "* ", " ~"]:
+    paper = margin * (size // 2 // len(margin))
+    press("\x1b[Z!\t\t\x1b[200~" + paper + "*ORRI*" + paper + "\x1b[201~", "answer")
+    start = time.monotonic()
+    for _ in range(20):
+        press(" é", "plain ASCII")
+        press("\x7f", "Ctrl-N")
+    assert time.monotonic() - start < 20, "it didn't keep up with the advice"
+    press("\x0e", "300 candidates")
+
+    press("RB95062367~\t\x1b[200~" + paper + "*" + paper + "\x1b[201~\r\r\r\r", "guesses")
+    start = time.monotonic()
+    for _ in range(20):
+        press("n", "Ctrl-N")
+        press("\r", "guesses")
+    assert time.monotonic() - start < 20, "it didn't keep up with the warning"
+    press("n\x0e", "300 candidates")
+
 press("\x11", "")
 assert os.waitpid(pid, 0)[1] == 0
