@@ -136,6 +136,7 @@ pub fn App.press(edit self, action: Action?, today: Date) -> Shipment? {
     }
   }
 
+  // Nothing else that they've typed or answered is lost or altered, until they start a new parcel.
   claim match action {
     some(:typed(_) | :pasted(_) | :change(_)) =>
       differ_only_in(old @focus, old @recovery.evidence, @recovery.evidence)

@@ -39,6 +39,10 @@ fn local_zone() -> Zone {
 // Where the starting day comes from: --day, or the date in a time zone.
 type Calendar = fixed(Date) | local(Zone)
 
+fn Calendar.new(given: Date?) -> Calendar {
+  if given is some(day) { :fixed(day) } else { :local(local_zone()) }
+}
+
 fn Calendar.today(self) -> Date {
   claim if self is :fixed(day) { result == day }
 
@@ -101,8 +105,7 @@ fn run_on_screen(edit state: App, calendar: Calendar, folder: Path) -> ui.Ending
 
 fn main() -> u8 {
   options = cli.read<Options>("torn-label") catch e { return cli.report(e) }
-  calendar = (options.day.map(day => Calendar.fixed(day))
-      else Calendar.local(local_zone())) catch e {
+  calendar = Calendar(options.day) catch e {
     return io.report(2, "torn-label: can't tell today's date, so give one with --day: {e}")
   }
 
