@@ -1,5 +1,11 @@
 import random { Rng }
-import ./samples { four_shipments }
+import ./samples { four_shipments, thursday }
+
+// A blank form for 2027-01-07, with the list of four shipments.
+pub fn short_form() -> App { App(thursday, four_shipments()) }
+
+// The same, with the day's whole list.
+pub fn full_form() -> App { App(thursday, day_list.made_up(thursday)) }
 
 // Few keys, so that random ones often fit a shipment and reach the question.
 table Press  | action: Action {
@@ -23,10 +29,8 @@ table Press  | action: Action {
   day_after  | :day_after
 }
 
-fn new_app() -> App { App(Date { year: 2027, month: 1, day: 7 }, four_shipments()) }
-
 test "without the arrows, a label is only ever for the last candidate" (presses: List<Press>) {
-  var state = new_app()
+  var state = short_form()
   _ = state.apply(:previous_field)
   for press in presses.filter(press => press is not (:up | :down)) + [:enter, :confirm] {
     if state.apply(press.action) is some(parcel) {
@@ -40,7 +44,7 @@ test "without the arrows, a label is only ever for the last candidate" (presses:
 test "any actions keep the cursor in its line, and the weight as it's typed" (
   actions: List<Action>,
 ) {
-  var state = new_app()
+  var state = short_form()
   for action in actions {
     _ = state.apply(action)
     expect state.recovery.evidence.weight == parse_weight(state.typed_weight)
@@ -51,13 +55,13 @@ test "any actions keep the cursor in its line, and the weight as it's typed" (
 }
 
 test "a held Ctrl-Y writes one label" {
-  var state = new_app()
+  var state = short_form()
   presses: List<Press> = [:previous, :digit, :enter, :confirm, :confirm, :confirm]
   expect presses.filter_map(press => state.apply(press.action)) == [four_shipments()[1]]
 }
 
 fn asked_about_anna_hill() -> App {
-  var state = new_app()
+  var state = short_form()
   for press in [Press.previous, :digit, :enter] { _ = state.apply(press.action) }
 
   state
@@ -86,7 +90,7 @@ table Keystroke | character: Char {
 }
 
 test "a paste into a line does what typing it would" (line: Line, strokes: List<Keystroke>) {
-  var typing = new_app()
+  var typing = short_form()
   for _ in 0..Int(line) { _ = typing.apply(:next_field) }
 
   var pasting = copy typing
@@ -99,7 +103,7 @@ test "a paste into a line does what typing it would" (line: Line, strokes: List<
 fn typed(keys: Str) -> List<Action> { keys.char_list().map(key => Action.typed(key)) }
 
 fn after_actions(field: Field, actions: [Action]) -> App {
-  var state = new_app()
+  var state = short_form()
   while state.focus != field { _ = state.apply(:next_field) }
 
   for action in actions { _ = state.apply(action) }
@@ -145,7 +149,7 @@ fn random_presses(edit rng: Rng) -> List<Press> {
 
 test "whatever is pressed, the form searches the day that the keys lead to, and keeps the work" {
   set_time_limit(120s)
-  week = Date { year: 2026, month: 12, day: 31 }.through(Date { year: 2027, month: 1, day: 7 })
+  week = Date { year: 2026, month: 12, day: 31 }.through(thursday)
   lists = week.map(day_list.made_up)
   var rng = random.new(4), state = App(week[7], lists[7]), shown = 7
   var visited = Set<Int>(), late_labels = 0

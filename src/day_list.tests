@@ -1,6 +1,5 @@
+import ./samples { thursday }
 import ./shipment { Line }
-
-const thursday = Date { year: 2027, month: 1, day: 7 }
 
 test "a day always has the same list, and the next has another" {
   expect made_up(thursday) == made_up(thursday)

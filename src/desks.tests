@@ -6,15 +6,13 @@ import server/scenarios {
   write_file,
 }
 import ./day_list
+import ./keyboard { backspace, ctrl_n, ctrl_y, down, f5, page_down, page_up, pasted, shift_tab }
 import ./main
+import ./samples { late_parcel }
 
 // These keys find the only shipment with this number on 2027-01-07, and ask for its label.
 const find_parcel = "RB95062367\r\r\r\r\r"
 const label_file = "2027-01-07-RB950623674SE.txt"
-
-const ctrl_y = "\x19"
-const page_up = "\x1b[5~"
-const page_down = "\x1b[6~"
 
 fn screen(desk: HostProcess) -> Text {
   var pane = tui.Pane.new(80, 24, 0)
@@ -37,7 +35,7 @@ test "a label is written at Ctrl-Y and not before, and the form is cleared" with
   scenarios.run(main.main, autostart: false, () => {
     desk = open_desk("--labels out")
     press(desk, find_parcel, "Write this label?")
-    press(desk, "\r \x1b[200~y\x1b[201~n", "Enter label it")
+    press(desk, "\r {pasted("y")}n", "Enter label it")
     expect read_file("out/{label_file}") is none
 
     press(desk, "\r{ctrl_y}", "Wrote out/{label_file}")
@@ -145,7 +143,7 @@ test "a pick that's left past midnight keeps its day, and is labelled" with scen
     press(desk, "", "listed for 2027-03-01")
 
     // Down through the six fields, to the third candidate.
-    press(desk, "\x1b[B".repeat(8), "↑↓ pick")
+    press(desk, down.repeat(8), "↑↓ pick")
     wait(24h)
 
     press(desk, "\r{ctrl_y}", "Wrote labels/")
@@ -168,26 +166,26 @@ test "a shipment can be labeled again once its file is removed, and not before" 
   })
 }
 
-// Cara Hall's parcel is on the list for 2027-01-06. These keys end in the field for answers.
-const late_parcel = "EE468320919SE\x1b[Z"
+// These keys end in "Look at".
+const find_late_parcel = "{late_parcel}{shift_tab}"
 const late_label_file = "labels/2027-01-06-EE468320919SE.txt"
 
 test "a late parcel's label is the one that its own day gives, once" with scenarios {
   scenarios.run(main.main, autostart: false, () => {
     desk = open_desk()
     blank = screen(desk).lines()[..23].join("\n")
-    press(desk, "{late_parcel}{page_up}\r", "REPLACEMENT LABEL         2027-01-06")
+    press(desk, "{find_late_parcel}{page_up}\r", "REPLACEMENT LABEL         2027-01-06")
     press(desk, ctrl_y, "Wrote {late_label_file}")
     written = read_file(late_label_file) else panic("there's no label")
     expect written.contains("REPLACEMENT LABEL         2027-01-06")
     expect screen(desk).starts_with(blank)
 
-    press(desk, "{late_parcel}{page_up}\r{ctrl_y}", "already has a label")
+    press(desk, "{find_late_parcel}{page_up}\r{ctrl_y}", "already has a label")
     expect screen(desk).contains("listed for 2027-01-06, 1 day back")
     expect screen(desk).contains("Tracking  EE468320919SE*")
 
     on_its_day = open_desk(day: "2027-01-06")
-    press(on_its_day, "{late_parcel}\r{ctrl_y}", "already has a label")
+    press(on_its_day, "{find_late_parcel}\r{ctrl_y}", "already has a label")
 
     remove_file(late_label_file)
     press(on_its_day, "\r{ctrl_y}", "Wrote {late_label_file}")
@@ -200,7 +198,7 @@ test "a full disk keeps the earlier day" with scenarios {
   scenarios.run(main.main, autostart: false, () => {
     desk = open_desk()
     main_host().edit_disk(disk => disk.free_bytes = 0)
-    press(desk, "{late_parcel}{page_up}\r{ctrl_y}", "Can't write the label")
+    press(desk, "{find_late_parcel}{page_up}\r{ctrl_y}", "Can't write the label")
     expect screen(desk).contains("listed for 2027-01-06, 1 day back")
 
     main_host().edit_disk(disk => disk.free_bytes = 1 << 20)
@@ -210,7 +208,7 @@ test "a full disk keeps the earlier day" with scenarios {
 
 test "a Page Up that arrives with Ctrl-Y doesn't change the label's day" with scenarios {
   scenarios.run(main.main, autostart: false, () => {
-    press(open_desk(), "{late_parcel}{page_up}\r{ctrl_y}{page_up}cp", "Tracking  CP*")
+    press(open_desk(), "{find_late_parcel}{page_up}\r{ctrl_y}{page_up}cp", "Tracking  CP*")
     expect read_file(late_label_file) is some(text) and text.contains("2027-01-06")
   })
 }
@@ -218,8 +216,8 @@ test "a Page Up that arrives with Ctrl-Y doesn't change the label's day" with sc
 test "of two desks that started on different days, one is refused a late parcel" with scenarios {
   scenarios.run(main.main, autostart: false, () => {
     desks = [open_desk(), open_desk(day: "2027-01-06")]
-    press(desks[0], "{late_parcel}{page_up}\r", "Write this label?")
-    press(desks[1], "{late_parcel}\r", "Write this label?")
+    press(desks[0], "{find_late_parcel}{page_up}\r", "Write this label?")
+    press(desks[1], "{find_late_parcel}\r", "Write this label?")
     for desk in desks { desk.type_text(ctrl_y) }
 
     expect becomes_true(5s, () => {
@@ -290,18 +288,18 @@ test "a form that's in use keeps its list after midnight, which is then a day ba
 }
 
 // How the clerk leaves the form in the evening, and whether it's then to stay on its list.
-table Evening       | keys: Str        | keeps_its_list: Bool {
-  blank             | ""               | false
-  erased            | "R\x7f\t"        | false
-  line              | "\tLENA"         | true
-  unreadable_weight | "\t\t\t\t0."     | true
-  answer            | "\x1b[Z?"        | true
-  pick              | "\x1b[Z\x1b[B"   | true
-  dialog            | "\x1b[Z\x1b[B\r" | true
-  earlier_list      | "\x1b[5~"        | true
+table Evening       | keys: Str             | keeps_its_list: Bool {
+  blank             | ""                    | false
+  erased            | "R{backspace}\t"      | false
+  line              | "\tLENA"              | true
+  unreadable_weight | "\t\t\t\t0."          | true
+  answer            | "{shift_tab}?"        | true
+  pick              | "{shift_tab}{down}"   | true
+  dialog            | "{shift_tab}{down}\r" | true
+  earlier_list      | page_up               | true
 }
 
-fn screen_after(desk: HostProcess, keys: Str) -> List<Text> {
+fn rows_once_typed(desk: HostProcess, keys: Str) -> List<Text> {
   desk.type_text(keys)
   wait(1s)
   screen(desk).lines().map(row => Text(row))
@@ -312,29 +310,19 @@ test "whatever the first key after midnight is, it acts as on a desk that starte
   set_time_limit(120s)
   evening = each(Evening.all)
 
-  // The last is F5, which the form has no use for.
-  key = each(
-    "n",
-    "\x1b[200~7\x1b[201~",
-    "\r",
-    "\x1b[B",
-    page_up,
-    page_down,
-    "\x0e",
-    ctrl_y,
-    "\x1b[15~",
-  )
+  // The form has no use for F5.
+  key = each("n", pasted("7"), "\r", down, page_up, page_down, ctrl_n, ctrl_y, f5)
   (nights, today) = each((1, "2027-01-08"), (6, "2027-01-13"))
   scenarios.run(main.main, autostart: false, () => {
     go_to_thursday_night()
     desk = open_desk_for_today()
-    _ = screen_after(desk, evening.keys)
+    _ = rows_once_typed(desk, evening.keys)
     move_clock(24h * nights - 22h)
 
     fresh = open_desk("--labels afresh", today)
     to_its_list = if evening.keeps_its_list { page_up.repeat(nights) } else { "" }
-    expected = screen_after(fresh, to_its_list + evening.keys + key)
-    expect screen_after(desk, key) == expected.map(row => row.replace("afresh/", "labels/"))
+    expected = rows_once_typed(fresh, to_its_list + evening.keys + key)
+    expect rows_once_typed(desk, key) == expected.map(row => row.replace("afresh/", "labels/"))
   })
 }
 
@@ -346,14 +334,14 @@ test "the first answer after midnight is about the position that was highlighted
     (264, "Name 1:", "2027-11-21"),
   )
 
-  key = each("a", "\x1b[200~a\x1b[201~")
+  key = each("a", pasted("a"))
   scenarios.run(main.main, autostart: false, () => {
     move_clock(24h * days_on)
     desk = open_desk_for_today()
-    press(desk, "\x1b[Z", "› Look at   {asked}")
+    press(desk, shift_tab, "› Look at   {asked}")
     move_clock(24h)
 
-    expected = screen_after(open_desk(day: today), "\x1b[Z{page_up}{key}{page_down}")
-    expect screen_after(desk, key) == expected and screen(desk).contains("{asked} A")
+    expected = rows_once_typed(open_desk(day: today), "{shift_tab}{page_up}{key}{page_down}")
+    expect rows_once_typed(desk, key) == expected and screen(desk).contains("{asked} A")
   })
 }

@@ -1,6 +1,6 @@
 import time { Date }
 import ./day_list
-import ./samples { Damage, damaged, evidence_of, four_shipments, look_at, marks_of }
+import ./samples { Damage, damaged, evidence_of, four_shipments, look_at, marks_of, thursday }
 
 fn ranked(evidence: Evidence) -> List<Text> {
   evidence.candidates(four_shipments()).map(found => "{found.shipment.name} {found.penalty}")
@@ -34,7 +34,7 @@ test "a doubted blank is no guess, in a line or in an answer" {
 }
 
 test "a blank at a torn edge may be between two words, or beside the line" {
-  shipments = day_list.made_up(Date { year: 2027, month: 1, day: 7 })
+  shipments = day_list.made_up(thursday)
   after = evidence_of(name: "*EN *", town: "*38 ASHCOMBE").candidates(shipments)
   expect after.map(found => found.shipment.name).sorted()
     == ["BEN DAVIES", "LENA CHEN", "MARK CHEN"]

@@ -1,9 +1,7 @@
 import system { FakeDisk, FakeLog }
-import ./samples { four_shipments }
+import ./samples { four_shipments, thursday }
 
 with Fs, Disk, FileInfo, FileControl = FakeDisk.new(), Log = FakeLog.new()
-
-const thursday = Date { year: 2027, month: 1, day: 7 }
 
 test "a label has the shipment's own number, address and weight" {
   expect write("labels", four_shipments()[1], thursday) == :written

@@ -2,6 +2,7 @@
 import sockets { FakeSignals }
 import system { FakeDisk, FakeEnv, FakeLog, FakeStdin, FakeStdout }
 import unix { FakeTerminal }
+import ./keyboard { ctrl_c, ctrl_q }
 
 with Env = FakeEnv.new(),
   Fs, Disk, FileInfo, FileControl = FakeDisk.new(),
@@ -15,14 +16,14 @@ test "Ctrl-Q quits, and the terminal is put back" {
   // If the key were lost, the program would rightly keep running.
   run_as_written()
   Stdin.after(1s, "rb")
-  Stdin.after(2s, "\x11")
+  Stdin.after(2s, ctrl_q)
   expect main() == 0 and Terminal.mode is :normal
   expect Stdout.out.contains("300 shipments listed")
 }
 
 test "Ctrl-C isn't a success" {
   run_as_written()
-  Stdin.after(1s, "\x03")
+  Stdin.after(1s, ctrl_c)
   expect main() == 130
 }
 
@@ -43,7 +44,7 @@ test "today is the local date" {
   run_as_written()
   (rule, day) = each(("UTC", "2027-03-01"), ("HST10", "2027-02-28"))
   Env.vars["TZ"] = rule
-  Stdin.after(1s, "\x11")
+  Stdin.after(1s, ctrl_q)
   expect main() == 0 and Stdout.out.contains("listed for {day}")
 }
 
@@ -54,7 +55,7 @@ test "midnight is the local one" {
   Env.vars["TZ"] = rule
   Stdin.after(1s, "rb")
   Stdin.after(2h, "9")
-  Stdin.after(3h, "\x11")
+  Stdin.after(3h, ctrl_q)
   expect main() == 0 and Stdout.out.contains("1 day back") == has_moved
 }
 
@@ -62,7 +63,7 @@ test "--day needs no time zone" {
   run_as_written()
   Env.vars["TZ"] = "Nowhere/Special"
   Env.arguments = ["--day", "2027-01-07"]
-  Stdin.after(1s, "r\x11")
+  Stdin.after(1s, "r{ctrl_q}")
   expect main() == 0
 }
 

@@ -1,7 +1,7 @@
 import time { Date }
 import ./day_list
 import ./evidence { Look }
-import ./samples { evidence_of, four_shipments, look_at }
+import ./samples { evidence_of, four_shipments, look_at, thursday }
 import ./scrap { Mark }
 import ./shipment { Grams }
 
@@ -70,7 +70,7 @@ test "separation counts each pair that differs, by their odds" (
 }
 
 test "from a blank form, four looks find any of a day's shipments" {
-  shipments = day_list.made_up(Date { year: 2027, month: 1, day: 7 })
+  shipments = day_list.made_up(thursday)
   for parcel in shipments {
     var known = Evidence {}, candidates = known.candidates(shipments)
     while best_spot(candidates, known) is some(spot) {

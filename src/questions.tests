@@ -1,16 +1,13 @@
 // Whole conversations about damaged labels, against a slow model of the questions about marks.
 import random { Rng }
-import time { Date }
 import ./app { Action, App }
 import ./day_list
 import ./evidence { Candidate, Evidence, Question, TypedMark }
 import ./look_alikes
 import ./next_look
 import ./recovery { Recovery }
-import ./samples { slow_places }
+import ./samples { slow_places, thursday }
 import ./shipment { Grams, Line, Shipment, Spot, weight_text }
-
-const thursday = Date { year: 2027, month: 1, day: 7 }
 
 fn typed_marks(known: Evidence) -> List<TypedMark> {
   var all = List<TypedMark>()

@@ -1,8 +1,14 @@
-// Helpers and a small list for the tests.
+// The day, the parcels and the marks that the tests share.
+import time { Date }
 import ./evidence { Evidence, Look, Question, TypedMark }
 import ./scrap { Mark }
 import ./shipment { Grams, Line, Shipment, Spot }
 import ./tracking { Digit, Tracking }
+
+pub const thursday = Date { year: 2027, month: 1, day: 7 }
+
+// The number of Cara Hall's parcel, which is on the list for the day before.
+pub const late_parcel = "EE468320919SE"
 
 // Their numbers are RB123456785GB, RB123456737GB, RB123456745GB and RB123456768GB.
 pub fn four_shipments() -> List<Shipment> {

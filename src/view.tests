@@ -1,52 +1,126 @@
-// A Session runs the view with no terminal.
+// Helpers that type into the form and read its screen, with no terminal, and then the tests.
 import random { Rng }
+import ./app { full_form, short_form }
 import ./day_list
 import ./evidence { Evidence }
-import ./samples { Damage, damaged, four_shipments, lists_of, look_at, marks_of, ways_to_lay }
+import ./keyboard {
+  backspace, ctrl_n, ctrl_u, ctrl_y, delete, down, end, escape, home, left, page_down, page_up,
+  pasted, right, shift_tab, up,
+}
+import ./samples {
+  Damage, damaged, four_shipments, late_parcel, lists_of, look_at, marks_of, thursday, ways_to_lay,
+}
 import ./answers
 import ./shipment { Spot }
 
-const backspace = "\x7f"
-const delete = "\x1b[3~"
-const up = "\x1b[A"
-const down = "\x1b[B"
-const right = "\x1b[C"
-const left = "\x1b[D"
-const home = "\x1b[H"
-const end = "\x1b[F"
-const page_up = "\x1b[5~"
-const page_down = "\x1b[6~"
-const escape = "\x1b"
-const shift_tab = "\x1b[Z"
-const ctrl_n = "\x0e"
-const ctrl_u = "\x15"
-const ctrl_y = "\x19"
-
-fn pasted(text: Str) -> Text { "\x1b[200~{text}\x1b[201~" }
-
-const thursday = Date { year: 2027, month: 1, day: 7 }
-
-fn send(edit state: App, typed: Str, size: (Int, Int) = (80, 24), on: Date? = none) -> Frame {
-  today = on else state.starting_day
-  var session = ui.Session.new(size)
+// Runs the view on these keys, and gives its last frame and whether it confirmed a label.
+fn run_view(edit state: App, typed: Str, size: (Int, Int), today: Date) -> (Frame, Bool) {
+  var session = ui.Session.new(size), is_confirmed = false
   session.send_keys(typed, uses_alt: false)
-  session.render((edit provider) => with ui.View = edit provider { _ = show(edit state, today) })
+  frame = session.render((edit provider) => with ui.View = edit provider {
+    if show(edit state, today) is not none { is_confirmed = true }
+  })
+
+  (frame, is_confirmed)
 }
 
-fn frame_after(typed: Str, size: (Int, Int) = (80, 24)) -> Frame {
-  var state = App(thursday, four_shipments())
+const usual_size = (80, 24)
+
+pub fn send(edit state: App, typed: Str, size: (Int, Int) = usual_size, on: Date? = none) -> Frame {
+  run_view(edit state, typed, size, on else state.starting_day).0
+}
+
+pub fn is_confirmed_by(typed: Str) -> Bool {
+  var state = short_form()
+  run_view(edit state, typed, usual_size, thursday).1
+}
+
+// The screen after these keys, with the list of four shipments.
+pub fn frame_after(typed: Str, size: (Int, Int) = usual_size) -> Frame {
+  var state = short_form()
   send(edit state, typed, size)
 }
 
-fn screen_after(typed: Str) -> Text { frame_after(typed).text() }
+pub fn screen_after(typed: Str) -> Text { frame_after(typed).text() }
 
 // The same, with the day's whole list.
-fn full_frame_after(typed: Str) -> Frame {
-  var state = App(thursday, day_list.made_up(thursday))
+pub fn full_frame_after(typed: Str) -> Frame {
+  var state = full_form()
   send(edit state, typed)
 }
 
-fn full_screen_after(typed: Str) -> Text { full_frame_after(typed).text() }
+pub fn full_screen_after(typed: Str) -> Text { full_frame_after(typed).text() }
+
+// From the first field, this goes down to the first candidate.
+pub fn to_the_list() -> Text { down.repeat(fields.size) }
+
+// With the whole form blank, this goes to the field for answers.
+pub const to_the_looks = "\r\r\r\r\r"
+
+// These keys leave three candidates on the whole list, and end in "Look at".
+pub const smudged_morris = "\t*?ORRI\t\t3806\t\t"
+
+// What the heading says about the list.
+pub fn heading_in(frame: Frame) -> Text {
+  frame.text().lines()[0].trim().trim_prefix("Torn Label Recovery").trim()
+}
+
+// The part of the heading that stands out, as it does for an earlier day's list.
+pub fn backdated_in(frame: Frame) -> List<Text> {
+  frame.runs()[0].filter(run => run.style == backdated).map(run => run.text)
+}
+
+// What a field shows after its title.
+pub fn value_in(frame: Frame, field: Field) -> Text {
+  row = frame.text().lines()[2 + (fields.find(field) else panic("it's a field"))]
+  row.char_list()[value_column + 1..79].map(shown => "{shown}").join("").trim()
+}
+
+// The highlighted text in the row of the form that holds this line's scrap.
+pub fn spotlit_in(frame: Frame, line: Line) -> List<Text> {
+  frame.runs()[2 + Int(line)].filter(run => run.style == spotlight).map(run => run.text)
+}
+
+// The row that says what to do next, after "Next: ".
+pub fn next_in(frame: Frame) -> Text { frame.text().lines()[11].trim().trim_prefix("Next: ") }
+
+// Each candidate's name and how many dots it has.
+pub fn listed_in(frame: Frame) -> List<Text> {
+  frame.text()
+    .lines()[14..22]
+    .filter(row => row.contains("●"))
+    .map(row => { "{row.words().list()[2..4].join(" ")} {row.count("●")}" })
+}
+
+pub fn picked_row(frame: Frame) -> Text {
+  frame.text().lines().filter(row => row.contains("› RB")).join("")
+}
+
+pub fn status_in(frame: Frame) -> Text { frame.text().lines()[23].trim() }
+
+// The texts in the alarm style, from the top of the screen down.
+pub fn alarms_in(frame: Frame) -> List<Text> {
+  frame.runs().flat_map(row => row.filter(run => run.style == alarming).map(run => run.text.trim()))
+}
+
+pub fn has_a_highlight(frame: Frame) -> Bool {
+  frame.runs().any(row => row.any(run => run.style == spotlight))
+}
+
+// The highlighted text, from the top of the screen down.
+pub fn spotlit_after(typed: Str) -> List<Text> {
+  frame_after(typed).runs().flat_map(row => {
+    row.filter(run => run.style == spotlight).map(run => run.text)
+  })
+}
+
+// Each candidate's name, with what's highlighted in brackets.
+pub fn spotlit_names_in(frame: Frame) -> List<Text> {
+  frame.runs()[14..14 + listed_in(frame).size].map(row => {
+    shown = row.map(run => if run.style == spotlight { "[{run.text}]" } else { run.text }).join("")
+    shown.words().list()[2..4].join(" ")
+  })
+}
 
 test "a blank form lists every shipment" {
   screen = screen_after("")
@@ -162,14 +236,7 @@ test "any size of screen can be drawn" {
   expect (frame.columns, frame.rows) == size
 }
 
-// From the first field, this goes down to the first candidate.
-fn to_the_list() -> Text { down.repeat(fields.size) }
-
 fn picked_after(typed: Str) -> Text { picked_row(frame_after(typed)) }
-
-fn picked_row(frame: Frame) -> Text {
-  frame.text().lines().filter(row => row.contains("› RB")).join("")
-}
 
 test "no row is picked until the clerk goes down into the list" {
   expect picked_after("\t\t\t\t1") == ""
@@ -213,11 +280,6 @@ test "the question shows the label of whichever candidate is picked" {
 
 test "even one other candidate is warned of" {
   expect screen_after("*5gb" + to_the_list() + "\r").contains("1 other shipment fits too.")
-}
-
-// The texts in the alarm style, from the top of the screen down.
-fn alarms_in(frame: Frame) -> List<Text> {
-  frame.runs().flat_map(row => row.filter(run => run.style == alarming).map(run => run.text.trim()))
 }
 
 fn question_about(number: Str, weight: Str) -> Frame {
@@ -298,17 +360,6 @@ test "N or Esc closes the question, and keeps the pick" {
   expect screen_after(to_the_list() + "\r" + each("n", "N", escape)) == screen_after(to_the_list())
 }
 
-fn is_confirmed_by(typed: Str) -> Bool {
-  var state = App(thursday, four_shipments()), session = ui.Session.new((80, 24))
-  var is_confirmed = false
-  session.send_keys(typed, uses_alt: false)
-  _ = session.render((edit provider) => with ui.View = edit provider {
-    if show(edit state, thursday) is not none { is_confirmed = true }
-  })
-
-  is_confirmed
-}
-
 test "the question names Ctrl-Y, which confirms unless it's in a paste" {
   asking = to_the_list() + "\r"
   expect screen_after(asking).contains("Ctrl-Y write it   N go back")
@@ -356,22 +407,12 @@ test "typing in the list changes no field" {
   expect screen.contains("Press Esc") and not screen.contains("5 kg")
 }
 
-// The highlighted text, from the top of the screen down.
-fn spotlit_after(typed: Str) -> List<Text> {
-  frame_after(typed).runs().flat_map(row => {
-    row.filter(run => run.style == spotlight).map(run => run.text)
-  })
-}
-
 test "what to look at is highlighted in the scrap and in each candidate" {
   expect spotlit_after("rb1234567?5gb") == ["?", "Tracking, mark 10", "8", "4"]
   expect spotlit_after("rb12") == ["*", "Tracking, character 10", "8", "3", "4", "6"]
   expect screen_after("rb1234567?5*gb").contains("look again at Tracking, mark 10  8 ×1  4 ×1")
   expect screen_after("rb12").contains("look at Tracking, character 10  8 ×1  3 ×1  4 ×1  6 ×1")
 }
-
-// With the whole form blank, this goes to the field for answers.
-const to_the_looks = "\r\r\r\r\r"
 
 test "an answer narrows the list, and can be doubted or taken back" {
   expect screen_after(to_the_looks + "3").contains("one shipment fits")
@@ -399,14 +440,6 @@ test "Space answers that the position is blank" {
   expect screen.contains("Name 9: _") and screen.contains("1 candidate ")
 }
 
-// The highlighted text in the row of the form that holds this line's scrap.
-fn spotlit_in(frame: Frame, line: Line) -> List<Text> {
-  frame.runs()[2 + Int(line)].filter(run => run.style == spotlight).map(run => run.text)
-}
-
-// These keys end in the field for answers.
-const smudged_morris = "\t*?ORRI\t\t3806\t\t"
-
 // The same, once the smudge has turned out to be unreadable.
 const torn_morris = "{smudged_morris}?"
 
@@ -427,7 +460,7 @@ test "it says so if only what lies past a tear separates the candidates" {
   expect frame.text().contains("3 candidates") and not frame.text().contains("look at")
   expect frame.text()
     .contains("Next: nothing you can count to separates them. Type more, or pick one with ↓.")
-  expect frame.runs().all(row => row.all(run => run.style != spotlight))
+  expect not has_a_highlight(frame)
 }
 
 test "a number is asked about up to its tear, and no further" {
@@ -497,31 +530,6 @@ test "a true answer about what's highlighted never loses the parcel" (
     search.revise(known)
     expect search.candidates.any(found => found.shipment == parcel)
   }
-}
-
-// The row that says what to do next, after "Next: ".
-fn next_in(frame: Frame) -> Text { frame.text().lines()[11].trim().trim_prefix("Next: ") }
-
-// What a field shows after its title.
-fn value_in(frame: Frame, field: Field) -> Text {
-  row = frame.text().lines()[2 + (fields.find(field) else panic("it's a field"))]
-  row.char_list()[value_column + 1..79].map(shown => "{shown}").join("").trim()
-}
-
-// Each candidate's name and how many dots it has.
-fn listed_in(frame: Frame) -> List<Text> {
-  frame.text()
-    .lines()[14..22]
-    .filter(row => row.contains("●"))
-    .map(row => { "{row.words().list()[2..4].join(" ")} {row.count("●")}" })
-}
-
-// Each candidate's name, with what's highlighted in brackets.
-fn spotlit_names_in(frame: Frame) -> List<Text> {
-  frame.runs()[14..14 + listed_in(frame).size].map(row => {
-    shown = row.map(run => if run.style == spotlight { "[{run.text}]" } else { run.text }).join("")
-    shown.words().list()[2..4].join(" ")
-  })
 }
 
 test "a smudge past a tear is asked about, and its answer replaces it until it's undone" {
@@ -651,7 +659,7 @@ test "one misreading in any line has a suspect, and two have none" {
 
   frame = full_frame_after("R8950623688SE\tLENA J0HN")
   expect next_in(frame) == no_suspect
-  expect frame.runs().all(row => row.all(run => run.style != spotlight))
+  expect not has_a_highlight(frame)
 }
 
 test "the check digit tells a misread number from one that isn't listed" {
@@ -661,16 +669,6 @@ test "the check digit tells a misread number from one that isn't listed" {
   expect unlisted.contains("only 473124829 passes") and unlisted.contains("0 candidates")
   expect screen_after("R8").contains("2 letters, 9 digits and 2 letters, and this can't.")
 }
-
-// What the heading says about the list.
-fn heading_in(frame: Frame) -> Text {
-  frame.text().lines()[0].trim().trim_prefix("Torn Label Recovery").trim()
-}
-
-fn status_in(frame: Frame) -> Text { frame.text().lines()[23].trim() }
-
-// Cara Hall's parcel is on the list for the day before.
-const late_parcel = "EE468320919SE"
 
 test "Page Up searches the list of the day before, and Page Down comes back" {
   at_first = full_frame_after(late_parcel)
@@ -847,7 +845,7 @@ fn reading_of(printed: u8, edit rng: Rng) -> Text {
 
 // The form once the clerk has read the starts of some lines, and then up to two positions.
 fn guessed_at(parcel: Shipment, edit rng: Rng) -> App {
-  var state = App(thursday, day_list.made_up(thursday))
+  var state = full_form()
   for line in Line.all {
     start = parcel.printed(line)[..rng.below(2) * rng.below(8)]
     _ = state.apply(:pasted(start.map(printed => reading_of(printed, edit rng)).join("")))
@@ -914,13 +912,11 @@ test "whatever is guessed, the question counts the shipments that the guesses ru
 fn january(day: Int) -> Date { Date.of(2027, 1, day) else panic("January has no day {day}") }
 
 test "a form that's left for over a week stands out, and only Page Down moves it" {
-  var state = App(thursday, day_list.made_up(thursday))
+  var state = full_form()
   _ = send(edit state, light_parcel)
   frame = send(edit state, page_up, on: january(17))
   expect status_in(frame) == "That's the earliest list." and listed_in(frame) == ["LENA JOHNSTON 5"]
-  expect frame.runs()[0].any(run => {
-    run.text == "300 shipments listed for 2027-01-07, 10 days back" and run.style == backdated
-  })
+  expect backdated_in(frame) == ["300 shipments listed for 2027-01-07, 10 days back"]
 
   for (keys, shown) in [
     (page_down, "2027-01-08, 9 days back"),
@@ -933,7 +929,7 @@ test "a form that's left for over a week stands out, and only Page Down moves it
 }
 
 test "the starting day doesn't move back with the clock" {
-  var state = App(thursday, day_list.made_up(thursday))
+  var state = full_form()
   moved = send(edit state, left + right, on: january(8))
   expect heading_in(moved) == "300 shipments listed for 2027-01-08"
   expect heading_in(send(edit state, each("R", ctrl_n), on: january(each(6, 7))))
@@ -941,7 +937,7 @@ test "the starting day doesn't move back with the clock" {
 }
 
 test "the starting day waits for a key" {
-  var state = App(thursday, day_list.made_up(thursday))
+  var state = full_form()
   expect send(edit state, "", on: january(8)).runs() == full_frame_after("").runs()
 }
 
@@ -969,7 +965,7 @@ test "the advice about an answer takes no answer" {
 // The form once the clerk has answered some questions, each about one parcel or another, and has
 // then typed the start of a line from the first.
 fn answered_about(parcels: [Shipment], edit rng: Rng) -> App {
-  var state = App(thursday, day_list.made_up(thursday))
+  var state = full_form()
   _ = state.apply(:previous_field)
   for _ in 0..rng.between(1, 4) {
     some(:position(spot)) = state.recovery.question else break
