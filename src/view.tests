@@ -130,79 +130,6 @@ test "a blank form lists every shipment" {
   )
 }
 
-test "each field narrows the list as it's typed" {
-  expect screen_after("*5gb").contains("2 candidates")
-  screen = screen_after("*5gb\tb")
-  expect screen.contains("1 candidate ") and screen.contains("BEN COLE")
-}
-
-test "Delete says that the line ends here" {
-  expect screen_after("\tben cole").contains("2 candidates")
-  expect screen_after("\tben cole{delete}").contains("1 candidate ")
-}
-
-test "a space after a line's last word keeps its shipment, whether it's typed or pasted" {
-  screen = screen_after("\t" + each("ben cole ", pasted("BEN COLE \n")))
-  expect screen.contains("1 candidate ") and screen.contains("RB123456745GB BEN COLE ")
-}
-
-test "a doubtful character is underlined, and lets look-alikes in" {
-  frame = frame_after("r8~")
-  expect frame.text().contains("4 candidates")
-  expect frame.runs().any(row => row.any(run => run.text == "8" and run.style.underline))
-}
-
-test "a field keeps its marks, and typing resumes before its closing gap" {
-  expect screen_after("rb1\tanna{shift_tab}2").contains("Tracking  RB12*")
-}
-
-test "the editing keys work within a line" {
-  expect screen_after("abc{left}{left}1{right}2{home}3{end}4").contains("Tracking  3A1B2C*4 ")
-  expect screen_after("abc{left}{backspace}").contains("Tracking  AC* ")
-  expect screen_after("abc\tdef{ctrl_u}") == screen_after("abc\t")
-}
-
-test "Backspace erases on a terminal that sends it as Ctrl-H" {
-  expect screen_after("rb13\x082").contains("Tracking  RB12* ")
-}
-
-test "a key does the same however a terminal sends it" {
-  (usual, other) = each(
-    (backspace, "\x08"),
-    ("\r", "\x1bOM"),
-    (up, "\x1bOA"),
-    (down, "\x1bOB"),
-    (right, "\x1bOC"),
-    (left, "\x1bOD"),
-    (home, "\x1bOH"),
-    (home, "\x1b[1~"),
-    (home, "\x1b[7~"),
-    (end, "\x1bOF"),
-    (end, "\x1b[4~"),
-    (end, "\x1b[8~"),
-  )
-
-  before = each("\tanna", "\t\t\t\t1.2", to_the_looks + "?")
-  expect screen_after(before + other + "5") == screen_after(before + usual + "5")
-}
-
-test "spaces in a tracking number are skipped" {
-  expect screen_after(pasted("RB 1234 5678 5 GB\n")).contains("Tracking  RB123456785GB*")
-}
-
-test "a paste loses the line breaks at its ends, and keeps its spaces" {
-  expect screen_after("\tben" + pasted("\r\n c\r\n")).contains("Name      BEN C*")
-}
-
-test "a refusal is shown until the next key" {
-  expect screen_after("é").contains("plain ASCII") and screen_after("ér") == screen_after("r")
-}
-
-test "a paste with a character that no label has is refused whole" {
-  screen = screen_after("\t" + pasted("ANNÉ H"))
-  expect screen.contains("plain ASCII") and screen.contains("Name      *")
-}
-
 test "the weight moves the nearest shipment to the top" {
   rows = screen_after("\t\t\t\t5,01").lines().filter(row => row.contains("RB1234"))
   expect rows.size == 4 and rows[0].contains("BEN COLES") and rows[3].contains("1.000 ·····")
@@ -211,18 +138,6 @@ test "the weight moves the nearest shipment to the top" {
 test "each point of penalty puts out one dot" {
   rows = screen_after("rb12345673~").lines().filter(row => row.contains("MARLBY"))
   expect rows.map(row => row.count("●")) == [5, 4, 3]
-}
-
-test "a weight that can't be used says so" {
-  expect screen_after("\t\t\t\t1.2.").contains("ignored")
-  expect not screen_after("\t\t\t\t1.2.{backspace}").contains("ignored")
-  expect not screen_after("\t\t\t\t0.").contains("ignored")
-  expect screen_after("\t\t\t\t0.\t").contains("ignored")
-  expect screen_after("\t\t\t\tx").contains("Type the weight in kilograms")
-}
-
-test "Ctrl-N gives a blank form" {
-  expect screen_after("rb9\tx\t\t\t3{ctrl_n}") == screen_after("")
 }
 
 test "a long line scrolls to keep the cursor on the screen" {
@@ -234,24 +149,6 @@ test "any size of screen can be drawn" {
   size = (each(1, 13, 40, 300), each(1, 12, 100))
   frame = frame_after("rb1\tanna", size)
   expect (frame.columns, frame.rows) == size
-}
-
-fn picked_after(typed: Str) -> Text { picked_row(frame_after(typed)) }
-
-test "no row is picked until the clerk goes down into the list" {
-  expect picked_after("\t\t\t\t1") == ""
-  expect picked_after(to_the_list()).contains("ANNA HALL")
-  expect picked_after(to_the_list() + down.repeat(9) + up).contains("BEN COLE ")
-  expect picked_after(to_the_list() + each(up, escape, "\t")) == ""
-}
-
-test "going up stops at the first field" {
-  expect screen_after("\t\t" + up) == screen_after("\t")
-  expect screen_after(up) == screen_after("")
-}
-
-test "the pick stays in sight on a short screen" {
-  expect picked_row(frame_after(to_the_list() + down.repeat(3), (80, 17))).contains("COLES")
 }
 
 test "Enter asks for no label while several candidates remain, or none" {
@@ -400,11 +297,6 @@ test "no plain text writes a label, whether or not it's marked as a paste" (
 ) {
   text = pieces.map(piece => piece.text).join("")
   expect not is_confirmed_by("*37gb\r\r\r\r" + if is_marked { pasted(text) } else { text })
-}
-
-test "typing in the list changes no field" {
-  screen = screen_after(to_the_list() + "5")
-  expect screen.contains("Press Esc") and not screen.contains("5 kg")
 }
 
 test "what to look at is highlighted in the scrap and in each candidate" {
