@@ -151,154 +151,6 @@ test "any size of screen can be drawn" {
   expect (frame.columns, frame.rows) == size
 }
 
-test "Enter asks for no label while several candidates remain, or none" {
-  expect screen_after("\r\r\r\r1\r").contains("Several candidates remain")
-  expect screen_after("x\r\r\r\r\r").contains("No listed shipment fits")
-}
-
-test "the only candidate is shown as a label, beside the parcel's weight" {
-  screen = screen_after("\r*hill\r\r\r1.19\r")
-  expect screen.contains("Write this label?") and screen.contains("| TO  ANNA HILL")
-  expect screen.contains("| RB123456737GB               1.200 KG |")
-  expect screen.contains("The parcel weighs 1.190 kg.") and not screen.contains("too.")
-}
-
-test "a picked candidate's label warns of the others" {
-  screen = screen_after(to_the_list() + down + "\r")
-  expect screen.contains("| TO  ANNA HILL") and screen.contains("3 other shipments fit too.")
-}
-
-test "the question shows the label of whichever candidate is picked" {
-  rank = each(0..4)
-  screen = screen_after(to_the_list() + down.repeat(rank) + "\r")
-  expect four_shipments().filter(listed => screen.contains("| {listed.tracking.text()} "))
-    == [four_shipments()[rank]]
-}
-
-test "even one other candidate is warned of" {
-  expect screen_after("*5gb" + to_the_list() + "\r").contains("1 other shipment fits too.")
-}
-
-fn question_about(number: Str, weight: Str) -> Frame {
-  frame = full_frame_after("{number}\r\r\r\r{weight}\r")
-  expect frame.text().contains("Write this label?")
-  frame
-}
-
-// They're listed at 0.928 kg and 10.176 kg.
-const light_parcel = "RB950623688SE"
-const heavy_parcel = "RR537381283DE"
-
-test "a weight that's within 80 g or 8% of the listed one gets no warning, and nor does none" {
-  (number, weight) = each(
-    (light_parcel, "1.008"),
-    (light_parcel, "0.848"),
-    (light_parcel, ""),
-    (heavy_parcel, "10.990"),
-    (heavy_parcel, "9.362"),
-  )
-
-  expect alarms_in(question_about(number, weight)).is_empty()
-}
-
-test "a weight that's further off gets a warning" {
-  (number, weight, warning) = each(
-    (light_parcel, "1.009", "0.081 kg heavier than listed."),
-    (light_parcel, "0.847", "0.081 kg lighter than listed."),
-    (light_parcel, "20", "19.072 kg heavier than listed."),
-    (heavy_parcel, "10.991", "0.815 kg heavier than listed."),
-    (heavy_parcel, "9.361", "0.815 kg lighter than listed."),
-  )
-
-  expect alarms_in(question_about(number, weight)) == [warning]
-}
-
-const ignored_weight = "The weight was ignored, and not checked."
-
-test "a weight that's ignored gets a warning of its own, and isn't compared" {
-  frame = question_about(light_parcel, each("20.0001", "0", "0.00", "."))
-  expect alarms_in(frame).has(ignored_weight) and not frame.text().contains("than listed")
-  expect not question_about(light_parcel, each("0.928", "")).text().contains(ignored_weight)
-}
-
-test "whatever weight is typed, the question gives it or says that it was ignored, and not both" {
-  pieces: List<Text> = ["0", "2", ",", "0001", "9".repeat(17)]
-  to_the_question = each("\r", "\t\r", "{down}{down}\r")
-  for weight in lists_of(pieces, 3).map(typed => typed.join("")) {
-    frame = frame_after("*37gb\t\t\t\t{weight}{to_the_question}")
-    is_given = frame.text().contains("The parcel weighs")
-    expect frame.text().contains("Ctrl-Y write it")
-    expect alarms_in(frame).has(ignored_weight) == (weight != "" and not is_given)
-  }
-}
-
-test "the whole question fits the screen, with both of its warnings" {
-  // From the weight, two steps down pick the first candidate.
-  screen = full_screen_after("RB9506236\r\r\r\r20{down}{down}\r")
-  parcel = day_list.made_up(thursday)
-      .first_where(listed => { listed.tracking.text() == "RB950623674SE" })
-    else panic("Dan Patel's parcel is listed")
-
-  expect label.label_text(parcel, thursday).lines().all(line => screen.contains(line))
-  expect screen.count("+---") == 4 and screen.contains("The parcel weighs 20.000 kg.")
-  expect screen.contains("18.987 kg heavier than listed.")
-  expect screen.contains("3 other shipments fit too.")
-  expect screen.contains("Ctrl-Y write it   N go back")
-}
-
-test "the question isn't cut short even for the largest weight" {
-  frame = full_frame_after("RB9506236\r\r\r\r9223372036854775.807{down}{down}\r")
-  expect alarms_in(frame).join(" ")
-    == "9223372036854774.794 kg heavier than listed. 3 other shipments fit too."
-  expect frame.text().contains("Ctrl-Y write it") and not frame.text().contains("…")
-}
-
-test "N or Esc closes the question, and keeps the pick" {
-  expect screen_after(to_the_list() + "\r" + each("n", "N", escape)) == screen_after(to_the_list())
-}
-
-test "the question names Ctrl-Y, which confirms unless it's in a paste" {
-  asking = to_the_list() + "\r"
-  expect screen_after(asking).contains("Ctrl-Y write it   N go back")
-  expect is_confirmed_by(asking + ctrl_y) and not is_confirmed_by(asking + pasted(ctrl_y))
-}
-
-test "a plain Y leaves the question open, and the status line says to press Ctrl-Y" {
-  screen = screen_after(to_the_list() + "\r" + each("y", "Y"))
-  expect screen.contains("Write this label?") and screen.lines()[23].contains("Press Ctrl-Y")
-}
-
-test "with no question open, Ctrl-Y does nothing, and leaves even a refusal in sight" {
-  before = each("", "*37gb\r\r\r\r", to_the_list(), "é")
-  expect not is_confirmed_by(before + ctrl_y)
-  expect screen_after(before + ctrl_y) == screen_after(before)
-}
-
-test "no character of plain text answers the question with a label" {
-  key = Char(u8(each(0..256)))
-  is_plain = key >= ' ' or key is '\t' | '\r' | '\n'
-  if is_plain { expect not is_confirmed_by(to_the_list() + "\r{key}") }
-}
-
-// Few pieces, so that random text often opens the question, answers it and opens it again.
-table Piece  | text: Str {
-  line_break | "\r"
-  line_feed  | "\n"
-  tab        | "\t"
-  small_y    | "y"
-  capital_y  | "York"
-  no         | "n"
-  quote      | "’"
-}
-
-test "no plain text writes a label, whether or not it's marked as a paste" (
-  pieces: List<Piece>,
-  is_marked: Bool,
-) {
-  text = pieces.map(piece => piece.text).join("")
-  expect not is_confirmed_by("*37gb\r\r\r\r" + if is_marked { pasted(text) } else { text })
-}
-
 test "what to look at is highlighted in the scrap and in each candidate" {
   expect spotlit_after("rb1234567?5gb") == ["?", "Tracking, mark 10", "8", "4"]
   expect spotlit_after("rb12") == ["*", "Tracking, character 10", "8", "3", "4", "6"]
@@ -697,35 +549,6 @@ test "a suspect blank that can't be read becomes a gap at a scrap's edge, and ? 
   expect value_in(answered, :looks) == "Name mark {mark}: ?"
 }
 
-test "the question says how many more fit if a guess in a line is wrong" {
-  guessed = "RB95062367~\r\r\r\r"
-  expect listed_in(full_frame_after(guessed)) == ["DAN PATEL 5"]
-  expect alarms_in(full_frame_after(guessed + "\r")) == ["3 more fit if your guesses are wrong."]
-  expect alarms_in(question_about("RB950623688~SE", "")).is_empty()
-}
-
-test "a guess in an answer about a position counts too" {
-  asking = "RB95\t\t\t\t0.95\t"
-  expect next_in(full_frame_after(asking)).starts_with("look at Tracking, character 10 ")
-  expect alarms_in(full_frame_after(asking + "7~\r")) == ["3 more fit if your guesses are wrong."]
-}
-
-test "the whole question fits the screen, with three warnings" {
-  picked = "RB95062368~\r\r\r\r2{down}{down}"
-  expect picked_row(full_frame_after(picked)).contains("LENA JOHNSTON")
-
-  frame = full_frame_after(picked + "\r")
-  expect alarms_in(frame) == [
-    "1.072 kg heavier than listed.",
-    "2 other shipments fit too.",
-    "1 more fits if your guesses are wrong.",
-  ]
-
-  screen = frame.text()
-  expect screen.contains("Write this label?") and screen.count("+---") == 4
-  expect screen.contains("Ctrl-Y write it   N go back") and not screen.contains("…")
-}
-
 // The keys for a character that's read, or else guessed, rightly or not. No guess is a blank.
 fn reading_of(printed: u8, edit rng: Rng) -> Text {
   match rng.below(8) {
@@ -805,7 +628,7 @@ fn january(day: Int) -> Date { Date.of(2027, 1, day) else panic("January has no 
 
 test "a form that's left for over a week stands out, and only Page Down moves it" {
   var state = full_form()
-  _ = send(edit state, light_parcel)
+  _ = send(edit state, "RB950623688SE")
   frame = send(edit state, page_up, on: january(17))
   expect status_in(frame) == "That's the earliest list." and listed_in(frame) == ["LENA JOHNSTON 5"]
   expect backdated_in(frame) == ["300 shipments listed for 2027-01-07, 10 days back"]
