@@ -84,6 +84,9 @@ pub fn spotlit_in(frame: Frame, line: Line) -> List<Text> {
 // The row that says what to do next, after "Next: ".
 pub fn next_in(frame: Frame) -> Text { frame.text().lines()[11].trim().trim_prefix("Next: ") }
 
+// What "Next" says when nothing fits, and it has no mark or answer to name.
+pub const no_suspect = "nothing fits. Doubt a character with ~, or check the gaps at the ends."
+
 // Each candidate's name and how many dots it has.
 pub fn listed_in(frame: Frame) -> List<Text> {
   frame.text()
@@ -158,86 +161,6 @@ test "what to look at is highlighted in the scrap and in each candidate" {
   expect screen_after("rb12").contains("look at Tracking, character 10  8 ×1  3 ×1  4 ×1  6 ×1")
 }
 
-test "an answer narrows the list, and can be doubted or taken back" {
-  expect screen_after(to_the_looks + "3").contains("one shipment fits")
-  expect screen_after(to_the_looks + "3~").contains("3 candidates")
-  expect screen_after(to_the_looks + "3{backspace}").contains("4 candidates")
-  expect screen_after(to_the_looks + "34").contains("There's no position to look at.")
-  expect screen_after(to_the_looks + pasted("?7")).contains("one position at a time")
-}
-
-test "? moves on to another position, and * to another line" {
-  expect screen_after(to_the_looks + "?").contains("Tracking 10: ?  Tracking 11:")
-  expect screen_after(to_the_looks + "*").contains("Tracking 10: *  Name ")
-  expect screen_after(to_the_looks + "***").contains("nothing you can count to separates them")
-}
-
-test "only the last of several answers is doubted or taken back, and Ctrl-U takes back all" {
-  two_answers = to_the_looks + "?5"
-  expect screen_after(two_answers + "~").contains("Tracking 10: ?  Tracking 11: 5")
-  expect screen_after(two_answers + backspace) == screen_after(to_the_looks + "?")
-  expect screen_after(two_answers + ctrl_u) == screen_after(shift_tab)
-}
-
-test "Space answers that the position is blank" {
-  screen = screen_after("\rben\r\r\r\r* ")
-  expect screen.contains("Name 9: _") and screen.contains("1 candidate ")
-}
-
-// The same, once the smudge has turned out to be unreadable.
-const torn_morris = "{smudged_morris}?"
-
-test "no position is asked about in a name whose start is torn off" {
-  screen = full_screen_after(torn_morris)
-  expect screen.contains("3 candidates") and screen.contains("look at Tracking, character 2 ")
-
-  frame = full_frame_after(torn_morris + "*")
-  expect frame.text().contains("look at Street, character 2 ")
-  expect spotlit_in(frame, :name).is_empty() and spotlit_in(frame, :street) == ["*"]
-
-  found = full_screen_after(torn_morris + "*6")
-  expect found.contains("1 candidate ") and found.contains("DAN MORRIS")
-}
-
-test "it says so if only what lies past a tear separates the candidates" {
-  frame = full_frame_after(torn_morris + "**")
-  expect frame.text().contains("3 candidates") and not frame.text().contains("look at")
-  expect frame.text()
-    .contains("Next: nothing you can count to separates them. Type more, or pick one with ↓.")
-  expect not has_a_highlight(frame)
-}
-
-test "a number is asked about up to its tear, and no further" {
-  screen = full_screen_after("r8~95?623*se\r\r\r\r0.95")
-  expect screen.contains("4 candidates") and screen.contains("look at Name, character 5 ")
-  expect screen.lines()[14..18].map(row => row.words().get(1) else "")
-    == ["RB950623665SE", "RB950623688SE", "RB950623691SE", "RB950623674SE"]
-
-  before_the_tear = "RB9506236?*SE\r\r\r\r\r"
-  expect full_screen_after(before_the_tear).contains("look again at Tracking, mark 10 ")
-  found = full_screen_after(before_the_tear + "8")
-  expect found.contains("1 candidate ") and found.contains("LENA JOHNSTON")
-}
-
-test "a blank at the start of a torn line covers no position" {
-  (name, asked, lit) = each(
-    (" IAN *T", "look at Street, character 2 ", List<Text>()),
-    (" IAN ?*T", "look again at Name, mark 6 ", ["?"]),
-  )
-
-  frame = full_frame_after("*623*SE\r{name}")
-  screen = frame.text()
-  expect screen.contains("2 candidates")
-  expect screen.contains("IAN JOHNSTON") and screen.contains("IAN FOSTER")
-  expect screen.contains(asked) and spotlit_in(frame, :name) == lit
-}
-
-test "an answer stands when its line is torn afterwards" {
-  screen = screen_after(to_the_looks + "3\t*gb")
-  expect screen.contains("Tracking  *GB*") and screen.contains("Tracking 10: 3")
-  expect screen.contains("1 candidate ") and screen.contains("ANNA HILL")
-}
-
 type Margin = Int where 0 <= it <= 2
 
 test "a true answer about what's highlighted never loses the parcel" (
@@ -276,168 +199,12 @@ test "a true answer about what's highlighted never loses the parcel" (
   }
 }
 
-test "a smudge past a tear is asked about, and its answer replaces it until it's undone" {
-  asking = full_frame_after(smudged_morris)
-  expect next_in(asking) == "look again at Name, mark 2  M ×2  N ×1"
-  expect spotlit_in(asking, :name) == ["?"] and value_in(asking, :looks) == "Name mark 2:"
-  expect spotlit_names_in(asking).sorted() == ["DAN [M]ORRIS", "MARK [M]ORRIS", "MARK [N]ORRIS"]
-
-  answered = full_frame_after(smudged_morris + "M")
-  expect value_in(answered, :scrap(:name)) == "*MORRI*"
-  expect listed_in(answered) == ["DAN MORRIS 5", "MARK MORRIS 5"]
-  expect next_in(answered).starts_with("look at Tracking, character 1 ")
-  expect value_in(answered, :looks) == "Name mark 2: M  Tracking 1:"
-
-  expect full_frame_after(smudged_morris + "M" + backspace).runs() == asking.runs()
-}
-
-test "a doubtful character is a smudge too, and stays doubtful if it can't be read" {
-  doubted = "\r*M~ORRI\r\r3806\r\r"
-  asking = full_frame_after(doubted)
-  expect next_in(asking) == "look again at Name, mark 2  M ×2  N ×1"
-  expect listed_in(asking) == ["DAN MORRIS 5", "MARK MORRIS 5", "MARK NORRIS 4"]
-
-  answered = full_frame_after(doubted + "N")
-  expect value_in(answered, :scrap(:name)) == "*NORRI*" and listed_in(answered) == ["MARK NORRIS 5"]
-
-  unread = full_frame_after(doubted + "?")
-  expect unread.runs()[3].any(run => run.text == "M" and run.style.underline)
-  expect listed_in(unread) == listed_in(asking)
-  expect next_in(unread).starts_with("look at Tracking, character 2 ")
-}
-
-test "a smudge in the number is asked about, and Space does nothing there" {
-  smudged = "*6236??SE{shift_tab}"
-  asking = full_frame_after(smudged)
-  expect next_in(asking) == "look again at Tracking, mark 6  6 ×1  7 ×1  8 ×1  9 ×1"
-  expect listed_in(asking).size == 4 and full_frame_after(smudged + " ").runs() == asking.runs()
-  expect listed_in(full_frame_after(smudged + "8")) == ["LENA JOHNSTON 5"]
-}
-
-test "a position that a smudge covers isn't asked about" {
-  expect next_in(full_frame_after("RB9506236?*SE{to_the_looks}?"))
-    .starts_with("look at Name, character 5 ")
-}
-
-test "a candidate is counted and highlighted for each character that it could have" {
-  smudged = "*623*SE\r*O?\r\r\r\r"
-  asking = full_frame_after(smudged)
-  expect next_in(asking) == "look again at Name, mark 3  H ×2  N ×2  S ×1"
-  expect spotlit_names_in(asking) == ["IAN JO[H]NSTO[N]", "LENA JO[H]NSTO[N]", "IAN FO[S]TER"]
-  expect listed_in(full_frame_after(smudged + "S")) == ["IAN FOSTER 5"]
-}
-
-test "a smudge doesn't separate candidates that could have the same character under it" {
-  frame = full_frame_after("*623*SE\r*N?*TON")
-  expect listed_in(frame) == ["IAN JOHNSTON 5", "LENA JOHNSTON 5"]
-  expect next_in(frame).starts_with("look at Street, character 2 ")
-}
-
-test "* ends the questions about a line, whether it answers for a mark or a position" {
-  gone = full_frame_after("*6236??SE{to_the_looks}*")
-  expect value_in(gone, :scrap(:tracking)) == "*6236??SE*"
-  expect value_in(gone, :looks) == "Tracking mark 6: *  Name 5:"
-
-  // Tab goes on from the answers to the number.
-  expect value_in(frame_after("{to_the_looks}*\tRB1234567?"), :looks) == "Tracking 10: *  Name 7:"
-}
-
-test "changing a line by hand drops the answers about its marks, and moving in it doesn't" {
-  to_the_name = "\t\t"
-  moved = "{smudged_morris}M{to_the_name}{home}{backspace}{end}{left}"
-  expect value_in(full_frame_after(moved), :looks).starts_with("Name mark 2: M ")
-
-  changed = full_frame_after(moved + "S\t\t\t\t")
-  expect value_in(changed, :scrap(:name)) == "*MORRIS*"
-    and value_in(changed, :looks) == "Tracking 1:"
-  expect full_frame_after(moved + "S\t\t\t\t{backspace}").runs() == changed.runs()
-
-  reopened = full_frame_after(smudged_morris + each("?", "*") + to_the_name + "S")
-  expect next_in(reopened) == "look again at Name, mark 2  M ×2  N ×1"
-}
-
-const no_suspect = "nothing fits. Doubt a character with ~, or check the gaps at the ends."
-
-// These keys end in the field for answers.
-const misread_b = "R8950623688SE{shift_tab}"
-
-test "when nothing fits, a suspect is highlighted, and its shipment can't be labelled" {
-  frame = full_frame_after(misread_b)
-  expect next_in(frame) == "nothing fits. Recheck Tracking, mark 2  B ×1"
-  expect frame.text().contains(" 0 candidates") and not frame.text().contains("JOHNSTON")
-  expect spotlit_in(frame, :tracking) == ["8"] and frame.text().contains("Tracking mark 2:")
-  expect frame.runs()[2].any(run => run.text == "950623688SE")
-
-  screen = full_screen_after(misread_b + each("", down) + "\r")
-  expect screen.contains("No listed shipment fits") and not screen.contains("Write this label?")
-}
-
-test "a suspect can be corrected, made unreadable or doubted" {
-  (keys, number, dots) =
-    each(("B", "RB950623688SE*", 5), ("?", "R?950623688SE*", 5), ("8~", "R8950623688SE*", 4))
-
-  frame = full_frame_after(misread_b + keys)
-  expect value_in(frame, :scrap(:tracking)) == number
-  expect listed_in(frame) == ["LENA JOHNSTON {dots}"]
-}
-
-test "a suspect that's confirmed isn't asked about again, nor one whose line is gone" {
-  frame = full_frame_after(misread_b + each("8", "*"))
-  expect next_in(frame) == no_suspect and value_in(frame, :scrap(:tracking)) == "R8950623688SE*"
-}
-
-test "a suspect with a close look-alike comes first, and Ctrl-U puts back what was typed" {
-  misread = "CP530112923DE{shift_tab}"
-  asking = full_frame_after(misread)
-  expect next_in(asking) == "nothing fits. Recheck Tracking, mark 11  8 ×1"
-  expect next_in(full_frame_after(misread + "3")) == "nothing fits. Recheck Tracking, mark 10  9 ×1"
-
-  found = full_frame_after(misread + "39")
-  expect listed_in(found) == ["SARA PATEL 5"] and found.text().contains("CP530112993DE SARA")
-  expect full_frame_after(misread + "39" + ctrl_u).runs() == asking.runs()
-}
-
-test "one misreading in any line has a suspect, and two have none" {
-  expect next_in(full_frame_after("RB950623688SE\tLENA J0HN"))
-    == "nothing fits. Recheck Name, mark 7  O ×1"
-
-  frame = full_frame_after("R8950623688SE\tLENA J0HN")
-  expect next_in(frame) == no_suspect
-  expect not has_a_highlight(frame)
-}
-
 test "the check digit tells a misread number from one that isn't listed" {
   misread = screen_after("RB473124828GB")
   expect misread.contains("no reading passes") and misread.contains("0 candidates")
   unlisted = screen_after("RB473?24829GB")
   expect unlisted.contains("only 473124829 passes") and unlisted.contains("0 candidates")
   expect screen_after("R8").contains("2 letters, 9 digits and 2 letters, and this can't.")
-}
-
-test "a late parcel stays a candidate when the paper before its line can't be read" {
-  asking = "\t\t{each(" ~", " ")}37 MILL LANE\t1088\t\t"
-  expect next_in(full_frame_after(asking)) == "nothing fits. Recheck Street, mark 1  1 ×1"
-
-  answered = full_frame_after(asking + "?")
-  expect value_in(answered, :scrap(:street)) == "*37 MILL LANE*"
-  expect listed_in(answered) == ["PRIYA JOHNSON 5"] and answered.text().contains(" 137 MILL LANE")
-  expect listed_in(full_frame_after(asking + "?" + page_up)) == ["ERIN DAVIS 5"]
-
-  undone = full_frame_after(asking + "?" + page_up + backspace)
-  expect undone.runs() == full_frame_after(asking + page_up).runs()
-  expect listed_in(undone) == ["ERIN DAVIS 5"]
-}
-
-test "a suspect blank that can't be read becomes a gap at a scrap's edge, and ? inside it" {
-  (name, mark, written) =
-    each(("LENA JOHNSTO ", 13, "LENA JOHNSTO**"), ("LENA JOH STON", 9, "LENA JOH?STON*"))
-
-  asking = "RB9506236\t{name}\t\t\t\t"
-  expect next_in(full_frame_after(asking)) == "nothing fits. Recheck Name, mark {mark}  N ×1"
-
-  answered = full_frame_after(asking + "?")
-  expect value_in(answered, :scrap(:name)) == written and listed_in(answered) == ["LENA JOHNSTON 5"]
-  expect value_in(answered, :looks) == "Name mark {mark}: ?"
 }
 
 // The keys for a character that's read, or else guessed, rightly or not. No guess is a blank.
@@ -513,27 +280,6 @@ test "whatever is guessed, the question counts the shipments that the guesses ru
   }
 
   expect strangers > 5 and unwarned > 20
-}
-
-// These keys answer L for the number's first character, and end in the number.
-const wrong_answer = "\t*MORRI\t\t3806\t\tL\t"
-
-test "when only an answer about a position keeps a shipment out, Next names that answer" {
-  frame = full_frame_after(wrong_answer + "CP")
-  expect next_in(frame) == "nothing fits. Recheck your answer for Tracking, character 1."
-  expect listed_in(frame).is_empty() and value_in(frame, :looks) == "Tracking 1: L"
-
-  undone = full_frame_after("{wrong_answer}CP{shift_tab}{backspace}")
-  expect listed_in(undone) == ["MARK MORRIS 5"] and undone.text().contains("CP216265916BE MARK")
-
-  expect next_in(full_frame_after(wrong_answer + "CB")) == no_suspect
-}
-
-test "the advice about an answer takes no answer" {
-  advised = "{wrong_answer}CP{shift_tab}"
-  frame = full_frame_after(advised + each("C", "?", "*"))
-  expect status_in(frame) == "There's no position to look at."
-  expect frame.runs()[..23] == full_frame_after(advised).runs()[..23]
 }
 
 // The form once the clerk has answered some questions, each about one parcel or another, and has
