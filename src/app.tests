@@ -7,6 +7,10 @@ pub fn short_form() -> App { App(thursday, four_shipments()) }
 // The same, with the day's whole list.
 pub fn full_form() -> App { App(thursday, day_list.made_up(thursday)) }
 
+pub fn go_to(edit state: App, field: Field) {
+  while state.focus != field { _ = state.apply(:next_field) }
+}
+
 // Few keys, so that random ones often fit a shipment and reach the question.
 table Press  | action: Action {
   letter     | :typed('b')
@@ -91,7 +95,7 @@ table Keystroke | character: Char {
 
 test "a paste into a line does what typing it would" (line: Line, strokes: List<Keystroke>) {
   var typing = short_form()
-  for _ in 0..Int(line) { _ = typing.apply(:next_field) }
+  go_to(edit typing, :scrap(line))
 
   var pasting = copy typing
   for stroke in strokes { _ = typing.apply(:typed(stroke.character)) }
@@ -104,8 +108,7 @@ fn typed(keys: Str) -> List<Action> { keys.char_list().map(key => Action.typed(k
 
 fn after_actions(field: Field, actions: [Action]) -> App {
   var state = short_form()
-  while state.focus != field { _ = state.apply(:next_field) }
-
+  go_to(edit state, field)
   for action in actions { _ = state.apply(action) }
 
   state

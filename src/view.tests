@@ -1,16 +1,11 @@
-// Helpers that type into the form and read its screen, with no terminal, and then the tests.
-import random { Rng }
+// Helpers that type into the form and read its screen, with no terminal, and the tests of what's
+// drawn. The tests of each other subject are in screens/ and conversations/.
+import ./answers
 import ./app { full_form, short_form }
 import ./day_list
 import ./evidence { Evidence }
-import ./keyboard {
-  backspace, ctrl_n, ctrl_u, ctrl_y, delete, down, end, escape, home, left, page_down, page_up,
-  pasted, right, shift_tab, up,
-}
-import ./samples {
-  Damage, damaged, four_shipments, late_parcel, lists_of, look_at, marks_of, thursday, ways_to_lay,
-}
-import ./answers
+import ./keyboard { down, pasted }
+import ./samples { Damage, damaged, look_at, marks_of, thursday }
 import ./shipment { Spot }
 
 // Runs the view on these keys, and gives its last frame and whether it confirmed a label.
@@ -205,131 +200,4 @@ test "the check digit tells a misread number from one that isn't listed" {
   unlisted = screen_after("RB473?24829GB")
   expect unlisted.contains("only 473124829 passes") and unlisted.contains("0 candidates")
   expect screen_after("R8").contains("2 letters, 9 digits and 2 letters, and this can't.")
-}
-
-// The keys for a character that's read, or else guessed, rightly or not. No guess is a blank.
-fn reading_of(printed: u8, edit rng: Rng) -> Text {
-  match rng.below(8) {
-    0 => "{Char(printed)}~"
-    1 if printed != ' ' => "{Char("078AENRS".bytes[rng.below(8)])}~"
-    else => "{Char(printed)}"
-  }
-}
-
-// The form once the clerk has read the starts of some lines, and then up to two positions.
-fn guessed_at(parcel: Shipment, edit rng: Rng) -> App {
-  var state = full_form()
-  for line in Line.all {
-    start = parcel.printed(line)[..rng.below(2) * rng.below(8)]
-    _ = state.apply(:pasted(start.map(printed => reading_of(printed, edit rng)).join("")))
-    _ = state.apply(:next_field)
-  }
-
-  _ = state.apply(:next_field)
-  for _ in 0..rng.below(3) {
-    some(:position(spot)) = state.recovery.question else break
-    for key in reading_of(parcel.character_at(spot), edit rng).chars {
-      _ = state.apply(:typed(key))
-    }
-  }
-
-  state
-}
-
-// A slow model of whether a shipment fits, if each guess may be any character.
-fn fits_whatever_the_guesses(known: Evidence, listed: Shipment) -> Bool {
-  Line.all.all(line => {
-    marks = known.scraps[Int(line)].map(mark => {
-      if mark is :doubtful(seen) and seen != ' ' { Mark.unreadable } else { mark }
-    })
-
-    not ways_to_lay(marks, listed.printed(line), 0).is_empty()
-  })
-    and known.looks.all(look => match (look.question, look.mark) {
-      (:position(spot), :certain(seen)) => listed.character_at(spot) == seen
-      (:position(spot), :doubtful(' ')) => listed.character_at(spot) == ' '
-      else => true
-    })
-}
-
-test "whatever is guessed, the question counts the shipments that the guesses rule out" {
-  set_time_limit(120s)
-  shipments = day_list.made_up(thursday)
-  var rng = random.new(5), strangers = 0, unwarned = 0
-  for _ in 0..300 {
-    parcel = shipments[rng.below(shipments.size)]
-    var state = guessed_at(parcel, edit rng)
-    candidates = state.recovery.candidates.map(found => found.shipment)
-    if candidates.is_empty() { continue }
-
-    more = shipments.count(listed => {
-      fits_whatever_the_guesses(state.recovery.evidence, listed) and not candidates.has(listed)
-    })
-
-    warnings = alarms_in(send(edit state, "{down}\r")).filter(alarm => alarm.contains("guesses"))
-    expect warnings == match more {
-      0 => List<Text>()
-      1 => ["1 more fits if your guesses are wrong."]
-      else => ["{more} more fit if your guesses are wrong."]
-    }
-
-    // The harm: only strangers' labels are on offer, and nothing says so.
-    expect candidates.has(parcel) or not warnings.is_empty()
-    if not candidates.has(parcel) { strangers += 1 }
-    if warnings.is_empty() { unwarned += 1 }
-  }
-
-  expect strangers > 5 and unwarned > 20
-}
-
-// The form once the clerk has answered some questions, each about one parcel or another, and has
-// then typed the start of a line from the first.
-fn answered_about(parcels: [Shipment], edit rng: Rng) -> App {
-  var state = full_form()
-  _ = state.apply(:previous_field)
-  for _ in 0..rng.between(1, 4) {
-    some(:position(spot)) = state.recovery.question else break
-    printed = parcels[rng.below(parcels.size)].character_at(spot)
-    keys = if rng.below(4) == 0 { "?" } else { reading_of(printed, edit rng) }
-    for key in keys.chars { _ = state.apply(:typed(key)) }
-  }
-
-  line = Line.all[rng.below(Line.all.size)]
-  while state.focus != :scrap(line) { _ = state.apply(:next_field) }
-
-  _ = state.apply(:pasted(parcels[0].printed(line)[..rng.below(8)].utf8_lossy()))
-  state
-}
-
-test "however positions are answered, Next names the latest answer that keeps a shipment out" {
-  set_time_limit(120s)
-  shipments = day_list.made_up(thursday)
-  var rng = random.new(6), of_several = 0, earlier = 0, dead_ends = 0
-  for _ in 0..400 {
-    parcels = List.filled_by(2, _ => shipments[rng.below(shipments.size)])
-    var state = answered_about(parcels, edit rng)
-    (next, search) = (next_in(send(edit state, "")), state.recovery)
-    if search.question is not none or not search.candidates.is_empty() {
-      expect not next.contains("your answer")
-      continue
-    }
-
-    looks = search.evidence.looks
-    in_the_way = looks.filter(look => {
-      others = looks.filter(other => other != look)
-      not Evidence { ..search.evidence, looks: others }.candidates(shipments).is_empty()
-    })
-
-    if in_the_way.last()?.question is some(:position(spot)) {
-      named = "{spot.line.title}, character {spot.position + 1}"
-      expect next == "nothing fits. Recheck your answer for {named}."
-      if in_the_way.size > 1 { of_several += 1 }
-      if in_the_way.last() != looks.last() { earlier += 1 }
-    } else {
-      expect next == no_suspect
-      dead_ends += 1
-    }
-  }
-
-  expect of_several > 5 and earlier > 5 and dead_ends > 5
 }

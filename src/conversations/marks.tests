@@ -1,13 +1,14 @@
 // Whole conversations about damaged labels, against a slow model of the questions about marks.
 import random { Rng }
-import ./app { Action, App }
-import ./day_list
-import ./evidence { Candidate, Evidence, Question, TypedMark }
-import ./look_alikes
-import ./next_look
-import ./recovery { Recovery }
-import ./samples { slow_places, thursday }
-import ./shipment { Grams, Line, Shipment, Spot, weight_text }
+import ../app { Action, App }
+import ../day_list
+import ../evidence { Candidate, Evidence, Question, TypedMark }
+import ../look_alikes
+import ../next_look
+import ../recovery { Recovery }
+import ../samples { slow_places, thursday }
+import ../shipment { Grams, Line, Shipment, Spot, weight_text }
+import ./clerk { filled_in }
 
 fn typed_marks(known: Evidence) -> List<TypedMark> {
   var all = List<TypedMark>()
@@ -132,20 +133,15 @@ fn parcel_of(scraps: Scraps, state: App) -> Shipment {
 }
 
 // The form with the scraps typed in, and the focus on the answers.
-fn filled_in(scraps: Scraps, is_true: Bool) -> App {
-  var state = App(thursday, day_list.made_up(thursday)[..60])
+fn form_with(scraps: Scraps, is_true: Bool) -> App {
+  state = App(thursday, day_list.made_up(thursday)[..60])
   parcel = parcel_of(scraps, state)
-  for line in Line.all {
-    if scraps.pieces[Int(line)] is some(piece) {
-      _ = state.apply(:pasted(keys_for(parcel.printed(line), piece, is_true).0))
-    }
+  lines = Line.all.map(line => {
+    piece = scraps.pieces[Int(line)] else return ""
+    keys_for(parcel.printed(line), piece, is_true).0
+  })
 
-    _ = state.apply(:next_field)
-  }
-
-  if Grams.of(scraps.weight) is some(grams) { _ = state.apply(:pasted(weight_text(grams))) }
-  _ = state.apply(:next_field)
-  state
+  filled_in(state, lines, Grams.of(scraps.weight).map(weight_text) else "")
 }
 
 table Reply  | action: Action {
@@ -177,7 +173,7 @@ fn random_reply(edit rng: Rng) -> Reply { Reply.all[rng.below(Reply.all.size)] }
 test "the form asks about the mark that the model does" {
   var rng = random.new(1), smudges = 0, suspects = 0
   for _ in 0..400 {
-    var state = filled_in(random_scraps(edit rng), is_true: false)
+    var state = form_with(random_scraps(edit rng), is_true: false)
     for _ in 0..4 {
       check_question(state.recovery)
       if state.recovery.question is some(:smudge(_)) { smudges += 1 }
@@ -192,7 +188,7 @@ test "the form asks about the mark that the model does" {
 test "undoing any answers puts the form back as it was before each" {
   var rng = random.new(2)
   for _ in 0..300 {
-    var state = filled_in(random_scraps(edit rng), is_true: false), before_each = List<Recovery>()
+    var state = form_with(random_scraps(edit rng), is_true: false), before_each = List<Recovery>()
     at_first = copy state.recovery
     for _ in 0..8 {
       (before, reply) = (copy state.recovery, random_reply(edit rng))
@@ -224,7 +220,7 @@ test "true answers keep the parcel, wherever the marks lie" {
   var rng = random.new(3)
   for _ in 0..500 {
     scraps = random_scraps(edit rng)
-    var state = filled_in(scraps, is_true: true)
+    var state = form_with(scraps, is_true: true)
     parcel = parcel_of(scraps, state)
     while state.recovery.question is some(asked) {
       spot = Spot { line: asked.line(), position: position_meant(asked, scraps, parcel) }
