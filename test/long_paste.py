@@ -4,6 +4,10 @@
 import os, pty, select, termios, time
 
 size = 200_000
+margins = [" ", "* ", " ~"]
+
+backspace, shift_tab, page_up, page_down = "\x7f", "\x1b[Z", "\x1b[5~", "\x1b[6~"
+ctrl_n, ctrl_q = "\x0e", "\x11"
 
 pid, terminal = pty.fork()
 if pid == 0:
@@ -26,52 +30,54 @@ def press(keys, expected):
             unsent = unsent[os.write(terminal, unsent[:1024]):]
 
 
+def pasted(text):
+    return f"\x1b[200~{text}\x1b[201~"
+
+
+def among(margin, scrap):
+    """A paste of the scrap, with a great deal of blank paper on each side."""
+    paper = margin * (size // 2 // len(margin))
+    return pasted(paper + scrap + paper)
+
+
+def keeps_up(subject, presses, seconds):
+    """Makes each press in turn, and checks how long they take in all."""
+    start = time.monotonic()
+    for keys, expected in presses:
+        press(keys, expected)
+    assert time.monotonic() - start < seconds, f"it didn't keep up with {subject}"
+
+
 press("", "300 candidates")
 for tabs, piece in [
     (0, "*8~"), (1, "?"), (2, "A*"), (3, "*?"), (4, "9"), (1, " "), (2, " ~"), (3, "* "),
 ]:
-    paste = "\x1b[200~" + piece * (size // len(piece)) + "\x1b[201~"
-    press("\t" * tabs + paste + "12345é", "plain ASCII")
-    press("\x0e", "Ctrl-N")
+    press("\t" * tabs + pasted(piece * (size // len(piece))) + "12345é", "plain ASCII")
+    press(ctrl_n, "Ctrl-N")
 
-# A scrap among that many blanks can still have a smudge or a suspect. Each of the 40 keys after it
-# works out the question again, and is waited for.
-for margin in [" ", "* ", " ~"]:
+# Each of these 40 edits works out what "Next" says again, and changes the status line.
+edits = [(" é", "plain ASCII"), (backspace, "Ctrl-N")] * 20
+
+# So does each change of day.
+days = [(page_up * 8, "earliest"), (page_down, "Ctrl-N"), (page_down * 7, "latest")]
+
+# A scrap among that many blanks can still have a smudge or a suspect.
+for margin in margins:
     for scrap, question in [("*?ORRI*", "again"), ("*XORRI*", "Recheck")]:
-        paper = margin * (size // 2 // len(margin))
-        press("\t\x1b[200~" + paper + scrap + paper + "\x1b[201~", question)
-        start = time.monotonic()
-        for _ in range(20):
-            press(" é", "plain ASCII")
-            press("\x7f", "Ctrl-N")
-        assert time.monotonic() - start < 20, "it didn't keep up"
+        press("\t" + among(margin, scrap), question)
+        keeps_up("the question", edits, seconds=20)
+        keeps_up("the days", days, seconds=8)
+        press(ctrl_n, "300 candidates")
 
-        # So does each change of day.
-        start = time.monotonic()
-        press("\x1b[5~" * 8, "earliest")
-        press("\x1b[6~", "Ctrl-N")
-        press("\x1b[6~" * 7, "latest")
-        assert time.monotonic() - start < 8, "it didn't keep up with the days"
-        press("\x0e", "300 candidates")
+# The advice about an answer, and the warning about guesses, each search the list again.
+for margin in margins:
+    press(shift_tab + "!\t\t" + among(margin, "*ORRI*"), "answer")
+    keeps_up("the advice", edits, seconds=20)
+    press(ctrl_n, "300 candidates")
 
-# The advice about an answer, and the warning about guesses, search the list again as they're drawn.
-for margin in [" ", "* ", " ~"]:
-    paper = margin * (size // 2 // len(margin))
-    press("\x1b[Z!\t\t\x1b[200~" + paper + "*ORRI*" + paper + "\x1b[201~", "answer")
-    start = time.monotonic()
-    for _ in range(20):
-        press(" é", "plain ASCII")
-        press("\x7f", "Ctrl-N")
-    assert time.monotonic() - start < 20, "it didn't keep up with the advice"
-    press("\x0e", "300 candidates")
+    press("RB95062367~\t" + among(margin, "*") + "\r\r\r\r", "guesses")
+    keeps_up("the warning", [("n", "Ctrl-N"), ("\r", "guesses")] * 20, seconds=20)
+    press("n" + ctrl_n, "300 candidates")
 
-    press("RB95062367~\t\x1b[200~" + paper + "*" + paper + "\x1b[201~\r\r\r\r", "guesses")
-    start = time.monotonic()
-    for _ in range(20):
-        press("n", "Ctrl-N")
-        press("\r", "guesses")
-    assert time.monotonic() - start < 20, "it didn't keep up with the warning"
-    press("n\x0e", "300 candidates")
-
-press("\x11", "")
+press(ctrl_q, "")
 assert os.waitpid(pid, 0)[1] == 0
