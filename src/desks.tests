@@ -2,8 +2,8 @@
 import time { Date }
 import extra/tui
 import server/scenarios {
-  HostProcess, becomes_true, main_host, move_clock, read_file, remove_file, start_command, wait,
-  write_file,
+  HostProcess, becomes_true, main_host, move_clock, read_file, remove_file, run_command,
+  start_command, wait, write_file,
 }
 import ./day_list
 import ./keyboard { backspace, ctrl_n, ctrl_y, down, f5, page_down, page_up, pasted, shift_tab }
@@ -29,6 +29,17 @@ fn open_desk(options: Str = "", day: Str = "2027-01-07") -> HostProcess {
   desk = start_command("--day {day} {options}", has_terminal: true)
   press(desk, "", "300 candidates")
   desk
+}
+
+test "--help names both options, and an unknown option is refused" with scenarios {
+  scenarios.run(main.main, autostart: false, () => {
+    help = run_command("--help")
+    expect help.exit_code == 0
+    expect help.stdout.contains("--day DATE") and help.stdout.contains("--labels FOLDER")
+
+    refused = run_command("--bogus")
+    expect refused.exit_code == 2 and refused.stderr.contains("unknown option --bogus")
+  })
 }
 
 test "a label is written at Ctrl-Y and not before, and the form is cleared" with scenarios {
@@ -203,6 +214,18 @@ test "a full disk keeps the earlier day" with scenarios {
 
     main_host().edit_disk(disk => disk.free_bytes = 1 << 20)
     press(desk, "\r{ctrl_y}", "Wrote {late_label_file}")
+  })
+}
+
+test "a leap day's label is written in a folder that has to be made" with scenarios {
+  scenarios.run(main.main, autostart: false, () => {
+    desk = open_desk("--labels a/b/c", day: "2028-03-01")
+    press(desk, "{page_up}LZ852964024SE\r\r\r\r\r{ctrl_y}", "Wrote a/b/c/")
+    expect read_file("a/b/c/2028-02-29-LZ852964024SE.txt") is some(text)
+      and text.contains("IVAN CHEN")
+      and text.contains("2028-02-29")
+    expect heading_of(desk) == "300 shipments listed for 2028-03-01"
+    expect screen(desk).contains("300 candidates")
   })
 }
 

@@ -1,7 +1,7 @@
 // Opening "Write this label?", and the keys that close it or confirm the label.
-import ../keyboard { ctrl_y, down, escape, pasted }
+import ../keyboard { backspace, ctrl_u, ctrl_y, down, escape, pasted }
 import ../samples { four_shipments }
-import ../view { is_confirmed_by, screen_after, to_the_list }
+import ../view { full_frame_after, full_screen_after, is_confirmed_by, screen_after, to_the_list }
 
 test "Enter asks for no label while several candidates remain, or none" {
   expect screen_after("\r\r\r\r1\r").contains("Several candidates remain")
@@ -24,6 +24,13 @@ test "the question shows the label of whichever candidate is picked" {
 
 test "N or Esc closes the question, and keeps the pick" {
   expect screen_after(to_the_list() + "\r" + each("n", "N", escape)) == screen_after(to_the_list())
+}
+
+test "a key that the dialog has no use for leaves the whole screen as it is" {
+  opened = "RB950623688SE\r\r\r\r\r"
+  key = each("5", "\t", down, backspace, ctrl_u, "\r", pasted("n"))
+  expect full_screen_after(opened).contains("Write this label?")
+  expect full_frame_after(opened + key).runs() == full_frame_after(opened).runs()
 }
 
 test "the question names Ctrl-Y, which confirms unless it's in a paste" {

@@ -93,6 +93,12 @@ test "when only an answer about a position keeps a shipment out, Next names that
   expect next_in(full_frame_after(wrong_answer + "CB")) == no_suspect
 }
 
+test "the advice about an answer comes from the list that's shown" {
+  expect next_in(full_frame_after("{wrong_answer}CP{page_up}"))
+    == "nothing fits. Recheck your answer for Tracking, character 1."
+  expect next_in(full_frame_after("{wrong_answer}CP{page_up}{page_up}")) == no_suspect
+}
+
 test "the advice about an answer takes no answer" {
   advised = "{wrong_answer}CP{shift_tab}"
   frame = full_frame_after(advised + each("C", "?", "*"))

@@ -1,6 +1,6 @@
 // Moving through the fields and on into the candidates.
 import ../keyboard { down, escape, up }
-import ../view { frame_after, picked_row, screen_after, to_the_list }
+import ../view { frame_after, full_screen_after, picked_row, screen_after, to_the_list }
 
 fn picked_after(typed: Str) -> Text { picked_row(frame_after(typed)) }
 
@@ -18,6 +18,20 @@ test "going up stops at the first field" {
 
 test "the pick stays in sight on a short screen" {
   expect picked_row(frame_after(to_the_list() + down.repeat(3), (80, 17))).contains("COLES")
+}
+
+// The eight rows of candidates, from the whole list.
+fn rows_after(typed: Str) -> List<Text> {
+  full_screen_after(typed).lines()[14..22].map(row => Text(row))
+}
+
+test "the list turns a page at a time" {
+  second_page = rows_after(down.repeat(14))
+  expect second_page[0].contains("› CP530112993DE SARA PATEL")
+
+  first_page = rows_after(down.repeat(14) + up)
+  expect first_page[7].contains("› CP530112980DE RUTH DAVIS")
+  expect first_page[0].contains("  CP530112914DE ERIN JOHNSON")
 }
 
 test "typing in the list changes no field" {

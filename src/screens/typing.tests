@@ -2,7 +2,7 @@
 import ../keyboard {
   backspace, ctrl_n, ctrl_u, delete, down, end, home, left, pasted, right, shift_tab, up,
 }
-import ../view { frame_after, screen_after, to_the_looks }
+import ../view { frame_after, full_frame_after, screen_after, status_in, to_the_looks, value_in }
 
 test "each field narrows the list as it's typed" {
   expect screen_after("*5gb").contains("2 candidates")
@@ -83,6 +83,15 @@ test "a weight that can't be used says so" {
   expect not screen_after("\t\t\t\t0.").contains("ignored")
   expect screen_after("\t\t\t\t0.\t").contains("ignored")
   expect screen_after("\t\t\t\tx").contains("Type the weight in kilograms")
+}
+
+test "a weight is only edited at its end, and can't be doubted" {
+  typed = "\t\t\t\t1.25{left}{home}{delete}7"
+  expect value_in(full_frame_after(typed), :weight) == "1.257 kg"
+
+  doubted = full_frame_after(typed + "~")
+  expect value_in(doubted, :weight) == "1.257 kg"
+  expect status_in(doubted) == "Type the weight in kilograms, as in 1.25."
 }
 
 test "Ctrl-N gives a blank form" {

@@ -1,7 +1,7 @@
 // The warnings in "Write this label?": of other candidates, of the weight and of guesses.
 import extra/tui { Frame }
 import ../day_list
-import ../keyboard { down }
+import ../keyboard { down, page_up }
 import ../label
 import ../samples { lists_of, thursday }
 import ../view {
@@ -82,6 +82,20 @@ test "a guess in an answer about a position counts too" {
   asking = "RB95\t\t\t\t0.95\t"
   expect next_in(full_frame_after(asking)).starts_with("look at Tracking, character 10 ")
   expect alarms_in(full_frame_after(asking + "7~\r")) == ["3 more fit if your guesses are wrong."]
+}
+
+test "on an earlier day, the guesses are counted on that day's list" {
+  guessed = "EE46832094~{page_up}\r\r\r\r"
+  frame = full_frame_after(guessed)
+  expect listed_in(frame) == ["IVAN JOHNSTON 5"] and frame.text().contains("EE468320940SE IVAN")
+  expect alarms_in(full_frame_after(guessed + "\r")) == ["6 more fit if your guesses are wrong."]
+}
+
+test "the label comes first, then the ignored weight, and then the guesses" {
+  rows = question_about("RB95062367~", "0.00").text().lines()
+  shown: List<Text> = ["| TO  DAN PATEL", ignored_weight, "3 more fit if your guesses are wrong."]
+  found_at = shown.filter_map(text => rows.find_where(row => row.contains(text)))
+  expect found_at.size == 3 and found_at.is_sorted()
 }
 
 test "the whole question fits the screen, with both of its warnings" {
