@@ -1,34 +1,34 @@
 // What the clerk's answers do to their marks, and how they're undone.
 import ./editor { Edit, with_doubt_toggled }
-import ./evidence { Evidence, Look, Question, TypedMark }
+import ./evidence { Evidence, Answer, Question, TypedMark }
 import ./recovery { Recovery }
 import ./scrap { Mark, covers_a_character, needs_a_place }
 import ./shipment { Line }
 
 // The answers after an edit. A new one is for the question that was asked, and only the last can be
 // doubted or taken back.
-spec fn answered(looks: [Look], asked: Question?, change: Edit) -> [Look] {
+spec fn answered(answers: [Answer], asked: Question?, change: Edit) -> [Answer] {
   match change {
-    :write(:certain(' ')) if asked?.typed()?.line == :tracking => looks
-    :write(mark) if asked is some(question) => looks + [Look { question, mark }]
-    :toggle_doubt if looks.last() is some(last) => looks.with_item_at(looks.size - 1, Look {
+    :write(:certain(' ')) if asked?.typed()?.line == :tracking => answers
+    :write(mark) if asked is some(question) => answers + [Answer { question, mark }]
+    :toggle_doubt if answers.last() is some(last) => answers.with_item_at(answers.size - 1, Answer {
       question: last.question,
       mark: with_doubt_toggled(last.mark),
     })
-    :erase_left if not looks.is_empty() => looks.without(looks.size - 1)
+    :erase_left if not answers.is_empty() => answers.without(answers.size - 1)
     :clear => []
-    else => looks
+    else => answers
   }
 }
 
 // A line's marks once this answer is written into them.
-spec fn written(marks: [Mark], line: Line, look: Look) -> [Mark] {
-  match (look.question, look.mark) {
-    (:smudge(typed), :certain(_) | :doubtful(_)) => with_mark(marks, line, typed, look.mark)
+spec fn written(marks: [Mark], line: Line, answer: Answer) -> [Mark] {
+  match (answer.question, answer.mark) {
+    (:smudge(typed), :certain(_) | :doubtful(_)) => with_mark(marks, line, typed, answer.mark)
     (:suspect(typed), :unreadable) if not needs_a_place(marks, typed.index) =>
       with_mark(marks, line, typed, :gap)
     (:suspect(typed), :certain(_) | :doubtful(_) | :unreadable) =>
-      with_mark(marks, line, typed, look.mark)
+      with_mark(marks, line, typed, answer.mark)
     else => marks
   }
 }
@@ -39,33 +39,37 @@ spec fn with_mark(marks: [Mark], line: Line, typed: TypedMark, mark: Mark) -> [M
 }
 
 // A line's marks once all but the first `kept` answers are undone.
-spec fn rewound(marks: [Mark], line: Line, looks: [Look], kept: Int) -> [Mark] {
-  decreases looks.size
+spec fn rewound(marks: [Mark], line: Line, answers: [Answer], kept: Int) -> [Mark] {
+  decreases answers.size
 
-  if looks.size <= max(kept, 0) { return marks }
-  asked = looks[looks.size - 1].question.typed()
+  if answers.size <= max(kept, 0) { return marks }
+  asked = answers[answers.size - 1].question.typed()
   put_back = if asked is some(typed) { with_mark(marks, line, typed, typed.mark) } else { marks }
-  rewound(put_back, line, looks[..looks.size - 1], kept)
+  rewound(put_back, line, answers[..answers.size - 1], kept)
 }
 
 // How many of the answers an edit leaves as they are.
-spec fn untouched(looks: [Look], change: Edit) -> Int {
+spec fn untouched(answers: [Answer], change: Edit) -> Int {
   match change {
-    :toggle_doubt | :erase_left => max(looks.size - 1, 0)
+    :toggle_doubt | :erase_left => max(answers.size - 1, 0)
     :clear => 0
-    else => looks.size
+    else => answers.size
   }
 }
 
 // Whether an edit in "Look at" leads from one evidence to the other.
 pub spec fn follows(was: Evidence, asked: Question?, change: Edit, now: Evidence) -> Bool {
-  kept = untouched(was.looks, change)
-  now.looks == answered(was.looks, asked, change)
+  kept = untouched(was.answers, change)
+  now.answers == answered(was.answers, asked, change)
     and now.weight == was.weight
     and every line: Line {
-      before = rewound(was.scraps[Int(line)], line, was.looks, kept)
+      before = rewound(was.scraps[Int(line)], line, was.answers, kept)
       now.scraps[Int(line)]
-        == if now.looks.get(kept) is some(newest) { written(before, line, newest) } else { before }
+        == if now.answers.get(kept) is some(newest) {
+          written(before, line, newest)
+        } else {
+          before
+        }
     }
 }
 
@@ -75,15 +79,15 @@ pub spec fn keeps_other_marks(was: Evidence, now: Evidence) -> Bool {
     (before, after) = (was.scraps[Int(line)], now.scraps[Int(line)])
     after.size == before.size and every index in 0..before.size {
       after[index] == before[index]
-        or is_about(was.looks, line, index)
-        or is_about(now.looks, line, index)
+        or is_about(was.answers, line, index)
+        or is_about(now.answers, line, index)
     }
   }
 }
 
-spec fn is_about(looks: [Look], line: Line, index: Int) -> Bool {
-  any look in looks {
-    look.question.typed() is some(typed) and typed.line == line and typed.index == index
+spec fn is_about(answers: [Answer], line: Line, index: Int) -> Bool {
+  any answer in answers {
+    answer.question.typed() is some(typed) and typed.line == line and typed.index == index
   }
 }
 
@@ -95,9 +99,9 @@ pub fn apply(edit known: Evidence, asked: Question?, change: Edit) {
   match change {
     // A number has no blanks, so typing one there does nothing.
     :write(:certain(' ')) if asked?.typed()?.line == :tracking => {}
-    :write(mark) => if asked is some(question) { record(edit known, Look { question, mark }) }
+    :write(mark) => if asked is some(question) { record(edit known, Answer { question, mark }) }
     :toggle_doubt => if undo(edit known) is some(last) {
-      record(edit known, Look { ..last, mark: with_doubt_toggled(last.mark) })
+      record(edit known, Answer { ..last, mark: with_doubt_toggled(last.mark) })
     }
     :erase_left => _ = undo(edit known)
     :clear => undo_all(edit known)
@@ -105,27 +109,27 @@ pub fn apply(edit known: Evidence, asked: Question?, change: Edit) {
   }
 }
 
-fn record(edit known: Evidence, look: Look) {
-  if look.question.typed() is some(typed) and replaces_the_mark(look.question, look.mark) {
+fn record(edit known: Evidence, answer: Answer) {
+  if answer.question.typed() is some(typed) and replaces_the_mark(answer.question, answer.mark) {
     edit marks = known.scraps[Int(typed.line)]
 
     // A `?` is always a character, and there may be none where the paper looks blank.
-    may_be_nothing = look.mark is :unreadable and not covers_a_character(marks, typed.index)
-    marks[typed.index] = if may_be_nothing { :gap } else { look.mark }
+    may_be_nothing = answer.mark is :unreadable and not covers_a_character(marks, typed.index)
+    marks[typed.index] = if may_be_nothing { :gap } else { answer.mark }
   }
 
-  known.looks.push(look)
+  known.answers.push(answer)
 }
 
-table replaces_the_mark(question: Question, answer: Mark) -> Bool {
+table replaces_the_mark(question: Question, found: Mark) -> Bool {
   _          | :gap        => false
   :smudge(_) | :unreadable => false
   _          | _           => true
 }
 
 // Returns the answer that was undone.
-fn undo(edit known: Evidence) -> Look? {
-  last = try known.looks.pop()
+fn undo(edit known: Evidence) -> Answer? {
+  last = try known.answers.pop()
   if last.question.typed() is some(typed) {
     known.scraps[Int(typed.line)][typed.index] = typed.mark
   }
@@ -134,18 +138,18 @@ fn undo(edit known: Evidence) -> Look? {
 }
 
 fn undo_all(edit known: Evidence) {
-  claim known.looks.is_empty() and known.weight == (old known).weight
+  claim known.answers.is_empty() and known.weight == (old known).weight
   claim every line: Line {
-    known.scraps[Int(line)] == rewound((old known).scraps[Int(line)], line, (old known).looks, 0)
+    known.scraps[Int(line)] == rewound((old known).scraps[Int(line)], line, (old known).answers, 0)
   }
 
   claim keeps_other_marks(old known, known)
 
   spec was = known
-  while not known.looks.is_empty() {
+  while not known.answers.is_empty() {
     invariant every line: Line {
-      rewound(known.scraps[Int(line)], line, known.looks, 0)
-        == rewound(was.scraps[Int(line)], line, was.looks, 0)
+      rewound(known.scraps[Int(line)], line, known.answers, 0)
+        == rewound(was.scraps[Int(line)], line, was.answers, 0)
     }
 
     _ = undo(edit known)
@@ -155,12 +159,12 @@ fn undo_all(edit known: Evidence) {
 // Whether only this line may have changed, and the answers about its marks are gone if it has.
 pub spec fn is_retyped(was: Evidence, line: Line, now: Evidence) -> Bool {
   is_the_same = now.scraps[Int(line)] == was.scraps[Int(line)]
-  others = was.looks.filter(look => look.question.typed()?.line != line)
+  others = was.answers.filter(answer => answer.question.typed()?.line != line)
   every other: Line {
     other == line or now.scraps[Int(other)] == was.scraps[Int(other)]
   }
     and now.weight == was.weight
-    and now.looks == if is_the_same { was.looks } else { others }
+    and now.answers == if is_the_same { was.answers } else { others }
 }
 
 // A change by hand can move a line's marks, so the answers about them could no longer be undone.
@@ -170,7 +174,7 @@ pub fn retype(edit known: Evidence, line: Line, take marks: List<Mark>) {
   if marks == known.scraps[Int(line)] { return }
 
   known.scraps[Int(line)] = marks
-  known.looks.retain(look => look.question.typed()?.line != line)
+  known.answers.retain(answer => answer.question.typed()?.line != line)
 }
 
 // Undoing the answers back to any point gives the same marks after an edit in "Look at" as before
@@ -185,8 +189,8 @@ pub proof fn undoing_puts_back_the_marks(
 ) {
   spec was = asking.evidence
 
-  require follows(was, asking.question, change, now), 0 <= kept <= untouched(was.looks, change)
+  require follows(was, asking.question, change, now), 0 <= kept <= untouched(was.answers, change)
 
-  claim rewound(now.scraps[Int(line)], line, now.looks, kept)
-    == rewound(was.scraps[Int(line)], line, was.looks, kept)
+  claim rewound(now.scraps[Int(line)], line, now.answers, kept)
+    == rewound(was.scraps[Int(line)], line, was.answers, kept)
 }

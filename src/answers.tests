@@ -1,5 +1,5 @@
 import ./editor { edit_for }
-import ./samples { evidence_of, look_at, marks_of, smudge_in }
+import ./samples { evidence_of, answer_at, marks_of, smudge_in }
 
 fn after_keys(take known: Evidence, question: Question, keys: Str) -> Evidence {
   for key in keys.chars {
@@ -24,7 +24,7 @@ test "an answer about a smudge goes into its line, and undoing it puts the smudg
 
   typed = evidence_of(name: "*M~ORRI*")
   var known = after_keys(typed, smudge_in(typed, :name, 1), keys)
-  expect known.scraps == evidence_of(name: name).scraps and known.looks.size == 1
+  expect known.scraps == evidence_of(name: name).scraps and known.answers.size == 1
 
   apply(edit known, none, each(:erase_left, :clear))
   expect known == typed
@@ -47,7 +47,7 @@ test "? makes a suspect blank a gap if one side of it has no ink, and ~ then doe
   expect known.scraps == evidence_of(name: written).scraps
 
   // Unlike an answer of *, it leaves the rest of the line open.
-  expect known.looks == [Look { question: :suspect(suspect), mark: :unreadable }]
+  expect known.answers == [Answer { question: :suspect(suspect), mark: :unreadable }]
 
   apply(edit known, none, :erase_left)
   expect known == typed
@@ -57,8 +57,8 @@ test "Space does nothing for a mark in the number, though it still answers for a
   typed = evidence_of("R?*")
   expect after_keys(typed, smudge_in(typed, :tracking, 1), " ") == typed
 
-  blank = look_at(:tracking, 2, :certain(' '))
-  expect after_keys(typed, blank.question, " ").looks == [blank]
+  blank = answer_at(:tracking, 2, :certain(' '))
+  expect after_keys(typed, blank.question, " ").answers == [blank]
 }
 
 const typed_first = evidence_of("R?*", name: "?E?*")
@@ -66,7 +66,7 @@ const typed_first = evidence_of("R?*", name: "?E?*")
 // The answers are about a mark in the name, a position in it, and a mark in the number.
 fn three_answers() -> Evidence {
   var known = after_keys(typed_first, smudge_in(typed_first, :name, 0), "B")
-  known = after_keys(known, look_at(:name, 5, :gap).question, "O")
+  known = after_keys(known, answer_at(:name, 5, :gap).question, "O")
   after_keys(known, smudge_in(known, :tracking, 1), "8~")
 }
 
@@ -75,7 +75,7 @@ test "Backspace undoes the last answer of either kind, and Ctrl-U all" {
   expect known.scraps == evidence_of("R8~*", name: "BE?*").scraps
   for left in reverse 1..3 {
     apply(edit known, none, :erase_left)
-    expect known.scraps == evidence_of("R?*", name: "BE?*").scraps and known.looks.size == left
+    expect known.scraps == evidence_of("R?*", name: "BE?*").scraps and known.answers.size == left
   }
 
   known = three_answers()
@@ -89,7 +89,7 @@ test "changing a line drops the answers about its marks, and no others" {
   expect known == three_answers()
 
   retype(edit known, :name, marks_of("*BE?*"))
-  expect known.looks == three_answers().looks[1..]
+  expect known.answers == three_answers().answers[1..]
 
   apply(edit known, none, :clear)
   expect known == evidence_of("R?*", name: "*BE?*")

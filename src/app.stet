@@ -7,7 +7,7 @@ import ./evidence { Evidence }
 import ./recovery { Recovery }
 import ./shipment { Line, Shipment, numbers_differ, parse_weight }
 
-pub type Field = scrap(Line) | weight | looks
+pub type Field = scrap(Line) | weight | look_at
 
 pub const fields: List<Field> = [
   :scrap(:tracking),
@@ -15,7 +15,7 @@ pub const fields: List<Field> = [
   :scrap(:street),
   :scrap(:town),
   :weight,
-  :looks,
+  :look_at,
 ]
 
 pub type Action =
@@ -76,7 +76,7 @@ spec fn App.leads_to(self, change: Edit, now: Evidence) -> Bool {
   was = @recovery.evidence
   match @focus {
     :scrap(line) => now.scraps[Int(line)] == edited(was.scraps[Int(line)], @cursor, change)
-    :looks => follows(was, @recovery.question, change, now)
+    :look_at => follows(was, @recovery.question, change, now)
     :weight => true  // Typing the weight is only tested.
   }
 }
@@ -85,8 +85,8 @@ spec fn App.leads_to(self, change: Edit, now: Evidence) -> Bool {
 spec fn differ_only_in(field: Field, was: Evidence, now: Evidence) -> Bool {
   match field {
     :scrap(line) => is_retyped(was, line, now)
-    :weight => now.scraps == was.scraps and now.looks == was.looks
-    :looks => keeps_other_marks(was, now) and now.weight == was.weight
+    :weight => now.scraps == was.scraps and now.answers == was.answers
+    :look_at => keeps_other_marks(was, now) and now.weight == was.weight
   }
 }
 
@@ -145,7 +145,9 @@ pub fn App.press(edit self, action: Action?, today: Date) -> Shipment? {
   }
 
   // The new list may ask about another position, so an answer is taken before the list changes.
-  if @focus is :looks and action is some(answer) and answer is :typed(_) | :pasted(_) | :change(_) {
+  if @focus is :look_at
+      and action is some(answer)
+      and answer is :typed(_) | :pasted(_) | :change(_) {
     was_unused = @is_unused()
     confirmed = @apply(answer)
     @follow_the_date(today, with_the_list: was_unused)
@@ -341,7 +343,7 @@ fn App.answer(edit self, action: Action) -> Shipment? {
 
 // Whether Enter asks for a label. Earlier in the form it goes to the next field.
 pub fn App.is_past_the_scraps(self) -> Bool {
-  @recovery.picked is not none or @focus is :weight | :looks
+  @recovery.picked is not none or @focus is :weight | :look_at
 }
 
 fn App.enter(edit self) {
@@ -354,7 +356,7 @@ fn App.enter(edit self) {
   } else if @recovery.candidates.is_empty() {
     @refuse("No listed shipment fits, so there's no label to write.")
   } else {
-    @focus = :looks
+    @focus = :look_at
     @refuse("Several candidates remain. Add what you can see, or pick one with ↓.")
   }
 }
@@ -404,9 +406,9 @@ fn App.change_field(edit self, changes: [Edit]) {
   match @focus {
     :scrap(line) => @change_scrap(line, changes)
     :weight => @change_weight(changes)
-    :looks => {
+    :look_at => {
       [change] = changes else return @refuse("Answer one position at a time.")
-      @change_looks(change)
+      @change_answers(change)
     }
   }
 }
@@ -450,7 +452,7 @@ fn App.change_weight(edit self, changes: [Edit]) {
 }
 
 // A mark that's written here answers for what the form is pointing to.
-fn App.change_looks(edit self, change: Edit) {
+fn App.change_answers(edit self, change: Edit) {
   proved require @proposed is none
 
   if change is :write(_) and @recovery.question is none {

@@ -7,7 +7,7 @@ pub data Evidence {
   // One for each Line. A line that's a single gap says nothing.
   scraps: [List<Mark>; 4] = [[:gap], [:gap], [:gap], [:gap]],
   weight: Grams? = none,
-  looks: List<Look> = [],
+  answers: List<Answer> = [],
 }
 
 // What the form points to: a position to count to, or one of the clerk's own marks.
@@ -23,7 +23,7 @@ pub data TypedMark { line: Line, index: Size, mark: Mark }
 
 // What the clerk found where the form pointed. A gap means that the line is gone. An answer about a
 // mark is also written into its line, and only counts there.
-pub data Look { question: Question, mark: Mark }
+pub data Answer { question: Question, mark: Mark }
 
 pub fn Question.line(self) -> Line {
   match self {
@@ -54,8 +54,8 @@ const far_off_percent = 8
 // The weight has no part in this, since a damaged parcel may have leaked or got wet.
 pub spec fn agrees(evidence: Evidence, listed: Shipment) -> Bool {
   every line: Line { fits(evidence.scraps[Int(line)], listed.printed(line)) }
-    and every look in evidence.looks {
-      if look.question is :position(spot) { allows(look.mark, listed.character_at(spot)) }
+    and every answer in evidence.answers {
+      if answer.question is :position(spot) { allows(answer.mark, listed.character_at(spot)) }
     }
 }
 
@@ -68,9 +68,9 @@ pub spec fn Evidence.holds(self, typed: TypedMark) -> Bool {
 // given up on its line.
 pub fn Evidence.can_ask_about(self, spot: Spot) -> Bool {
   spec typed = @scraps[Int(spot.line)]
-  spec is_open = every look in @looks {
-    if look.question.line() == spot.line {
-      look.question != :position(spot) and look.mark is not :gap
+  spec is_open = every answer in @answers {
+    if answer.question.line() == spot.line {
+      answer.question != :position(spot) and answer.mark is not :gap
     }
   }
 
@@ -82,24 +82,24 @@ pub fn Evidence.can_ask_about(self, spot: Spot) -> Bool {
   marks = @scraps[Int(spot.line)]
   if not can_count_to(marks, spot.position) { return false }
   if mark_over(marks, spot.position) is some(index) and marks[index].is_smudge() { return false }
-  not (@has_given_up_on(spot.line) or @looks.any(look => look.question == :position(spot)))
+  not (@has_given_up_on(spot.line) or @answers.any(answer => answer.question == :position(spot)))
 }
 
 // Whether the clerk hasn't answered about this mark, or given up on its line.
 pub fn Evidence.is_open(self, line: Line, index: Size) -> Bool {
-  claim result == every look in @looks {
-    if look.question.line() == line {
-      look.question.typed()?.index != index and look.mark is not :gap
+  claim result == every answer in @answers {
+    if answer.question.line() == line {
+      answer.question.typed()?.index != index and answer.mark is not :gap
     }
   }
 
-  not @has_given_up_on(line) and not @looks.any(look => {
-    look.question.typed() is some(typed) and typed.line == line and typed.index == index
+  not @has_given_up_on(line) and not @answers.any(answer => {
+    answer.question.typed() is some(typed) and typed.line == line and typed.index == index
   })
 }
 
 fn Evidence.has_given_up_on(self, line: Line) -> Bool {
-  @looks.any(look => look.mark is :gap and look.question.line() == line)
+  @answers.any(answer => answer.mark is :gap and answer.question.line() == line)
 }
 
 // The shipments that agree with the evidence, with the likeliest first.
@@ -133,7 +133,7 @@ fn Evidence.condensed(self, longest: Size) -> Evidence {
     }
   }
 
-  var short = Evidence { weight: @weight, looks: @looks }
+  var short = Evidence { weight: @weight, answers: @answers }
   for at, marks in @scraps { short.scraps[at] = long_scraps.condensed(marks, longest) }
 
   short
@@ -147,9 +147,9 @@ fn Evidence.penalty(self, listed: Shipment) -> Penalty? {
     total += try scrap.penalty(@scraps[Int(line)], listed.printed(line))
   }
 
-  for look in @looks {
-    :position(spot) = look.question else continue
-    total += try look.mark.penalty(listed.character_at(spot))
+  for answer in @answers {
+    :position(spot) = answer.question else continue
+    total += try answer.mark.penalty(listed.character_at(spot))
   }
 
   total
@@ -172,27 +172,29 @@ fn Evidence.without_guesses(self) -> Evidence {
     result.scraps[Int(line)] == @scraps[Int(line)].map(mark => mark.without_a_guess())
   }
 
-  claim result.looks == @looks.map(look => Look { ..look, mark: look.mark.without_a_guess() })
+  claim result.answers
+    == @answers.map(answer => Answer { ..answer, mark: answer.mark.without_a_guess() })
 
   var unguessed = Evidence { weight: @weight }
   for at, marks in @scraps {
     unguessed.scraps[at] = marks.map(mark => mark.without_a_guess())
   }
 
-  unguessed.looks = @looks.map(look => Look { ..look, mark: look.mark.without_a_guess() })
+  unguessed.answers =
+    @answers.map(answer => Answer { ..answer, mark: answer.mark.without_a_guess() })
   unguessed
 }
 
 // The position of the latest answer that a shipment would fit without. It's only for evidence that
 // no shipment fits.
 pub fn Evidence.answer_to_recheck(self, shipments: [Shipment]) -> Spot? {
-  if @looks.is_empty() { return none }
+  if @answers.is_empty() { return none }
 
   // The lines are only laid over the shipments once, however many answers there are.
   fitting_the_lines = Evidence { scraps: @scraps }.candidates(shipments)
-  for at, look in reverse @looks {
-    :position(spot) = look.question else continue
-    others = @looks[..at] + @looks[at + 1..]
+  for at, answer in reverse @answers {
+    :position(spot) = answer.question else continue
+    others = @answers[..at] + @answers[at + 1..]
     if fitting_the_lines.any(found => others.all(other => other.admits(found.shipment))) {
       return spot
     }
@@ -202,7 +204,7 @@ pub fn Evidence.answer_to_recheck(self, shipments: [Shipment]) -> Spot? {
 }
 
 // An answer about a mark only counts in its line.
-fn Look.admits(self, listed: Shipment) -> Bool {
+fn Answer.admits(self, listed: Shipment) -> Bool {
   :position(spot) = @question else return true
   @mark.penalty(listed.character_at(spot)) is not none
 }

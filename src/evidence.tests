@@ -1,6 +1,6 @@
 import time { Date }
 import ./day_list
-import ./samples { Damage, damaged, evidence_of, four_shipments, look_at, marks_of, thursday }
+import ./samples { Damage, damaged, evidence_of, four_shipments, answer_at, marks_of, thursday }
 
 fn ranked(evidence: Evidence) -> List<Text> {
   evidence.candidates(four_shipments()).map(found => "{found.shipment.name} {found.penalty}")
@@ -21,14 +21,14 @@ test "a look-alike ranks below the character that was typed" {
   expect ranked(evidence_of("RB12345673~*")) == ["ANNA HILL 0", "ANNA HALL 1", "BEN COLES 2"]
 }
 
-test "a look narrows the list as a scrap does, and may find a blank" {
-  expect ranked(Evidence { looks: [look_at(:name, 8, :certain(' '))] }) == ["BEN COLE 0"]
-  expect ranked(Evidence { looks: [look_at(:name, 8, :doubtful('5'))] }) == ["BEN COLES 1"]
-  expect ranked(Evidence { looks: [look_at(:name, 8, each(:unreadable, :gap))] }).size == 4
+test "an answer narrows the list as a scrap does, and may find a blank" {
+  expect ranked(Evidence { answers: [answer_at(:name, 8, :certain(' '))] }) == ["BEN COLE 0"]
+  expect ranked(Evidence { answers: [answer_at(:name, 8, :doubtful('5'))] }) == ["BEN COLES 1"]
+  expect ranked(Evidence { answers: [answer_at(:name, 8, each(:unreadable, :gap))] }).size == 4
 }
 
 test "a doubted blank is no guess, in a line or in an answer" {
-  blank = Evidence { looks: [look_at(:name, 8, :doubtful(' '))] }
+  blank = Evidence { answers: [answer_at(:name, 8, :doubtful(' '))] }
   expect each(evidence_of(name: "??? ~*"), blank).ruled_out_by_guesses(four_shipments()) == 0
   expect evidence_of(name: " ~X~*").ruled_out_by_guesses(four_shipments()) == 4
 }

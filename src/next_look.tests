@@ -1,7 +1,7 @@
 import time { Date }
 import ./day_list
-import ./evidence { Look }
-import ./samples { evidence_of, four_shipments, look_at, thursday }
+import ./evidence { Answer }
+import ./samples { evidence_of, four_shipments, answer_at, thursday }
 import ./scrap { Mark }
 import ./shipment { Grams }
 
@@ -22,12 +22,12 @@ test "there's nothing to look for with one candidate, or none" {
 }
 
 test "a position that couldn't be read isn't suggested again" {
-  looks: List<Look> = [Look { question: :position(last_serial_digit), mark: :unreadable }]
-  expect spot_for(Evidence { looks }) == check_digit
+  answers: List<Answer> = [Answer { question: :position(last_serial_digit), mark: :unreadable }]
+  expect spot_for(Evidence { answers }) == check_digit
 }
 
 fn without(lines: [Line], known: Evidence) -> Evidence {
-  Evidence { ..known, looks: lines.map(line => look_at(line, 0, :gap)) }
+  Evidence { ..known, answers: lines.map(line => answer_at(line, 0, :gap)) }
 }
 
 test "the weight steers it to what separates the likely candidates" {
@@ -69,12 +69,12 @@ test "separation counts each pair that differs, by their odds" (
   expect separation(candidates, spot) == pairs
 }
 
-test "from a blank form, four looks find any of a day's shipments" {
+test "from a blank form, four answers find any of a day's shipments" {
   shipments = day_list.made_up(thursday)
   for parcel in shipments {
     var known = Evidence {}, candidates = known.candidates(shipments)
     while best_spot(candidates, known) is some(spot) {
-      known.looks.push(Look {
+      known.answers.push(Answer {
         question: :position(spot),
         mark: Mark.certain(parcel.character_at(spot)),
       })
@@ -82,6 +82,6 @@ test "from a blank form, four looks find any of a day's shipments" {
       candidates = known.candidates(candidates.map(found => found.shipment))
     }
 
-    expect candidates.map(found => found.shipment) == [parcel] and known.looks.size <= 4
+    expect candidates.map(found => found.shipment) == [parcel] and known.answers.size <= 4
   }
 }

@@ -170,11 +170,11 @@ proof fn fits_backwards(marks: [Mark], turned: [Mark], start: Int, line: [u8], a
 }
 
 // If a mark lies over some character, any other that allows the character fits in its place.
-pub proof fn a_true_mark_fits(marks: [Mark], index: Int, answer: Mark, line: [u8], at: Int) {
-  require can_lie_at(marks, index, answer, line, at), answer is not :gap
-  claim fits(marks.with_item_at(index, answer), line)
+pub proof fn a_true_mark_fits(marks: [Mark], index: Int, seen: Mark, line: [u8], at: Int) {
+  require can_lie_at(marks, index, seen, line, at), seen is not :gap
+  claim fits(marks.with_item_at(index, seen), line)
 
-  changed = marks.with_item_at(index, answer)
+  changed = marks.with_item_at(index, seen)
   same_marks_reach_alike(marks, 0, changed, 0, index, line, at)
   carries_on(marks, changed, index + 1, line, at + 1)
 }

@@ -1,6 +1,6 @@
 // What the check digit says about the scrap of a tracking number, apart from any list. It tells a
 // misread number from one that's sound and isn't listed today.
-import ./evidence { Evidence, Look, Question }
+import ./evidence { Evidence, Answer, Question }
 import ./scrap { Mark }
 import ./shipment { Line, Spot }
 import ./tracking {
@@ -20,7 +20,7 @@ type Layout = List<List<u8>>
 
 pub fn verdict(known: Evidence) -> Verdict {
   var layouts = List<Layout>()
-  lay_out(known.scraps[Int(Line.tracking)], known.looks, [], edit layouts)
+  lay_out(known.scraps[Int(Line.tracking)], known.answers, [], edit layouts)
   if layouts.is_empty() { return :wrong_shape }
 
   var passing = List<Text>()
@@ -36,7 +36,7 @@ pub fn verdict(known: Evidence) -> Verdict {
 }
 
 // Adds each way to lay the marks over the rest of the number, after the positions in `laid`.
-fn lay_out(marks: [Mark], looks: [Look], laid: [List<u8>], edit layouts: List<Layout>) {
+fn lay_out(marks: [Mark], answers: [Answer], laid: [List<u8>], edit layouts: List<Layout>) {
   first_seen = marks.find_where(mark => mark is not :gap) else marks.size
   if laid.size == number_size {
     if first_seen == marks.size { layouts.push(copy laid) }
@@ -45,27 +45,27 @@ fn lay_out(marks: [Mark], looks: [Look], laid: [List<u8>], edit layouts: List<La
 
   // The next position is under the next character, or else under a gap that comes before that.
   if first_seen < marks.size {
-    choices = choices_at(laid.size, marks[first_seen], looks)
+    choices = choices_at(laid.size, marks[first_seen], answers)
     if not choices.is_empty() {
-      lay_out(marks[first_seen + 1..], looks, laid + [choices], edit layouts)
+      lay_out(marks[first_seen + 1..], answers, laid + [choices], edit layouts)
     }
   }
 
   if first_seen > 0 {
-    choices = choices_at(laid.size, :gap, looks)
+    choices = choices_at(laid.size, :gap, answers)
     if not choices.is_empty() {
-      lay_out(marks[first_seen - 1..], looks, laid + [choices], edit layouts)
+      lay_out(marks[first_seen - 1..], answers, laid + [choices], edit layouts)
     }
   }
 }
 
-fn choices_at(position: Size, mark: Mark, looks: [Look]) -> List<u8> {
+fn choices_at(position: Size, mark: Mark, answers: [Answer]) -> List<u8> {
   is_digit = digits_start <= position < digits_end
   alphabet = if is_digit { "0123456789" } else { "ABCDEFGHIJKLMNOPQRSTUVWXYZ" }
   here = Question.position(Spot { line: :tracking, position })
   alphabet.bytes.filter(printed => {
     mark.penalty(printed) is not none
-      and looks.all(look => look.question != here or look.mark.penalty(printed) is not none)
+      and answers.all(answer => answer.question != here or answer.mark.penalty(printed) is not none)
   })
 }
 

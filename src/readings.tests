@@ -1,4 +1,4 @@
-import ./samples { Damage, damaged, evidence_of, look_at }
+import ./samples { Damage, damaged, evidence_of, answer_at }
 import ./scrap
 import ./tracking { Letter, Tracking }
 
@@ -36,9 +36,9 @@ test "a scrap that can't be a number" {
   expect verdict_on(each("R8*", "RB47312482GB", "RB473124829GBX*", "*4A7*", "*-*")) == :wrong_shape
 }
 
-test "a look counts too" {
-  looks: List<Look> = [look_at(:tracking, 4, :certain('3'))]
-  expect verdict(Evidence { ..evidence_of("RB47??24829GB"), looks }) == :one_passes("473124829")
+test "an answer counts too" {
+  answers: List<Answer> = [answer_at(:tracking, 4, :certain('3'))]
+  expect verdict(Evidence { ..evidence_of("RB47??24829GB"), answers }) == :one_passes("473124829")
 }
 
 test "it agrees with trying every reading of two damaged digits" (
@@ -79,9 +79,9 @@ test "one reading counts once, however many ways the gaps can lie" {
   expect verdict_on("*R*473124829*") == :one_passes("473124829")
 }
 
-test "a look at another line doesn't count" {
-  looks: List<Look> = [look_at(:name, 4, :certain('A'))]
-  expect verdict(Evidence { ..evidence_of("RB473124829GB"), looks }) == :one_passes("473124829")
+test "an answer about another line doesn't count" {
+  answers: List<Answer> = [answer_at(:name, 4, :certain('A'))]
+  expect verdict(Evidence { ..evidence_of("RB473124829GB"), answers }) == :one_passes("473124829")
 }
 
 test "a sound number isn't called misread or read as another, however it's damaged" (

@@ -1,7 +1,7 @@
 // The search for one parcel's shipment: the evidence, the candidates that it leaves, and the one
 // that the clerk has picked.
 import ./answers { follows }
-import ./evidence { Candidate, Evidence, Look, Question, TypedMark, agrees }
+import ./evidence { Candidate, Evidence, Answer, Question, TypedMark, agrees }
 import ./next_look { best_question, mark_hiding }
 import ./places { a_true_mark_fits, can_lie_at }
 import ./readings { Verdict, verdict }
@@ -91,7 +91,7 @@ pub proof fn a_true_answer_keeps_the_parcel(
   answered: Recovery,
   parcel: Shipment,
   spot: Spot,
-  answer: Mark,
+  seen: Mark,
   highlighted: Size,
   at: Size,
 ) {
@@ -107,10 +107,10 @@ pub proof fn a_true_answer_keeps_the_parcel(
     can_lie_over(marks, highlighted, line, at)
   }
 
-  require allows(answer, parcel.character_at(Spot { ..spot, position: at }))
+  require allows(seen, parcel.character_at(Spot { ..spot, position: at }))
   require answered.evidence.scraps == asking.evidence.scraps
-  require answered.evidence.looks
-    == asking.evidence.looks + [Look { question: :position(spot), mark: answer }]
+  require answered.evidence.answers
+    == asking.evidence.answers + [Answer { question: :position(spot), mark: seen }]
 
   claim any found in answered.candidates { found.shipment == parcel }
 
@@ -125,7 +125,7 @@ pub proof fn a_true_answer_about_a_mark_keeps_the_parcel(
   answered: Recovery,
   parcel: Shipment,
   typed: TypedMark,
-  answer: Mark,
+  seen: Mark,
   at: Size,
 ) {
   spec marks = asking.evidence.scraps[Int(typed.line)]
@@ -133,15 +133,15 @@ pub proof fn a_true_answer_about_a_mark_keeps_the_parcel(
 
   require answered.shipments.has(parcel), agrees(asking.evidence, parcel)
   require asking.question?.typed() == typed
-  require can_lie_at(marks, typed.index, typed.mark, line, at), allows(answer, line[at])
-  require follows(asking.evidence, asking.question, :write(answer), answered.evidence)
+  require can_lie_at(marks, typed.index, typed.mark, line, at), allows(seen, line[at])
+  require follows(asking.evidence, asking.question, :write(seen), answered.evidence)
 
   claim any found in answered.candidates { found.shipment == parcel }
 
-  if answer is :unreadable | :gap {
-    an_answer_that_adds_nothing_keeps_the_parcel(asking, answered, parcel, answer)
+  if seen is :unreadable | :gap {
+    an_answer_that_adds_nothing_keeps_the_parcel(asking, answered, parcel, seen)
   } else {
-    a_true_mark_fits(marks, typed.index, answer, line, at)
+    a_true_mark_fits(marks, typed.index, seen, line, at)
   }
 }
 
@@ -151,14 +151,14 @@ pub proof fn an_answer_that_adds_nothing_keeps_the_parcel(
   asking: Recovery,
   answered: Recovery,
   parcel: Shipment,
-  answer: Mark,
+  seen: Mark,
 ) {
   require answered.shipments.has(parcel), agrees(asking.evidence, parcel)
-  require answer is :unreadable | :gap
+  require seen is :unreadable | :gap
     or (asking.question?.typed() is some(typed)
       and shows_a_blank(typed.mark)
-      and shows_a_blank(answer))
-  require follows(asking.evidence, asking.question, :write(answer), answered.evidence)
+      and shows_a_blank(seen))
+  require follows(asking.evidence, asking.question, :write(seen), answered.evidence)
 
   claim any found in answered.candidates { found.shipment == parcel }
 

@@ -1,6 +1,6 @@
 // The day, the parcels and the marks that the tests share.
 import time { Date }
-import ./evidence { Evidence, Look, Question, TypedMark }
+import ./evidence { Evidence, Answer, Question, TypedMark }
 import ./scrap { Mark }
 import ./shipment { Grams, Line, Shipment, Spot }
 import ./tracking { Digit, Tracking }
@@ -35,8 +35,8 @@ pub fn evidence_of(
   Evidence { scraps: [marks_of(number), marks_of(name), marks_of(street), marks_of(town)], weight }
 }
 
-pub fn look_at(line: Line, position: Size, mark: Mark) -> Look {
-  Look { question: :position(Spot { line, position }), mark }
+pub fn answer_at(line: Line, position: Size, mark: Mark) -> Answer {
+  Answer { question: :position(Spot { line, position }), mark }
 }
 
 pub fn smudge_in(known: Evidence, line: Line, index: Size) -> Question {

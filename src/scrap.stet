@@ -103,7 +103,7 @@ fn with_next_mark(marks: [Mark], line: [u8], used: Size, best: [Penalty?]) -> Li
       if mark is :gap {
         lower(best[at + 1], next[at])
       } else if best[at] is none {
-        none  // Most positions are out of reach, and looking up a look-alike is slow.
+        none  // Most positions are out of reach, and looking up a answer-alike is slow.
       } else {
         add(best[at], mark.penalty(line[at]))
       }

@@ -1,4 +1,4 @@
-import ./samples { evidence_of, four_shipments, look_at }
+import ./samples { evidence_of, four_shipments, answer_at }
 
 fn suspect_in(known: Evidence) -> (Line, Size)? {
   expect known.candidates(four_shipments()).is_empty()
@@ -22,12 +22,12 @@ test "the shipment has to fit the other lines, and the answers about positions" 
   known = evidence_of(name: "ANNA HULL")
   expect suspect_in(known) == (:name, 6)
   expect suspect_in(evidence_of(name: "ANNA HULL", street: "*ROAD")) is none
-  expect suspect_in(Evidence { ..known, looks: [look_at(:town, 0, :certain('9'))] }) is none
+  expect suspect_in(Evidence { ..known, answers: [answer_at(:town, 0, :certain('9'))] }) is none
 }
 
 test "a line that's gone has no suspects" {
-  looks = [look_at(:name, 0, :gap)]
-  expect suspect_in(Evidence { ..evidence_of(name: "ANNA HULL"), looks }) is none
+  answers = [answer_at(:name, 0, :gap)]
+  expect suspect_in(Evidence { ..evidence_of(name: "ANNA HULL"), answers }) is none
 }
 
 test "a suspect is found among any number of blanks" {

@@ -84,15 +84,15 @@ fn form(state: App) {
 table legend(field: Field) -> Str {
   :scrap(_) => "? unreadable   ~ doubt the last   * gap of any length   Del erases a gap"
   :weight   => "The weight ranks the candidates, and never rules one out."
-  :looks    => "Space blank   ? unreadable   ~ doubt the last   * line is gone   ⌫ undo"
+  :look_at  => "Space blank   ? unreadable   ~ doubt the last   * line is gone   ⌫ undo"
 }
 
 fn draw_field(edit frame: Frame, state: App, field: Field) {
   (title, cells, cursor) = match field {
     :scrap(line) => (line.title, scrap_cells(state.recovery, line), state.cursor)
     :weight => ("Weight", weight_cells(state), state.typed_weight.size)
-    :looks => {
-      answered = look_cells(state.recovery)
+    :look_at => {
+      answered = answer_cells(state.recovery)
       ("Look at", answered, answered.size)
     }
   }
@@ -136,11 +136,11 @@ fn scrap_cells(search: Recovery, line: Line) -> List<Run> {
 }
 
 // The answers so far, and then the question.
-fn look_cells(search: Recovery) -> List<Run> {
+fn answer_cells(search: Recovery) -> List<Run> {
   var cells = List<Run>()
-  for look in search.evidence.looks {
-    cells.append(cells_of("{short_name(look.question)}: ", muted))
-    cells.push(mark_cell(if look.mark is :certain(' ') { :certain('_') } else { look.mark }))
+  for answer in search.evidence.answers {
+    cells.append(cells_of("{short_name(answer.question)}: ", muted))
+    cells.push(mark_cell(if answer.mark is :certain(' ') { :certain('_') } else { answer.mark }))
     cells.append(cells_of("  ", plain))
   }
 

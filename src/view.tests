@@ -5,7 +5,7 @@ import ./app { full_form, short_form }
 import ./day_list
 import ./evidence { Evidence }
 import ./keyboard { down, pasted }
-import ./samples { Damage, damaged, look_at, marks_of, thursday }
+import ./samples { Damage, damaged, answer_at, marks_of, thursday }
 import ./shipment { Spot }
 
 // Runs the view on these keys, and gives its last frame and whether it confirmed a label.
@@ -49,8 +49,8 @@ pub fn full_screen_after(typed: Str) -> Text { full_frame_after(typed).text() }
 // From the first field, this goes down to the first candidate.
 pub fn to_the_list() -> Text { down.repeat(fields.size) }
 
-// With the whole form blank, this goes to the field for answers.
-pub const to_the_looks = "\r\r\r\r\r"
+// With the whole form blank, this goes to "Look at".
+pub const to_look_at = "\r\r\r\r\r"
 
 // These keys leave three candidates on the whole list, and end in "Look at".
 pub const smudged_morris = "\t*?ORRI\t\t3806\t\t"
@@ -173,7 +173,9 @@ test "a true answer about what's highlighted never loses the parcel" (
   marks = marks_of(" ".repeat(margin)) + start + [:gap]
   var known = Evidence {}
   known.scraps[Int(line)] = marks
-  for other in Line.all.filter(other => other != line) { known.looks.push(look_at(other, 0, :gap)) }
+  for other in Line.all.filter(other => other != line) {
+    known.answers.push(answer_at(other, 0, :gap))
+  }
 
   search.revise(known)
   while search.question is some(asked) {

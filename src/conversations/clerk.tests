@@ -13,13 +13,13 @@ pub fn filled_in(take state: App, lines: [Text], weight: Str = "") -> App {
   for line in Line.all { paste_into(edit state, :scrap(line), lines[Int(line)]) }
 
   paste_into(edit state, :weight, weight)
-  go_to(edit state, :looks)
+  go_to(edit state, :look_at)
   state
 }
 
 // Answers up to this many questions, for as long as they're about positions.
 pub fn answer_positions(edit state: App, most: Int, keys_for: fn(Spot) -> Text) {
-  go_to(edit state, :looks)
+  go_to(edit state, :look_at)
   for _ in 0..most {
     some(:position(spot)) = state.recovery.question else break
     for key in keys_for(spot).chars { _ = state.apply(:typed(key)) }

@@ -18,8 +18,8 @@ fn guessed_at(parcel: Shipment, edit rng: Rng) -> App {
   })
 
   var state = filled_in(full_form(), starts)
-  answers = rng.below(3)
-  answer_positions(edit state, answers, spot => reading_of(parcel.character_at(spot), edit rng))
+  most = rng.below(3)
+  answer_positions(edit state, most, spot => reading_of(parcel.character_at(spot), edit rng))
   state
 }
 
@@ -32,7 +32,7 @@ fn fits_whatever_the_guesses(known: Evidence, listed: Shipment) -> Bool {
 
     not ways_to_lay(marks, listed.printed(line), 0).is_empty()
   })
-    and known.looks.all(look => match (look.question, look.mark) {
+    and known.answers.all(answer => match (answer.question, answer.mark) {
       (:position(spot), :certain(seen)) => listed.character_at(spot) == seen
       (:position(spot), :doubtful(' ')) => listed.character_at(spot) == ' '
       else => true

@@ -21,8 +21,8 @@ fn typed_marks(known: Evidence) -> List<TypedMark> {
 
 fn open_marks(known: Evidence) -> List<TypedMark> {
   typed_marks(known).filter(typed => {
-    known.looks.filter(look => look.question.line() == typed.line).all(look => {
-      look.mark is not :gap and look.question.typed()?.index != typed.index
+    known.answers.filter(answer => answer.question.line() == typed.line).all(answer => {
+      answer.mark is not :gap and answer.question.typed()?.index != typed.index
     })
   })
 }
@@ -193,7 +193,7 @@ test "undoing any answers puts the form back as it was before each" {
     for _ in 0..8 {
       (before, reply) = (copy state.recovery, random_reply(edit rng))
       _ = state.apply(reply.action)
-      is_answer = state.recovery.evidence.looks.size > before.evidence.looks.size
+      is_answer = state.recovery.evidence.answers.size > before.evidence.answers.size
       if is_answer { before_each.push(before) }
       if reply is :undo { expect state.recovery == (before_each.pop() else at_first) }
     }

@@ -12,8 +12,8 @@ import ./clerk { answer_positions, paste_into, reading_of }
 // then typed the start of a line from the first.
 fn answered_about(parcels: [Shipment], edit rng: Rng) -> App {
   var state = full_form()
-  answers = rng.between(1, 4)
-  answer_positions(edit state, answers, spot => {
+  most = rng.between(1, 4)
+  answer_positions(edit state, most, spot => {
     printed = parcels[rng.below(parcels.size)].character_at(spot)
     if rng.below(4) == 0 { "?" } else { reading_of(printed, edit rng) }
   })
@@ -36,17 +36,17 @@ test "however positions are answered, Next names the latest answer that keeps a 
       continue
     }
 
-    looks = search.evidence.looks
-    in_the_way = looks.filter(look => {
-      others = looks.filter(other => other != look)
-      not Evidence { ..search.evidence, looks: others }.candidates(shipments).is_empty()
+    answers = search.evidence.answers
+    in_the_way = answers.filter(answer => {
+      others = answers.filter(other => other != answer)
+      not Evidence { ..search.evidence, answers: others }.candidates(shipments).is_empty()
     })
 
     if in_the_way.last()?.question is some(:position(spot)) {
       named = "{spot.line.title}, character {spot.position + 1}"
       expect next == "nothing fits. Recheck your answer for {named}."
       if in_the_way.size > 1 { of_several += 1 }
-      if in_the_way.last() != looks.last() { earlier += 1 }
+      if in_the_way.last() != answers.last() { earlier += 1 }
     } else {
       expect next == no_suspect
       dead_ends += 1

@@ -50,7 +50,7 @@ test "an answer about a position stands on another day's list" {
   expect listed_in(full_frame_after(asking + "C")) == ["MARK MORRIS 5"]
 
   earlier = full_frame_after(asking + "C" + page_up.repeat(5))
-  expect value_in(earlier, :looks) == "Tracking 1: C" and listed_in(earlier) == ["SAM MORRIS 5"]
+  expect value_in(earlier, :look_at) == "Tracking 1: C" and listed_in(earlier) == ["SAM MORRIS 5"]
   expect earlier.text().contains("CB629746930DE SAM MORRIS")
   expect full_screen_after(asking + page_up.repeat(5)).contains("LZ572849890GR BEN MORRIS")
 }

@@ -5,7 +5,7 @@ import ../view {
   status_in, value_in,
 }
 
-// These keys end in the field for answers.
+// These keys end in "Look at".
 const misread_b = "R8950623688SE{shift_tab}"
 
 test "when nothing fits, a suspect is highlighted, and its shipment can't be labelled" {
@@ -76,7 +76,7 @@ test "a suspect blank that can't be read becomes a gap at a scrap's edge, and ? 
 
   answered = full_frame_after(asking + "?")
   expect value_in(answered, :scrap(:name)) == written and listed_in(answered) == ["LENA JOHNSTON 5"]
-  expect value_in(answered, :looks) == "Name mark {mark}: ?"
+  expect value_in(answered, :look_at) == "Name mark {mark}: ?"
 }
 
 // These keys answer L for the number's first character, and end in the number.
@@ -85,7 +85,7 @@ const wrong_answer = "\t*MORRI\t\t3806\t\tL\t"
 test "when only an answer about a position keeps a shipment out, Next names that answer" {
   frame = full_frame_after(wrong_answer + "CP")
   expect next_in(frame) == "nothing fits. Recheck your answer for Tracking, character 1."
-  expect listed_in(frame).is_empty() and value_in(frame, :looks) == "Tracking 1: L"
+  expect listed_in(frame).is_empty() and value_in(frame, :look_at) == "Tracking 1: L"
 
   undone = full_frame_after("{wrong_answer}CP{shift_tab}{backspace}")
   expect listed_in(undone) == ["MARK MORRIS 5"] and undone.text().contains("CP216265916BE MARK")

@@ -2,27 +2,27 @@
 import ../keyboard { backspace, ctrl_u, pasted, shift_tab }
 import ../view {
   full_frame_after, full_screen_after, has_a_highlight, screen_after, smudged_morris, spotlit_in,
-  to_the_looks,
+  to_look_at,
 }
 
 test "an answer narrows the list, and can be doubted or taken back" {
-  expect screen_after(to_the_looks + "3").contains("one shipment fits")
-  expect screen_after(to_the_looks + "3~").contains("3 candidates")
-  expect screen_after(to_the_looks + "3{backspace}").contains("4 candidates")
-  expect screen_after(to_the_looks + "34").contains("There's no position to look at.")
-  expect screen_after(to_the_looks + pasted("?7")).contains("one position at a time")
+  expect screen_after(to_look_at + "3").contains("one shipment fits")
+  expect screen_after(to_look_at + "3~").contains("3 candidates")
+  expect screen_after(to_look_at + "3{backspace}").contains("4 candidates")
+  expect screen_after(to_look_at + "34").contains("There's no position to look at.")
+  expect screen_after(to_look_at + pasted("?7")).contains("one position at a time")
 }
 
 test "? moves on to another position, and * to another line" {
-  expect screen_after(to_the_looks + "?").contains("Tracking 10: ?  Tracking 11:")
-  expect screen_after(to_the_looks + "*").contains("Tracking 10: *  Name ")
-  expect screen_after(to_the_looks + "***").contains("nothing you can count to separates them")
+  expect screen_after(to_look_at + "?").contains("Tracking 10: ?  Tracking 11:")
+  expect screen_after(to_look_at + "*").contains("Tracking 10: *  Name ")
+  expect screen_after(to_look_at + "***").contains("nothing you can count to separates them")
 }
 
 test "only the last of several answers is doubted or taken back, and Ctrl-U takes back all" {
-  two_answers = to_the_looks + "?5"
+  two_answers = to_look_at + "?5"
   expect screen_after(two_answers + "~").contains("Tracking 10: ?  Tracking 11: 5")
-  expect screen_after(two_answers + backspace) == screen_after(to_the_looks + "?")
+  expect screen_after(two_answers + backspace) == screen_after(to_look_at + "?")
   expect screen_after(two_answers + ctrl_u) == screen_after(shift_tab)
 }
 
@@ -80,7 +80,7 @@ test "a blank at the start of a torn line covers no position" {
 }
 
 test "an answer stands when its line is torn afterwards" {
-  screen = screen_after(to_the_looks + "3\t*gb")
+  screen = screen_after(to_look_at + "3\t*gb")
   expect screen.contains("Tracking  *GB*") and screen.contains("Tracking 10: 3")
   expect screen.contains("1 candidate ") and screen.contains("ANNA HILL")
 }

@@ -2,7 +2,7 @@
 import ../keyboard {
   backspace, ctrl_n, ctrl_u, delete, down, end, home, left, pasted, right, shift_tab, up,
 }
-import ../view { frame_after, full_frame_after, screen_after, status_in, to_the_looks, value_in }
+import ../view { frame_after, full_frame_after, screen_after, status_in, to_look_at, value_in }
 
 test "each field narrows the list as it's typed" {
   expect screen_after("*5gb").contains("2 candidates")
@@ -56,7 +56,7 @@ test "a key does the same however a terminal sends it" {
     (end, "\x1b[8~"),
   )
 
-  before = each("\tanna", "\t\t\t\t1.2", to_the_looks + "?")
+  before = each("\tanna", "\t\t\t\t1.2", to_look_at + "?")
   expect screen_after(before + other + "5") == screen_after(before + usual + "5")
 }
 
