@@ -22,8 +22,8 @@ None.
 
 ## Other rules
 - The day's list is made up from the date, and no list is read.
-- Page Up and Page Down reach the starting day's list and those of the seven days before it, but none before 0000-01-01. At either end the key changes only the status line, so a pick or an open question stays. Midnight can leave the form more than seven days back. Page Down then moves a day at a time, and Page Up says "That's the earliest list."
-- The two keys also work while a candidate is picked or "Write this label?" is open. Changing the day drops the pick and closes that question, since both were about a shipment on the other list. The cursor goes back to the field that it was in.
+- Page Up and Page Down reach the starting day's list and those of the seven days before it, but none before 0000-01-01. At either end the key changes only the status line, so a pick or an open dialog stays. Midnight can leave the form more than seven days back. Page Down then moves a day at a time, and Page Up says "That's the earliest list."
+- The two keys also work while a candidate is picked or "Write this label?" is open. Changing the day drops the pick and closes that dialog, since both were about a shipment on the other list. The cursor goes back to the field that it was in.
 - Tracking numbers follow the postal standard UPU S10, as in RB123456785GB. A replacement label keeps the shipment's own number, so that tracking carries on.
 - `?` is always a character of the line, even at its edge, so `CHEN?` rules out CHEN. A clerk who isn't sure that there is one types `*`.
 - A doubtful character is what was typed or one of its look-alikes, and any other character rules a shipment out. A clerk with no real guess types `?`. A blank has no look-alikes, so doubting one changes nothing.
@@ -50,9 +50,9 @@ None.
 - A space at the edge of a scrap may be between two words, or the blank paper beside the line. So `* JOHN` fits both JOHN HALL and ANNA JOHNSON, and `*? JOHN` only the second.
 - The form keeps up with typing, even after a long stray paste.
 - Letters are taken as capitals, and spaces in a tracking number are skipped. A character outside printable ASCII is refused, with the whole of any paste that holds it, though line breaks at a paste's ends are dropped.
-- Only Ctrl-Y confirms a label. A plain `y` or `Y` leaves the question open, and the status line says to press Ctrl-Y. With no question open, Ctrl-Y does nothing, and leaves the status line as it is.
-- If the typed weight differs from the listed one by more than 80 g and also by more than 8% of the listed weight, the question warns of it in its alarm style, as in "0.081 kg lighter than listed." The label can still be written. An empty weight gets no warning. For any other that can't be read, even `0.00` or `.`, the question says "The weight was ignored, and not checked." in its alarm style. The whole question fits a screen of 80 by 24.
-- The question also counts the shipments on the shown list that aren't candidates, and would be if every doubtful character, in lines and answers, were `?`. A doubted blank stays a blank. If there are any, it says "3 more fit if your guesses are wrong." or "1 more fits if your guesses are wrong." in its alarm style. The label can still be written.
+- Only Ctrl-Y confirms a label. A plain `y` or `Y` leaves the dialog open, and the status line says to press Ctrl-Y. With no dialog open, Ctrl-Y does nothing, and leaves the status line as it is.
+- If the typed weight differs from the listed one by more than 80 g and also by more than 8% of the listed weight, the dialog warns of it in its alarm style, as in "0.081 kg lighter than listed." The label can still be written. An empty weight gets no warning. For any other that can't be read, even `0.00` or `.`, the dialog says "The weight was ignored, and not checked." in its alarm style. The whole dialog fits a screen of 80 by 24.
+- The dialog also counts the shipments on the shown list that aren't candidates, and would be if every doubtful character, in lines and answers, were `?`. A doubted blank stays a blank. If there are any, it says "3 more fit if your guesses are wrong." or "1 more fits if your guesses are wrong." in its alarm style. The label can still be written.
 - While a candidate is picked, the fields can't be edited. Going back to them drops the pick.
 - A shipment gets one label in a folder. A second is refused, even from another desk, until the file is removed. The shipment stays a candidate, since the first label may have been the mistake.
 - Once a label is saved, the form is cleared and goes back to the starting day's list. If it can't be saved, the form and its day are kept. Nothing else is saved at quitting.

@@ -56,9 +56,9 @@ A line starts as one gap, and you type in front of it. So begin with `*` if the 
 
 A gap with anything but gaps after it is a tear. You can't count past one, so the form only asks about positions before a line's first tear, and about your marks anywhere. If you change a line by hand, the answers about its marks leave "Look at", and what they wrote stays.
 
-Tab, Shift-Tab, ↑ and ↓ move between fields, and ↓ goes on into the candidates to pick one. Esc drops the pick. Enter goes to the next field, and from the weight on it asks to write the label. Ctrl-Y then writes it, and N or Esc goes back. The question warns if the weight is off by more than 80 g and more than 8%, or if it couldn't be read and was ignored. Ctrl-N starts a new parcel, and Ctrl-Q quits.
+Tab, Shift-Tab, ↑ and ↓ move between fields, and ↓ goes on into the candidates to pick one. Esc drops the pick. Enter goes to the next field, and from the weight on it asks to write the label. Ctrl-Y then writes it, and N or Esc goes back. The dialog warns if the weight is off by more than 80 g and more than 8%, or if it couldn't be read and was ignored. Ctrl-N starts a new parcel, and Ctrl-Q quits.
 
-Page Up changes to the list of the day before, up to seven days back, and Page Down to the day after, up to the starting day. They work wherever you are, and your lines, weight, answers and cursor stay. Changing the day drops a pick, and closes the question about its label. A new parcel begins on the starting day's list, whether after Ctrl-N or a saved label.
+Page Up changes to the list of the day before, up to seven days back, and Page Down to the day after, up to the starting day. They work wherever you are, and your lines, weight, answers and cursor stay. Changing the day drops a pick, and closes the dialog. A new parcel begins on the starting day's list, whether after Ctrl-N or a saved label.
 
 Without `--day`, the starting day moves forward at your first key after midnight. A blank form on the starting day's list moves to the new one. Any other keeps its list, pick and dialog, and the heading says how far back that now is. If it's over seven days, only Page Down moves.
 

@@ -50,14 +50,14 @@ pub type App {
   pub readonly focus: Field = :scrap(:tracking),
   pub readonly cursor: Size = 0,
   pub readonly typed_weight: Text = "",
-  // The shipment whose label the clerk is being asked about.
-  pub readonly proposed: Shipment? = none,
+  // While "Write this label?" is open, the shipment whose label it shows.
+  pub readonly dialog: Shipment? = none,
   // This lasts until the next action.
   pub readonly notice: Notice? = none,
 }
-  claim if @proposed is some(parcel) { @recovery.shipments.has(parcel) }
-  // The question is about the pick or the only candidate, and the form is frozen while it's open.
-  claim if @proposed is some(parcel) { @recovery.choice() == parcel }
+  claim if @dialog is some(parcel) { @recovery.shipments.has(parcel) }
+  // The dialog is for the pick or the only candidate, and the form is frozen while it's open.
+  claim if @dialog is some(parcel) { @recovery.choice() == parcel }
   claim if @focus is :scrap(line) { @cursor <= @recovery.evidence.scraps[Int(line)].size }
   claim @recovery.evidence.weight == parse_weight(@typed_weight)
   // The list that's searched is the shown day's, which is never after the starting day.
@@ -93,7 +93,7 @@ spec fn differ_only_in(field: Field, was: Evidence, now: Evidence) -> Bool {
 pub fn App.new(day: Date, take shipments: List<Shipment>) -> App {
   proved require numbers_differ(shipments)
   claim result.recovery.shipments == shipments and result.recovery.evidence == Evidence {}
-  claim result.recovery.picked is none and result.proposed is none
+  claim result.recovery.picked is none and result.dialog is none
   claim result.day == day and result.starting_day == day
   claim result.opening_day == day and result.opening_list == shipments
 
@@ -112,7 +112,7 @@ fn App.is_unused(self) -> Bool {
   @recovery.evidence == Evidence {}
     and @typed_weight.is_empty()
     and @recovery.picked is none
-    and @proposed is none
+    and @dialog is none
     and @day == @starting_day
 }
 
@@ -122,12 +122,12 @@ pub fn App.press(edit self, action: Action?, today: Date) -> Shipment? {
   claim @starting_day.day_number() == max((old @starting_day).day_number(), today.day_number())
   claim @opening_day == old @opening_day and @opening_list == old @opening_list
 
-  // Whatever the date, the label is the one that was asked about, and is for the same day.
-  claim result == if action is some(:confirm) { old @proposed } else { none }
+  // Whatever the date, the label is the one that the dialog showed, and is for the same day.
+  claim result == if action is some(:confirm) { old @dialog } else { none }
   claim if result is some(parcel) { @day == old @day and @recovery.shipments.has(parcel) }
 
   // Whatever the date, a key edits the form that the clerk saw, and answers the question on it.
-  claim if old @proposed is none and old @recovery.picked is none {
+  claim if old @dialog is none and old @recovery.picked is none {
     match action {
       some(:typed(key)) if edit_in(old @focus, key) is some(change) =>
         (old self).leads_to(change, @recovery.evidence)
@@ -140,7 +140,7 @@ pub fn App.press(edit self, action: Action?, today: Date) -> Shipment? {
   claim match action {
     some(:typed(_) | :pasted(_) | :change(_)) =>
       differ_only_in(old @focus, old @recovery.evidence, @recovery.evidence)
-    some(:new_parcel) if old @proposed is none => @recovery.evidence == Evidence {}
+    some(:new_parcel) if old @dialog is none => @recovery.evidence == Evidence {}
     else => @recovery.evidence == old @recovery.evidence and @typed_weight == old @typed_weight
   }
 
@@ -159,12 +159,12 @@ pub fn App.press(edit self, action: Action?, today: Date) -> Shipment? {
 }
 
 fn App.follow_the_date(edit self, today: Date, with_the_list: Bool) {
-  proved require if with_the_list { @recovery.picked is none and @proposed is none }
+  proved require if with_the_list { @recovery.picked is none and @dialog is none }
 
-  // Midnight leaves the clerk's work and place alone, and the label that they're asked about.
+  // Midnight leaves the clerk's work and place alone, and the label in the dialog.
   claim @recovery.evidence == old @recovery.evidence and @typed_weight == old @typed_weight
   claim @focus == old @focus and @cursor == old @cursor
-  claim @recovery.picked == old @recovery.picked and @proposed == old @proposed
+  claim @recovery.picked == old @recovery.picked and @dialog == old @dialog
   claim @opening_day == old @opening_day and @opening_list == old @opening_list
   claim if today.day_number() > (old @starting_day).day_number() {
     @starting_day == today
@@ -190,28 +190,27 @@ pub fn App.apply(edit self, action: Action) -> Shipment? {
     @recovery == old @recovery
   }
 
-  // Only Enter proposes a label, and only for the pick or the only candidate.
-  claim if @proposed is not none {
+  // Only Enter opens the dialog, and only for the pick or the only candidate.
+  claim if @dialog is not none {
     @recovery == old @recovery
-      and (@proposed == old @proposed or action is :enter and @proposed == @recovery.choice())
+      and (@dialog == old @dialog or action is :enter and @dialog == @recovery.choice())
   }
 
-  // Enter does propose one when it may, and the question stays until it's answered or the day
-  // changes.
-  claim if action is :enter and old @proposed is none and (old self).is_past_the_scraps() {
-    @proposed == (old @recovery).choice()
+  // Enter does open it when it may, and it stays until the clerk closes it or the day changes.
+  claim if action is :enter and old @dialog is none and (old self).is_past_the_scraps() {
+    @dialog == (old @recovery).choice()
   }
 
-  claim if old @proposed is not none {
-    (@proposed is none) == (action is :confirm | :typed('n' | 'N') | :back or @day != old @day)
+  claim if old @dialog is not none {
+    (@dialog is none) == (action is :confirm | :typed('n' | 'N') | :back or @day != old @day)
   }
 
-  // The key that answers it edits no field, and keeps the pick.
-  claim if old @proposed is not none and @day == old @day { @recovery == old @recovery }
+  // The key that closes it edits no field, and keeps the pick.
+  claim if old @dialog is not none and @day == old @day { @recovery == old @recovery }
 
-  // A label has to be confirmed, and is for the listed shipment that the question was about.
-  claim result == if action is :confirm { old @proposed } else { none }
-  claim if result is some(parcel) { @recovery.shipments.has(parcel) and @proposed is none }
+  // A label has to be confirmed, and is for the listed shipment that the dialog showed.
+  claim result == if action is :confirm { old @dialog } else { none }
+  claim if result is some(parcel) { @recovery.shipments.has(parcel) and @dialog is none }
   claim if @day == old @day { @recovery.shipments == old @recovery.shipments }
 
   // Only the two keys and a new parcel change the day. The calendar has no day before 0000-01-01.
@@ -221,7 +220,7 @@ pub fn App.apply(edit self, action: Action) -> Shipment? {
   claim match action {
     :day_before if was_back < 7 => @day == ((old @day).plus_days(-1) else old @day)
     :day_after if was_back > 0 => (old @day).plus_days(1) == @day
-    :new_parcel if old @proposed is none => @day == @starting_day
+    :new_parcel if old @dialog is none => @day == @starting_day
     else => @day == old @day
   }
 
@@ -232,17 +231,17 @@ pub fn App.apply(edit self, action: Action) -> Shipment? {
       and @focus == old @focus
       and @cursor == old @cursor
       and if @day == old @day {
-        @recovery == old @recovery and @proposed == old @proposed and @notice is some(:refused(_))
+        @recovery == old @recovery and @dialog == old @dialog and @notice is some(:refused(_))
       } else {
-        @recovery.picked is none and @proposed is none
+        @recovery.picked is none and @dialog is none
       }
   }
 
-  // With no question open, confirming does nothing, so a held key leaves its message in sight.
-  claim if action is :confirm and old @proposed is none { self == old self }
+  // With no dialog open, confirming does nothing, so a held key leaves its message in sight.
+  claim if action is :confirm and old @dialog is none { self == old self }
 
   // While the form is open, each key makes its edit in the field that has the focus.
-  claim if old @proposed is none and old @recovery.picked is none {
+  claim if old @dialog is none and old @recovery.picked is none {
     match action {
       :typed(key) if edit_in(old @focus, key) is some(change) =>
         (old self).leads_to(change, @recovery.evidence)
@@ -260,14 +259,16 @@ pub fn App.apply(edit self, action: Action) -> Shipment? {
   claim match action {
     :typed(_) | :pasted(_) | :change(_) =>
       differ_only_in(old @focus, old @recovery.evidence, @recovery.evidence)
-    :new_parcel if old @proposed is none => @recovery.evidence == Evidence {}
+    :new_parcel if old @dialog is none => @recovery.evidence == Evidence {}
     else => @recovery.evidence == old @recovery.evidence
   }
 
-  if action is :confirm and @proposed is none { return none }
+  if action is :confirm and @dialog is none { return none }
 
   @notice = none
-  if @proposed is not none and action is not (:day_before | :day_after) { return @answer(action) }
+  if @dialog is not none and action is not (:day_before | :day_after) {
+    return @apply_in_dialog(action)
+  }
 
   match action {
     :typed(key) => @type_keys([key])
@@ -289,7 +290,7 @@ pub fn App.apply(edit self, action: Action) -> Shipment? {
 }
 
 pub fn App.label_was_written(edit self, file: Str) {
-  claim @recovery.picked is none and @proposed is none and @recovery.evidence == Evidence {}
+  claim @recovery.picked is none and @dialog is none and @recovery.evidence == Evidence {}
   claim @day == old @starting_day and @starting_day == old @starting_day
   claim @opening_day == old @opening_day and @opening_list == old @opening_list
 
@@ -322,37 +323,37 @@ fn App.change_day(edit self, days: Int, at_the_end: Str) {
   }
 }
 
-// The pick and the proposed label are dropped, since they're for a shipment on the other list.
+// The pick is dropped and the dialog closed, since they're for a shipment on the other list.
 fn App.show_day(edit self, day: Date) {
   proved require day.day_number() <= @starting_day.day_number()
 
   searched = Recovery(@list_for(day), @recovery.evidence)
-  (@day, @recovery, @proposed) = (day, searched, none)
+  (@day, @recovery, @dialog) = (day, searched, none)
 }
 
-fn App.answer(edit self, action: Action) -> Shipment? {
+fn App.apply_in_dialog(edit self, action: Action) -> Shipment? {
   match action {
-    :confirm => return @proposed.take()
+    :confirm => return @dialog.take()
     :typed('y' | 'Y') => @refuse("Press Ctrl-Y to write the label.")
-    :typed('n' | 'N') | :back => @proposed = none
+    :typed('n' | 'N') | :back => @dialog = none
     else => {}
   }
 
   none
 }
 
-// Whether Enter asks for a label. Earlier in the form it goes to the next field.
+// Whether Enter opens the dialog. Earlier in the form it goes to the next field.
 pub fn App.is_past_the_scraps(self) -> Bool {
   @recovery.picked is not none or @focus is :weight | :look_at
 }
 
 fn App.enter(edit self) {
-  proved require @proposed is none
+  proved require @dialog is none
 
   if not @is_past_the_scraps() { return @move_focus(1) }
 
   if @recovery.choice() is some(parcel) {
-    @proposed = parcel
+    @dialog = parcel
   } else if @recovery.candidates.is_empty() {
     @refuse("No listed shipment fits, so there's no label to write.")
   } else {
@@ -363,7 +364,7 @@ fn App.enter(edit self) {
 
 // A paste is taken whole or not at all, since a dropped character would shift the ones after it.
 fn App.type_keys(edit self, keys: [Char]) {
-  proved require @proposed is none
+  proved require @dialog is none
   claim differ_only_in(old @focus, old @recovery.evidence, @recovery.evidence)
   claim @recovery.picked is none or identical(@recovery, old @recovery)
   claim if old @recovery.picked is none
@@ -393,7 +394,7 @@ fn App.type_keys(edit self, keys: [Char]) {
 }
 
 fn App.change_field(edit self, changes: [Edit]) {
-  proved require @proposed is none
+  proved require @dialog is none
   claim differ_only_in(old @focus, old @recovery.evidence, @recovery.evidence)
   claim @recovery.picked is none or identical(@recovery, old @recovery)
   claim if changes.is_empty() { @recovery.evidence == old @recovery.evidence }
@@ -414,7 +415,7 @@ fn App.change_field(edit self, changes: [Edit]) {
 }
 
 fn App.change_scrap(edit self, line: Line, changes: [Edit]) {
-  proved require @proposed is none, @focus == :scrap(line)
+  proved require @dialog is none, @focus == :scrap(line)
 
   var revised = @recovery.evidence
   var line_editor = Editor { marks: revised.scraps[Int(line)], cursor: @cursor }
@@ -433,7 +434,7 @@ fn App.change_scrap(edit self, line: Line, changes: [Edit]) {
 }
 
 fn App.change_weight(edit self, changes: [Edit]) {
-  proved require @proposed is none
+  proved require @dialog is none
 
   var weight = @typed_weight
   for change in changes {
@@ -453,7 +454,7 @@ fn App.change_weight(edit self, changes: [Edit]) {
 
 // A mark that's written here answers for what the form is pointing to.
 fn App.change_answers(edit self, change: Edit) {
-  proved require @proposed is none
+  proved require @dialog is none
 
   if change is :write(_) and @recovery.question is none {
     return @refuse("There's no position to look at.")
@@ -465,7 +466,7 @@ fn App.change_answers(edit self, change: Edit) {
 }
 
 fn App.move_up(edit self) {
-  proved require @proposed is none
+  proved require @dialog is none
 
   if @recovery.picked is some(rank) {
     @recovery.pick(Size.of(rank - 1))
@@ -475,7 +476,7 @@ fn App.move_up(edit self) {
 }
 
 fn App.move_down(edit self) {
-  proved require @proposed is none
+  proved require @dialog is none
 
   if @recovery.picked is none and @focus != fields[fields.size - 1] { return @move_focus(1) }
 
@@ -484,7 +485,7 @@ fn App.move_down(edit self) {
 }
 
 fn App.move_focus(edit self, steps: Int) {
-  proved require @proposed is none
+  proved require @dialog is none
 
   @recovery.pick(none)
   position = fields.find(@focus) else panic("every field is in `fields`")

@@ -11,7 +11,7 @@ pub fn go_to(edit state: App, field: Field) {
   while state.focus != field { _ = state.apply(:next_field) }
 }
 
-// Few keys, so that random ones often fit a shipment and reach the question.
+// Few keys, so that random ones often fit a shipment and reach the dialog.
 table Press  | action: Action {
   letter     | :typed('b')
   digit      | :typed('3')
@@ -64,7 +64,7 @@ test "a held Ctrl-Y writes one label" {
   expect presses.filter_map(press => state.apply(press.action)) == [four_shipments()[1]]
 }
 
-fn asked_about_anna_hill() -> App {
+fn dialog_for_anna_hill() -> App {
   var state = short_form()
   for press in [Press.previous, :digit, :enter] { _ = state.apply(press.action) }
 
@@ -72,12 +72,12 @@ fn asked_about_anna_hill() -> App {
 }
 
 test "no character confirms, and only N declines, in either case" {
-  asking = asked_about_anna_hill()
+  opened = dialog_for_anna_hill()
   for key in List.filled_by(256, byte => Char(u8(byte))) {
-    var state = copy asking
+    var state = copy opened
     expect state.apply(:typed(key)) is none
-    expect (state.proposed is none) == (key is 'n' | 'N')
-    expect state.recovery == asking.recovery
+    expect (state.dialog is none) == (key is 'n' | 'N')
+    expect state.recovery == opened.recovery
   }
 }
 
@@ -158,7 +158,7 @@ test "whatever is pressed, the form searches the day that the keys lead to, and 
   var visited = Set<Int>(), late_labels = 0
   for _ in 0..300 {
     for press in random_presses(edit rng) {
-      (work, is_asking) = (state.clerks_work(), state.proposed is not none)
+      (work, was_open) = (state.clerks_work(), state.dialog is not none)
       if state.apply(press.action) is some(parcel) {
         expect state.day == week[shown] and lists[shown].has(parcel)
         if shown < 7 { late_labels += 1 }
@@ -169,7 +169,7 @@ test "whatever is pressed, the form searches the day that the keys lead to, and 
       match press {
         :day_before => shown = max(shown - 1, 0)
         :day_after => shown = min(shown + 1, 7)
-        :new_parcel if not is_asking => shown = 7
+        :new_parcel if not was_open => shown = 7
         else => {}
       }
 

@@ -10,7 +10,7 @@ import ./keyboard { backspace, ctrl_n, ctrl_y, down, f5, page_down, page_up, pas
 import ./main
 import ./samples { late_parcel }
 
-// These keys find the only shipment with this number on 2027-01-07, and ask for its label.
+// These keys find the only shipment with this number on 2027-01-07, and open the dialog.
 const find_parcel = "RB95062367\r\r\r\r\r"
 const label_file = "2027-01-07-RB950623674SE.txt"
 
@@ -279,7 +279,7 @@ test "a blank form moves to the new list after midnight, unless --day gave its d
   })
 }
 
-test "a label that's confirmed after midnight is the one that was asked about" with scenarios {
+test "a label that's confirmed after midnight is the one that the dialog showed" with scenarios {
   scenarios.run(main.main, autostart: false, () => {
     go_to_thursday_night()
     desk = open_desk_for_today()

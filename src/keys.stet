@@ -8,7 +8,7 @@ pub fn action_for(event: Event) -> Action? {
     (result == :typed(key)) == (event == :key(:char(key), :plain))
   }
 
-  // Only the arrows can pick a candidate, and only Enter can ask for a label.
+  // Only the arrows can pick a candidate, and only Enter can open the dialog.
   claim (result is some(:up | :down)) == (event is :key(:up | :down, _))
   claim (result is some(:enter)) == (event is :key(:enter, _))
 
@@ -16,7 +16,7 @@ pub fn action_for(event: Event) -> Action? {
   claim (result is some(:day_before)) == (event is :key(:page_up, _))
   claim (result is some(:day_after)) == (event is :key(:page_down, _))
 
-  // Only Ctrl-Y confirms one, since a terminal may send a paste as plain keys.
+  // Only Ctrl-Y confirms a label, since a terminal may send a paste as plain keys.
   claim (result is some(:confirm)) == (event is :key(:char('y'), :ctrl))
 
   match event {

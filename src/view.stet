@@ -51,7 +51,7 @@ pub fn show(edit state: App, today: Date) -> Shipment? {
   next_step(state.recovery)
   candidate_list(state)
   status_line(state)
-  if state.proposed is some(parcel) { confirmation(state, parcel) }
+  if state.dialog is some(parcel) { label_dialog(state, parcel) }
   confirmed
 }
 
@@ -97,7 +97,7 @@ fn draw_field(edit frame: Frame, state: App, field: Field) {
     }
   }
 
-  has_focus = state.focus == field and state.recovery.picked is none and state.proposed is none
+  has_focus = state.focus == field and state.recovery.picked is none and state.dialog is none
   frame.put(
     0,
     0,
@@ -226,7 +226,7 @@ table advice_without_a_question(candidates: Size) -> Str {
   else => "nothing you can count to separates them. Type more, or pick one with ↓."
 }
 
-// These are in the list's title, and in the status line while the question covers that.
+// These are in the list's title, and in the status line while the dialog covers that.
 const day_keys: List<Text> = ["Page Up day before", "Page Down day after"]
 
 fn candidate_list(state: App) {
@@ -280,7 +280,7 @@ fn status_line(state: App) {
   match state.notice {
     some(:done(text)) => ui.text(" {text}", style: Style { color: :green, bold: true })
     some(:refused(text)) => ui.text(" {text}", style: alarming)
-    none if state.proposed is not none =>
+    none if state.dialog is not none =>
       ui.label(" {day_keys.join("   ")}   Ctrl-Q quit", style: muted)
     none => ui.label(" {key_help(state)}   Ctrl-N new parcel   Ctrl-Q quit", style: muted)
   }
@@ -295,7 +295,7 @@ fn key_help(state: App) -> Str {
   }
 }
 
-fn confirmation(state: App, parcel: Shipment) {
+fn label_dialog(state: App, parcel: Shipment) {
   others = state.recovery.candidates.size - 1
   ruled_out = state.recovery.evidence.ruled_out_by_guesses(state.recovery.shipments)
   ui.dialog(

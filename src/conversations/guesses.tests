@@ -39,7 +39,7 @@ fn fits_whatever_the_guesses(known: Evidence, listed: Shipment) -> Bool {
     })
 }
 
-test "whatever is guessed, the question counts the shipments that the guesses rule out" {
+test "whatever is guessed, the dialog counts the shipments that the guesses rule out" {
   set_time_limit(120s)
   shipments = day_list.made_up(thursday)
   var rng = random.new(5), strangers = 0, unwarned = 0

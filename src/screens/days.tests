@@ -89,14 +89,14 @@ test "the lists stop at the ends of the calendar" {
   expect heading_in(frame).contains(shown) and status_in(frame) == "That's the {status} list."
 }
 
-test "changing the day drops the pick and closes the question, so Ctrl-Y writes nothing" {
+test "changing the day drops the pick and closes the dialog, so Ctrl-Y writes nothing" {
   before = to_the_list() + each("", "\r")
   expect frame_after(before + page_up).runs() == frame_after(shift_tab + page_up).runs()
   expect screen_after(before + page_up + page_down) == screen_after(shift_tab)
   expect not is_confirmed_by(before + page_up + each("", page_down) + ctrl_y)
 }
 
-test "at either end the pick and the question stay" {
+test "at either end the pick and the dialog stay" {
   (to_the_end, further) = each(("", page_down), (page_up.repeat(7), page_up))
   before = to_the_end + to_the_list() + each("", "\r")
   frame = frame_after(before + further)
@@ -104,7 +104,7 @@ test "at either end the pick and the question stay" {
   expect status_in(frame).starts_with("That's the ")
 }
 
-test "the heading stands out on an earlier list alone, even behind the question" {
+test "the heading stands out on an earlier list alone, even behind the dialog" {
   keys = each("", to_the_list() + "\r")
   expect full_frame_after(page_up.repeat(2) + keys).runs()[0].any(run => {
     run.text == "300 shipments listed for 2027-01-05, 2 days back" and run.style.reverse

@@ -18,7 +18,7 @@ test "even one other candidate is warned of" {
   expect screen_after("*5gb" + to_the_list() + "\r").contains("1 other shipment fits too.")
 }
 
-fn question_about(number: Str, weight: Str) -> Frame {
+fn dialog_for(number: Str, weight: Str) -> Frame {
   frame = full_frame_after("{number}\r\r\r\r{weight}\r")
   expect frame.text().contains("Write this label?")
   frame
@@ -37,7 +37,7 @@ test "a weight that's within 80 g or 8% of the listed one gets no warning, and n
     (heavy_parcel, "9.362"),
   )
 
-  expect alarms_in(question_about(number, weight)).is_empty()
+  expect alarms_in(dialog_for(number, weight)).is_empty()
 }
 
 test "a weight that's further off gets a warning" {
@@ -49,33 +49,33 @@ test "a weight that's further off gets a warning" {
     (heavy_parcel, "9.361", "0.815 kg lighter than listed."),
   )
 
-  expect alarms_in(question_about(number, weight)) == [warning]
+  expect alarms_in(dialog_for(number, weight)) == [warning]
 }
 
 const ignored_weight = "The weight was ignored, and not checked."
 
 test "a weight that's ignored gets a warning of its own, and isn't compared" {
-  frame = question_about(light_parcel, each("20.0001", "0", "0.00", "."))
+  frame = dialog_for(light_parcel, each("20.0001", "0", "0.00", "."))
   expect alarms_in(frame).has(ignored_weight) and not frame.text().contains("than listed")
-  expect not question_about(light_parcel, each("0.928", "")).text().contains(ignored_weight)
+  expect not dialog_for(light_parcel, each("0.928", "")).text().contains(ignored_weight)
 }
 
-test "whatever weight is typed, the question gives it or says that it was ignored, and not both" {
+test "whatever weight is typed, the dialog gives it or says that it was ignored, and not both" {
   pieces: List<Text> = ["0", "2", ",", "0001", "9".repeat(17)]
-  to_the_question = each("\r", "\t\r", "{down}{down}\r")
+  to_the_dialog = each("\r", "\t\r", "{down}{down}\r")
   for weight in lists_of(pieces, 3).map(typed => typed.join("")) {
-    frame = frame_after("*37gb\t\t\t\t{weight}{to_the_question}")
+    frame = frame_after("*37gb\t\t\t\t{weight}{to_the_dialog}")
     is_given = frame.text().contains("The parcel weighs")
     expect frame.text().contains("Ctrl-Y write it")
     expect alarms_in(frame).has(ignored_weight) == (weight != "" and not is_given)
   }
 }
 
-test "the question says how many more fit if a guess in a line is wrong" {
+test "the dialog says how many more fit if a guess in a line is wrong" {
   guessed = "RB95062367~\r\r\r\r"
   expect listed_in(full_frame_after(guessed)) == ["DAN PATEL 5"]
   expect alarms_in(full_frame_after(guessed + "\r")) == ["3 more fit if your guesses are wrong."]
-  expect alarms_in(question_about("RB950623688~SE", "")).is_empty()
+  expect alarms_in(dialog_for("RB950623688~SE", "")).is_empty()
 }
 
 test "a guess in an answer about a position counts too" {
@@ -92,13 +92,13 @@ test "on an earlier day, the guesses are counted on that day's list" {
 }
 
 test "the label comes first, then the ignored weight, and then the guesses" {
-  rows = question_about("RB95062367~", "0.00").text().lines()
+  rows = dialog_for("RB95062367~", "0.00").text().lines()
   shown: List<Text> = ["| TO  DAN PATEL", ignored_weight, "3 more fit if your guesses are wrong."]
   found_at = shown.filter_map(text => rows.find_where(row => row.contains(text)))
   expect found_at.size == 3 and found_at.is_sorted()
 }
 
-test "the whole question fits the screen, with both of its warnings" {
+test "the whole dialog fits the screen, with both of its warnings" {
   // From the weight, two steps down pick the first candidate.
   screen = full_screen_after("RB9506236\r\r\r\r20{down}{down}\r")
   parcel = day_list.made_up(thursday)
@@ -112,14 +112,14 @@ test "the whole question fits the screen, with both of its warnings" {
   expect screen.contains("Ctrl-Y write it   N go back")
 }
 
-test "the question isn't cut short even for the largest weight" {
+test "the dialog isn't cut short even for the largest weight" {
   frame = full_frame_after("RB9506236\r\r\r\r9223372036854775.807{down}{down}\r")
   expect alarms_in(frame).join(" ")
     == "9223372036854774.794 kg heavier than listed. 3 other shipments fit too."
   expect frame.text().contains("Ctrl-Y write it") and not frame.text().contains("…")
 }
 
-test "the whole question fits the screen, with three warnings" {
+test "the whole dialog fits the screen, with three warnings" {
   picked = "RB95062368~\r\r\r\r2{down}{down}"
   expect picked_row(full_frame_after(picked)).contains("LENA JOHNSTON")
 
