@@ -1,11 +1,12 @@
 // The state of the form, and what the clerk can do to it. It knows nothing about the terminal.
 import time { Date }
 import ./answers { follows, is_retyped, keeps_other_marks }
-import ./day_list
+import ./days { Days }
 import ./editor { Edit, Editor, edit_for, edited }
 import ./evidence { Evidence }
+import ./lists { Lists }
 import ./recovery { Recovery }
-import ./shipment { Line, Shipment, numbers_differ, parse_weight }
+import ./shipment { Line, Shipment, parse_weight }
 
 pub type Field = scrap(Line) | weight | look_at
 
@@ -36,16 +37,9 @@ pub type Action =
 
 pub type Notice = done(Text) | refused(Text)
 
-const max_days_back = 7
-
 pub type App {
-  // The form is given the list of the day that it's opened on, and makes up the others.
-  pub readonly opening_day: Date,
-  pub readonly opening_list: List<Shipment>,
-  // Each new parcel begins on this day, which may move forward at midnight.
-  pub readonly starting_day: Date,
-  // The day whose list is shown and searched.
-  pub readonly day: Date,
+  pub readonly lists: Lists,
+  pub readonly days: Days,
   pub readonly recovery: Recovery,
   pub readonly focus: Field = :scrap(:tracking),
   pub readonly cursor: Size = 0,
@@ -60,11 +54,9 @@ pub type App {
   claim if @dialog is some(parcel) { @recovery.choice() == parcel }
   claim if @focus is :scrap(line) { @cursor <= @recovery.evidence.scraps[Int(line)].size }
   claim @recovery.evidence.weight == parse_weight(@typed_weight)
-  // The list that's searched is the shown day's, which is never after the starting day.
-  claim @recovery.shipments
-    == if @day == @opening_day { @opening_list } else { day_list.made_up(@day) }
-  claim @day.day_number() <= @starting_day.day_number()
-  claim numbers_differ(@opening_list)
+  // The list that's searched is the shown day's.
+  claim @recovery.shipments == @lists.for_day(@days.shown)
+  claim every method { @lists == old @lists }
 
 // The edit that a key makes in a field, if it makes any.
 spec fn edit_in(field: Field, key: Char) -> Edit? {
@@ -90,21 +82,14 @@ spec fn differ_only_in(field: Field, was: Evidence, now: Evidence) -> Bool {
   }
 }
 
-pub fn App.new(day: Date, take shipments: List<Shipment>) -> App {
-  proved require numbers_differ(shipments)
-  claim result.recovery.shipments == shipments and result.recovery.evidence == Evidence {}
+// A blank form, on this starting day.
+pub fn App.new(day: Date, take lists: Lists) -> App {
+  claim result.lists == lists and result.days.starting == day and result.days.shown == day
+  claim result.recovery.evidence == Evidence {}
   claim result.recovery.picked is none and result.dialog is none
-  claim result.day == day and result.starting_day == day
-  claim result.opening_day == day and result.opening_list == shipments
 
-  recovery = Recovery(shipments)
-  App { opening_day: day, opening_list: shipments, starting_day: day, day, recovery }
-}
-
-pub fn App.days_back(self) -> Int { @starting_day.day_number() - @day.day_number() }
-
-fn App.list_for(self, day: Date) -> List<Shipment> {
-  if day == @opening_day { @opening_list } else { day_list.made_up(day) }
+  recovery = Recovery(lists.for_day(day))
+  App { lists, days: Days(day), recovery }
 }
 
 // Whether nothing is typed, answered or picked, and the starting day's list is shown.
@@ -113,18 +98,19 @@ fn App.is_unused(self) -> Bool {
     and @typed_weight.is_empty()
     and @recovery.picked is none
     and @dialog is none
-    and @day == @starting_day
+    and @days.shown == @days.starting
 }
 
 // Handles a key that's pressed on this date. Even one that has no action brings the new day.
 pub fn App.press(edit self, action: Action?, today: Date) -> Shipment? {
   // The starting day follows the date, and never moves back.
-  claim @starting_day.day_number() == max((old @starting_day).day_number(), today.day_number())
-  claim @opening_day == old @opening_day and @opening_list == old @opening_list
+  claim @days.starting.day_number() == max((old @days.starting).day_number(), today.day_number())
 
   // Whatever the date, the label is the one that the dialog showed, and is for the same day.
   claim result == if action is some(:confirm) { old @dialog } else { none }
-  claim if result is some(parcel) { @day == old @day and @recovery.shipments.has(parcel) }
+  claim if result is some(parcel) {
+    @days.shown == old @days.shown and @recovery.shipments.has(parcel)
+  }
 
   // Whatever the date, a key edits the form that the clerk saw, and answers the question on it.
   claim if old @dialog is none and old @recovery.picked is none {
@@ -165,22 +151,20 @@ fn App.follow_the_date(edit self, today: Date, with_the_list: Bool) {
   claim @recovery.evidence == old @recovery.evidence and @typed_weight == old @typed_weight
   claim @focus == old @focus and @cursor == old @cursor
   claim @recovery.picked == old @recovery.picked and @dialog == old @dialog
-  claim @opening_day == old @opening_day and @opening_list == old @opening_list
-  claim if today.day_number() > (old @starting_day).day_number() {
-    @starting_day == today
+  claim if today.day_number() > (old @days.starting).day_number() {
+    @days.starting == today
       and if with_the_list {
-        @day == today
+        @days.shown == today
       } else {
-        @day == old @day and @recovery == old @recovery
+        @days.shown == old @days.shown and @recovery == old @recovery
       }
   } else {
     self == old self
   }
 
-  if today <= @starting_day { return }
+  if today <= @days.starting { return }
 
-  @starting_day = today
-  if with_the_list { @show_day(today) }
+  if with_the_list { @show(Days(today)) } else { @days.move_start_to(today) }
 }
 
 // Returns the shipment to write a label for, if the clerk has just confirmed one.
@@ -202,26 +186,27 @@ pub fn App.apply(edit self, action: Action) -> Shipment? {
   }
 
   claim if old @dialog is not none {
-    (@dialog is none) == (action is :confirm | :typed('n' | 'N') | :back or @day != old @day)
+    (@dialog is none)
+      == (action is :confirm | :typed('n' | 'N') | :back or @days.shown != old @days.shown)
   }
 
   // The key that closes it edits no field, and keeps the pick.
-  claim if old @dialog is not none and @day == old @day { @recovery == old @recovery }
+  claim if old @dialog is not none and @days.shown == old @days.shown { @recovery == old @recovery }
 
   // A label has to be confirmed, and is for the listed shipment that the dialog showed.
   claim result == if action is :confirm { old @dialog } else { none }
   claim if result is some(parcel) { @recovery.shipments.has(parcel) and @dialog is none }
-  claim if @day == old @day { @recovery.shipments == old @recovery.shipments }
+  claim if @days.shown == old @days.shown { @recovery.shipments == old @recovery.shipments }
 
   // Only the two keys and a new parcel change the day. The calendar has no day before 0000-01-01.
-  claim @starting_day == old @starting_day
-  claim @opening_day == old @opening_day and @opening_list == old @opening_list
-  spec was_back = (old @starting_day).day_number() - (old @day).day_number()
+  claim @days.starting == old @days.starting
+  spec was_back = (old @days.starting).day_number() - (old @days.shown).day_number()
   claim match action {
-    :day_before if was_back < 7 => @day == ((old @day).plus_days(-1) else old @day)
-    :day_after if was_back > 0 => (old @day).plus_days(1) == @day
-    :new_parcel if old @dialog is none => @day == @starting_day
-    else => @day == old @day
+    :day_before if was_back < 7 =>
+      @days.shown == ((old @days.shown).plus_days(-1) else old @days.shown)
+    :day_after if was_back > 0 => (old @days.shown).plus_days(1) == @days.shown
+    :new_parcel if old @dialog is none => @days.shown == @days.starting
+    else => @days.shown == old @days.shown
   }
 
   // They leave the clerk's work and place alone, and at either end they only say so.
@@ -230,7 +215,7 @@ pub fn App.apply(edit self, action: Action) -> Shipment? {
       and @typed_weight == old @typed_weight
       and @focus == old @focus
       and @cursor == old @cursor
-      and if @day == old @day {
+      and if @days.shown == old @days.shown {
         @recovery == old @recovery and @dialog == old @dialog and @notice is some(:refused(_))
       } else {
         @recovery.picked is none and @dialog is none
@@ -281,9 +266,9 @@ pub fn App.apply(edit self, action: Action) -> Shipment? {
     :enter => @enter()
     :confirm => {}
     :back => @recovery.pick(none)
-    :new_parcel => @start_a_parcel()
-    :day_before => @change_day(-1, at_the_end: "That's the earliest list.")
-    :day_after => @change_day(1, at_the_end: "That's the latest list.")
+    :new_parcel => self = App(@days.starting, @lists)
+    :day_before => @change_day(@days.earlier(), at_the_end: "That's the earliest list.")
+    :day_after => @change_day(@days.later(), at_the_end: "That's the latest list.")
   }
 
   none
@@ -291,44 +276,20 @@ pub fn App.apply(edit self, action: Action) -> Shipment? {
 
 pub fn App.label_was_written(edit self, file: Str) {
   claim @recovery.picked is none and @dialog is none and @recovery.evidence == Evidence {}
-  claim @day == old @starting_day and @starting_day == old @starting_day
-  claim @opening_day == old @opening_day and @opening_list == old @opening_list
+  claim @days.shown == old @days.starting and @days.starting == old @days.starting
 
-  @start_a_parcel()
+  self = App(@days.starting, @lists)
   @notice = :done("Wrote {file}. Ready for the next parcel.")
 }
 
-fn App.start_a_parcel(edit self) {
-  self = App {
-    opening_day: @opening_day,
-    opening_list: @opening_list,
-    starting_day: @starting_day,
-    day: @starting_day,
-    recovery: Recovery(@list_for(@starting_day)),
-  }
-}
-
-// Midnight can leave the form further back than Page Up reaches, and it can still come forward.
-fn App.change_day(edit self, days: Int, at_the_end: Str) {
-  is_within_reach = if days < 0 {
-    @days_back() - days <= max_days_back
-  } else {
-    days <= @days_back()
-  }
-
-  if is_within_reach and @day.plus_days(days) is some(day) {
-    @show_day(day)
-  } else {
-    @refuse(at_the_end)
-  }
+fn App.change_day(edit self, next: Days?, at_the_end: Str) {
+  if next is some(reached) { @show(reached) } else { @refuse(at_the_end) }
 }
 
 // The pick is dropped and the dialog closed, since they're for a shipment on the other list.
-fn App.show_day(edit self, day: Date) {
-  proved require day.day_number() <= @starting_day.day_number()
-
-  searched = Recovery(@list_for(day), @recovery.evidence)
-  (@day, @recovery, @dialog) = (day, searched, none)
+fn App.show(edit self, days: Days) {
+  searched = Recovery(@lists.for_day(days.shown), @recovery.evidence)
+  (@days, @recovery, @dialog) = (days, searched, none)
 }
 
 fn App.apply_in_dialog(edit self, action: Action) -> Shipment? {

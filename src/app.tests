@@ -1,11 +1,14 @@
 import random { Rng }
+import ./day_list
 import ./samples { four_shipments, thursday }
 
 // A blank form for 2027-01-07, with the list of four shipments.
-pub fn short_form() -> App { App(thursday, four_shipments()) }
+pub fn short_form() -> App {
+  App(thursday, Lists.with_stand_in(thursday, four_shipments()))
+}
 
 // The same, with the day's whole list.
-pub fn full_form() -> App { App(thursday, day_list.made_up(thursday)) }
+pub fn full_form() -> App { App(thursday, Lists.all_made_up()) }
 
 pub fn go_to(edit state: App, field: Field) {
   while state.focus != field { _ = state.apply(:next_field) }
@@ -154,13 +157,13 @@ test "whatever is pressed, the form searches the day that the keys lead to, and 
   set_time_limit(120s)
   week = Date { year: 2026, month: 12, day: 31 }.through(thursday)
   lists = week.map(day_list.made_up)
-  var rng = random.new(4), state = App(week[7], lists[7]), shown = 7
+  var rng = random.new(4), state = full_form(), shown = 7
   var visited = Set<Int>(), late_labels = 0
   for _ in 0..300 {
     for press in random_presses(edit rng) {
       (work, was_open) = (state.clerks_work(), state.dialog is not none)
       if state.apply(press.action) is some(parcel) {
-        expect state.day == week[shown] and lists[shown].has(parcel)
+        expect state.days.shown == week[shown] and lists[shown].has(parcel)
         if shown < 7 { late_labels += 1 }
         state.label_was_written("its file")
         shown = 7
@@ -175,7 +178,7 @@ test "whatever is pressed, the form searches the day that the keys lead to, and 
 
       visited.add(shown)
       if press is :day_before | :day_after { expect state.clerks_work() == work }
-      expect state.day == week[shown] and state.days_back() == 7 - shown
+      expect state.days.shown == week[shown] and state.days.back() == 7 - shown
 
       var afresh = Recovery(lists[shown])
       afresh.revise(state.recovery.evidence)

@@ -10,8 +10,8 @@ import time { Date }
 import zone { Zone }
 import extra/term_ui as ui
 import ./app { App }
-import ./day_list
 import ./label
+import ./lists { Lists }
 import ./shipment { Shipment }
 import ./view
 
@@ -56,18 +56,20 @@ fn Calendar.today(self) -> Date {
 fn write_label(edit state: App, folder: Path, parcel: Shipment) {
   // The label is dated and named for the day whose list its shipment is on.
   proved require state.recovery.shipments.has(parcel)
-  claim before label.write(_, labelled, day) { labelled == parcel and day == (old state).day }
+  claim before label.write(_, labelled, day) {
+    labelled == parcel and day == (old state).days.shown
+  }
 
   // If it isn't written, the day stays, with the rest of the form.
   claim if App.label_was_written never called {
-    state.day == (old state).day and state.recovery == (old state).recovery
+    state.days.shown == (old state).days.shown and state.recovery == (old state).recovery
   }
 
-  outcome = label.write(folder, parcel, state.day) catch e {
+  outcome = label.write(folder, parcel, state.days.shown) catch e {
     return state.refuse("Can't write the label: {e.unquoted()}")
   }
 
-  file = label.file_for(folder, parcel, state.day).display()
+  file = label.file_for(folder, parcel, state.days.shown).display()
   match outcome {
     :written => state.label_was_written(file)
     :already_there => state.refuse("Not written: this shipment already has a label, in {file}.")
@@ -88,8 +90,8 @@ fn serve_clerk(edit state: App, calendar: Calendar, folder: Path) {
 }
 
 fn run_on_screen(edit state: App, calendar: Calendar, folder: Path) -> ui.Ending {
-  // The form makes up the other days' lists itself, and this one is made in the same way.
-  proved require state.opening_list == day_list.made_up(state.opening_day)
+  // A clerk is never shown a list that a test made.
+  proved require state.lists == Lists.all_made_up()
 
   options = ui.Options { uses_mouse: false, uses_alt: false }
   (ending, received) = terminal.full_screen(time_to_stop, screen => with ScreenIo = screen.io() {
@@ -109,8 +111,7 @@ fn main() -> u8 {
     return io.report(2, "torn-label: can't tell today's date, so give one with --day: {e}")
   }
 
-  day = calendar.today()
-  var state = App(day, day_list.made_up(day))
+  var state = App(calendar.today(), Lists.all_made_up())
   folder: Path = options.labels?.path() else "labels"
   ending = run_on_screen(edit state, calendar, folder) catch e {
     return io.report(1, "torn-label: can't use the terminal: {e}")

@@ -59,11 +59,11 @@ fn heading(state: App) {
   ui.row(padding: (1, 0), () => {
     ui.label("Torn Label Recovery", style: strong)
     ui.spacer()
-    listed = "{state.recovery.shipments.size} shipments listed for {state.day}"
-    if state.days_back() == 0 {
+    listed = "{state.recovery.shipments.size} shipments listed for {state.days.shown}"
+    if state.days.back() == 0 {
       ui.label(listed, style: muted)
     } else {
-      ui.label("{listed}, {state.days_back().with_noun("day", "days")} back", style: backdated)
+      ui.label("{listed}, {state.days.back().with_noun("day", "days")} back", style: backdated)
     }
   })
 }
@@ -303,7 +303,7 @@ fn label_dialog(state: App, parcel: Shipment) {
     "Write this label?",
     width: :fixed(48),
     () => ui.column(padding: (2, 0), () => {
-      for line in label.label_text(parcel, state.day).lines() { ui.label(line) }
+      for line in label.label_text(parcel, state.days.shown).lines() { ui.label(line) }
 
       if state.recovery.evidence.weight is some(weighed) {
         ui.text("The parcel weighs {weight_text(weighed)} kg.")

@@ -22,7 +22,7 @@ fn run_view(edit state: App, typed: Str, size: (Int, Int), today: Date) -> (Fram
 const usual_size = (80, 24)
 
 pub fn send(edit state: App, typed: Str, size: (Int, Int) = usual_size, on: Date? = none) -> Frame {
-  run_view(edit state, typed, size, on else state.starting_day).0
+  run_view(edit state, typed, size, on else state.days.starting).0
 }
 
 pub fn is_confirmed_by(typed: Str) -> Bool {

@@ -3,6 +3,7 @@ import random { Rng }
 import ../app { Action, App }
 import ../day_list
 import ../evidence { Candidate, Evidence, Question, TypedMark }
+import ../lists { Lists }
 import ../look_alikes
 import ../next_look
 import ../recovery { Recovery }
@@ -134,7 +135,7 @@ fn parcel_of(scraps: Scraps, state: App) -> Shipment {
 
 // The form with the scraps typed in, and the focus on the answers.
 fn form_with(scraps: Scraps, is_true: Bool) -> App {
-  state = App(thursday, day_list.made_up(thursday)[..60])
+  state = App(thursday, Lists.with_stand_in(thursday, day_list.made_up(thursday)[..60]))
   parcel = parcel_of(scraps, state)
   lines = Line.all.map(line => {
     piece = scraps.pieces[Int(line)] else return ""

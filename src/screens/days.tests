@@ -1,8 +1,8 @@
 // Changing to another day's list, and what midnight does to the form.
 import time { Date }
 import ../app { App, full_form }
-import ../day_list
 import ../keyboard { backspace, ctrl_n, ctrl_y, left, page_down, page_up, right, shift_tab }
+import ../lists { Lists }
 import ../samples { late_parcel }
 import ../view {
   backdated_in, frame_after, full_frame_after, full_screen_after, heading_in, is_confirmed_by,
@@ -84,7 +84,7 @@ test "the lists stop at the ends of the calendar" {
     (Date { year: 9999, month: 12, day: 31 }, page_down, "9999-12-31", "latest"),
   )
 
-  var state = App(day, day_list.made_up(day))
+  var state = App(day, Lists.all_made_up())
   frame = send(edit state, keys)
   expect heading_in(frame).contains(shown) and status_in(frame) == "That's the {status} list."
 }
