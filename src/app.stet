@@ -1,9 +1,11 @@
 // The state of the form, and what the clerk can do to it. It knows nothing about the terminal.
+part app_rules
+
 import time { Date }
 import ./answers { follows, is_retyped, keeps_other_marks }
 import ./days { Days }
 import ./editor { Edit, Editor, edit_for, edited }
-import ./evidence { Evidence }
+import ./evidence { Evidence, Question }
 import ./lists { Lists }
 import ./recovery { Recovery }
 import ./shipment { Line, Shipment, parse_weight }
@@ -58,30 +60,6 @@ pub type App {
   claim @recovery.shipments == @lists.for_day(@days.shown)
   claim every method { @lists == old @lists }
 
-// The edit that a key makes in a field, if it makes any.
-spec fn edit_in(field: Field, key: Char) -> Edit? {
-  if key == ' ' and field is :scrap(:tracking) { none } else { edit_for(key) }
-}
-
-// Whether this edit, in the field that has the focus, leads to that evidence.
-spec fn App.leads_to(self, change: Edit, now: Evidence) -> Bool {
-  was = @recovery.evidence
-  match @focus {
-    :scrap(line) => now.scraps[Int(line)] == edited(was.scraps[Int(line)], @cursor, change)
-    :look_at => follows(was, @recovery.question, change, now)
-    :weight => true  // Typing the weight is only tested.
-  }
-}
-
-// An answer reaches only the mark that it's about, and a line only the answers about its marks.
-spec fn differ_only_in(field: Field, was: Evidence, now: Evidence) -> Bool {
-  match field {
-    :scrap(line) => is_retyped(was, line, now)
-    :weight => now.scraps == was.scraps and now.answers == was.answers
-    :look_at => keeps_other_marks(was, now) and now.weight == was.weight
-  }
-}
-
 // A blank form, on this starting day.
 pub fn App.new(day: Date, take lists: Lists) -> App {
   claim result.lists == lists and result.days.starting == day and result.days.shown == day
@@ -90,6 +68,33 @@ pub fn App.new(day: Date, take lists: Lists) -> App {
 
   recovery = Recovery(lists.for_day(day))
   App { lists, days: Days(day), recovery }
+}
+
+// Handles a key that's pressed on this date. Even one that has no action brings the new day.
+// Returns the shipment to write a label for, if the clerk has just confirmed one.
+pub fn App.press(edit self, action: Action?, today: Date) -> Shipment? {
+  // The starting day follows the date, and never moves back.
+  claim @days.starting.day_number() == max((old @days.starting).day_number(), today.day_number())
+
+  // These are about the form that the clerk saw, whatever the date.
+  claim keeps_the_label_rule(old self, action, result, self)
+  claim makes_its_edit(old self, action, old @recovery.question, self)
+  claim makes_no_other_edit(old self, action, self)
+
+  // The other rules are about the form once it has followed the date, so `apply` claims them.
+  claim before App.apply(_, applied, _) { action == applied }
+
+  // A new day's list may ask another question, and an answer is for the one that was on the screen.
+  asked = @recovery.question
+  @follow_the_date(today)
+  @apply(try action, asked)
+}
+
+fn App.follow_the_date(edit self, today: Date) {
+  claim keeps_the_midnight_rules(old self, today, self)
+
+  if today <= @days.starting { return }
+  if @is_unused() { @show(Days(today)) } else { @days.move_start_to(today) }
 }
 
 // Whether nothing is typed, answered or picked, and the starting day's list is shown.
@@ -101,152 +106,10 @@ fn App.is_unused(self) -> Bool {
     and @days.shown == @days.starting
 }
 
-// Handles a key that's pressed on this date. Even one that has no action brings the new day.
-pub fn App.press(edit self, action: Action?, today: Date) -> Shipment? {
-  // The starting day follows the date, and never moves back.
-  claim @days.starting.day_number() == max((old @days.starting).day_number(), today.day_number())
-
-  // Whatever the date, the label is the one that the dialog showed, and is for the same day.
-  claim result == if action is some(:confirm) { old @dialog } else { none }
-  claim if result is some(parcel) {
-    @days.shown == old @days.shown and @recovery.shipments.has(parcel)
-  }
-
-  // Whatever the date, a key edits the form that the clerk saw, and answers the question on it.
-  claim if old @dialog is none and old @recovery.picked is none {
-    match action {
-      some(:typed(key)) if edit_in(old @focus, key) is some(change) =>
-        (old self).leads_to(change, @recovery.evidence)
-      some(:change(change)) => (old self).leads_to(change, @recovery.evidence)
-      else => true
-    }
-  }
-
-  // Nothing else that they've typed or answered is lost or altered, until they start a new parcel.
-  claim match action {
-    some(:typed(_) | :pasted(_) | :change(_)) =>
-      differ_only_in(old @focus, old @recovery.evidence, @recovery.evidence)
-    some(:new_parcel) if old @dialog is none => @recovery.evidence == Evidence {}
-    else => @recovery.evidence == old @recovery.evidence and @typed_weight == old @typed_weight
-  }
-
-  // The new list may ask about another position, so an answer is taken before the list changes.
-  if @focus is :look_at
-      and action is some(answer)
-      and answer is :typed(_) | :pasted(_) | :change(_) {
-    was_unused = @is_unused()
-    confirmed = @apply(answer)
-    @follow_the_date(today, with_the_list: was_unused)
-    return confirmed
-  }
-
-  @follow_the_date(today, with_the_list: @is_unused())
-  @apply(try action)
-}
-
-fn App.follow_the_date(edit self, today: Date, with_the_list: Bool) {
-  proved require if with_the_list { @recovery.picked is none and @dialog is none }
-
-  // Midnight leaves the clerk's work and place alone, and the label in the dialog.
-  claim @recovery.evidence == old @recovery.evidence and @typed_weight == old @typed_weight
-  claim @focus == old @focus and @cursor == old @cursor
-  claim @recovery.picked == old @recovery.picked and @dialog == old @dialog
-  claim if today.day_number() > (old @days.starting).day_number() {
-    @days.starting == today
-      and if with_the_list {
-        @days.shown == today
-      } else {
-        @days.shown == old @days.shown and @recovery == old @recovery
-      }
-  } else {
-    self == old self
-  }
-
-  if today <= @days.starting { return }
-
-  if with_the_list { @show(Days(today)) } else { @days.move_start_to(today) }
-}
-
-// Returns the shipment to write a label for, if the clerk has just confirmed one.
-pub fn App.apply(edit self, action: Action) -> Shipment? {
-  // Only the arrows pick a candidate. Anything else leaves the pick as it was, or drops it.
-  claim if action is not (:up | :down) and @recovery.picked is not none {
-    @recovery == old @recovery
-  }
-
-  // Only Enter opens the dialog, and only for the pick or the only candidate.
-  claim if @dialog is not none {
-    @recovery == old @recovery
-      and (@dialog == old @dialog or action is :enter and @dialog == @recovery.choice())
-  }
-
-  // Enter does open it when it may, and it stays until the clerk closes it or the day changes.
-  claim if action is :enter and old @dialog is none and (old self).is_past_the_scraps() {
-    @dialog == (old @recovery).choice()
-  }
-
-  claim if old @dialog is not none {
-    (@dialog is none)
-      == (action is :confirm | :typed('n' | 'N') | :back or @days.shown != old @days.shown)
-  }
-
-  // The key that closes it edits no field, and keeps the pick.
-  claim if old @dialog is not none and @days.shown == old @days.shown { @recovery == old @recovery }
-
-  // A label has to be confirmed, and is for the listed shipment that the dialog showed.
-  claim result == if action is :confirm { old @dialog } else { none }
-  claim if result is some(parcel) { @recovery.shipments.has(parcel) and @dialog is none }
-  claim if @days.shown == old @days.shown { @recovery.shipments == old @recovery.shipments }
-
-  // Only the two keys and a new parcel change the day. The calendar has no day before 0000-01-01.
-  claim @days.starting == old @days.starting
-  spec was_back = (old @days.starting).day_number() - (old @days.shown).day_number()
-  claim match action {
-    :day_before if was_back < 7 =>
-      @days.shown == ((old @days.shown).plus_days(-1) else old @days.shown)
-    :day_after if was_back > 0 => (old @days.shown).plus_days(1) == @days.shown
-    :new_parcel if old @dialog is none => @days.shown == @days.starting
-    else => @days.shown == old @days.shown
-  }
-
-  // They leave the clerk's work and place alone, and at either end they only say so.
-  claim if action is :day_before | :day_after {
-    @recovery.evidence == old @recovery.evidence
-      and @typed_weight == old @typed_weight
-      and @focus == old @focus
-      and @cursor == old @cursor
-      and if @days.shown == old @days.shown {
-        @recovery == old @recovery and @dialog == old @dialog and @notice is some(:refused(_))
-      } else {
-        @recovery.picked is none and @dialog is none
-      }
-  }
-
-  // With no dialog open, confirming does nothing, so a held key leaves its message in sight.
-  claim if action is :confirm and old @dialog is none { self == old self }
-
-  // While the form is open, each key makes its edit in the field that has the focus.
-  claim if old @dialog is none and old @recovery.picked is none {
-    match action {
-      :typed(key) if edit_in(old @focus, key) is some(change) =>
-        (old self).leads_to(change, @recovery.evidence)
-      :change(change) => (old self).leads_to(change, @recovery.evidence)
-      else => true
-    }
-  }
-
-  // A character that a field doesn't take, such as a space in a number, leaves it as it was.
-  claim if action is :typed(key) and edit_in(old @focus, key) is none {
-    @recovery.evidence == old @recovery.evidence
-  }
-
-  // Nothing else that the clerk has typed is lost or altered, until they start a new parcel.
-  claim match action {
-    :typed(_) | :pasted(_) | :change(_) =>
-      differ_only_in(old @focus, old @recovery.evidence, @recovery.evidence)
-    :new_parcel if old @dialog is none => @recovery.evidence == Evidence {}
-    else => @recovery.evidence == old @recovery.evidence
-  }
+fn App.apply(edit self, action: Action, asked: Question?) -> Shipment? {
+  claim keeps_the_picking_rule(old self, action, self)
+  claim keeps_the_dialog_rules(old self, action, self)
+  claim keeps_the_day_rules(old self, action, self)
 
   if action is :confirm and @dialog is none { return none }
 
@@ -256,9 +119,9 @@ pub fn App.apply(edit self, action: Action) -> Shipment? {
   }
 
   match action {
-    :typed(key) => @type_keys([key])
-    :pasted(text) => @type_keys(text.char_list())
-    :change(change) => @change_field([change])
+    :typed(key) => @type_keys([key], asked)
+    :pasted(text) => @type_keys(text.char_list(), asked)
+    :change(change) => @change_field([change], asked)
     :next_field => @move_focus(1)
     :previous_field => @move_focus(-1)
     :up => @move_up()
@@ -324,14 +187,14 @@ fn App.enter(edit self) {
 }
 
 // A paste is taken whole or not at all, since a dropped character would shift the ones after it.
-fn App.type_keys(edit self, keys: [Char]) {
+fn App.type_keys(edit self, keys: [Char], asked: Question?) {
   proved require @dialog is none
   claim differ_only_in(old @focus, old @recovery.evidence, @recovery.evidence)
   claim @recovery.picked is none or identical(@recovery, old @recovery)
   claim if old @recovery.picked is none
       and keys is [key]
       and edit_in(old @focus, key) is some(change) {
-    (old self).leads_to(change, @recovery.evidence)
+    (old self).leads_to(change, asked, @recovery.evidence)
   }
 
   claim if keys is [key] and edit_in(old @focus, key) is none {
@@ -351,16 +214,16 @@ fn App.type_keys(edit self, keys: [Char]) {
     )
   }
 
-  @change_field(changes)
+  @change_field(changes, asked)
 }
 
-fn App.change_field(edit self, changes: [Edit]) {
+fn App.change_field(edit self, changes: [Edit], asked: Question?) {
   proved require @dialog is none
   claim differ_only_in(old @focus, old @recovery.evidence, @recovery.evidence)
   claim @recovery.picked is none or identical(@recovery, old @recovery)
   claim if changes.is_empty() { @recovery.evidence == old @recovery.evidence }
   claim if old @recovery.picked is none and changes is [change] {
-    (old self).leads_to(change, @recovery.evidence)
+    (old self).leads_to(change, asked, @recovery.evidence)
   }
 
   if @recovery.picked is not none { return @refuse("Press Esc to go back to the form.") }
@@ -370,7 +233,7 @@ fn App.change_field(edit self, changes: [Edit]) {
     :weight => @change_weight(changes)
     :look_at => {
       [change] = changes else return @refuse("Answer one position at a time.")
-      @change_answers(change)
+      @change_answers(change, asked)
     }
   }
 }
@@ -413,16 +276,14 @@ fn App.change_weight(edit self, changes: [Edit]) {
   @typed_weight = weight
 }
 
-// A mark that's written here answers for what the form is pointing to.
-fn App.change_answers(edit self, change: Edit) {
+// A mark that's written here answers the question that was asked.
+fn App.change_answers(edit self, change: Edit, asked: Question?) {
   proved require @dialog is none
 
-  if change is :write(_) and @recovery.question is none {
-    return @refuse("There's no position to look at.")
-  }
+  if change is :write(_) and asked is none { return @refuse("There's no position to look at.") }
 
   var revised = @recovery.evidence
-  answers.apply(edit revised, @recovery.question, change)
+  answers.apply(edit revised, asked, change)
   @recovery.revise(revised)
 }
 

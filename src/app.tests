@@ -10,8 +10,13 @@ pub fn short_form() -> App {
 // The same, with the day's whole list.
 pub fn full_form() -> App { App(thursday, Lists.all_made_up()) }
 
+// Presses a key, with no midnight since the last one.
+pub fn act(edit state: App, action: Action) -> Shipment? {
+  state.press(action, state.days.starting)
+}
+
 pub fn go_to(edit state: App, field: Field) {
-  while state.focus != field { _ = state.apply(:next_field) }
+  while state.focus != field { _ = act(edit state, :next_field) }
 }
 
 // Few keys, so that random ones often fit a shipment and reach the dialog.
@@ -38,9 +43,9 @@ table Press  | action: Action {
 
 test "without the arrows, a label is only ever for the last candidate" (presses: List<Press>) {
   var state = short_form()
-  _ = state.apply(:previous_field)
+  _ = act(edit state, :previous_field)
   for press in presses.filter(press => press is not (:up | :down)) + [:enter, :confirm] {
-    if state.apply(press.action) is some(parcel) {
+    if act(edit state, press.action) is some(parcel) {
       expect state.recovery.candidates.map(found => found.shipment) == [parcel]
     }
 
@@ -53,7 +58,7 @@ test "any actions keep the cursor in its line, and the weight as it's typed" (
 ) {
   var state = short_form()
   for action in actions {
-    _ = state.apply(action)
+    _ = act(edit state, action)
     expect state.recovery.evidence.weight == parse_weight(state.typed_weight)
     if state.focus is :scrap(line) {
       expect state.cursor <= state.recovery.evidence.scraps[Int(line)].size
@@ -64,12 +69,12 @@ test "any actions keep the cursor in its line, and the weight as it's typed" (
 test "a held Ctrl-Y writes one label" {
   var state = short_form()
   presses: List<Press> = [:previous, :digit, :enter, :confirm, :confirm, :confirm]
-  expect presses.filter_map(press => state.apply(press.action)) == [four_shipments()[1]]
+  expect presses.filter_map(press => act(edit state, press.action)) == [four_shipments()[1]]
 }
 
 fn dialog_for_anna_hill() -> App {
   var state = short_form()
-  for press in [Press.previous, :digit, :enter] { _ = state.apply(press.action) }
+  for press in [Press.previous, :digit, :enter] { _ = act(edit state, press.action) }
 
   state
 }
@@ -78,7 +83,7 @@ test "no character confirms, and only N declines, in either case" {
   opened = dialog_for_anna_hill()
   for key in List.filled_by(256, byte => Char(u8(byte))) {
     var state = copy opened
-    expect state.apply(:typed(key)) is none
+    expect act(edit state, :typed(key)) is none
     expect (state.dialog is none) == (key is 'n' | 'N')
     expect state.recovery == opened.recovery
   }
@@ -101,9 +106,9 @@ test "a paste into a line does what typing it would" (line: Line, strokes: List<
   go_to(edit typing, :scrap(line))
 
   var pasting = copy typing
-  for stroke in strokes { _ = typing.apply(:typed(stroke.character)) }
+  for stroke in strokes { _ = act(edit typing, :typed(stroke.character)) }
 
-  _ = pasting.apply(:pasted(strokes.map(stroke => "{stroke.character}").join("")))
+  _ = act(edit pasting, :pasted(strokes.map(stroke => "{stroke.character}").join("")))
   expect pasting == typing
 }
 
@@ -112,7 +117,7 @@ fn typed(keys: Str) -> List<Action> { keys.char_list().map(key => Action.typed(k
 fn after_actions(field: Field, actions: [Action]) -> App {
   var state = short_form()
   go_to(edit state, field)
-  for action in actions { _ = state.apply(action) }
+  for action in actions { _ = act(edit state, action) }
 
   state
 }
@@ -162,7 +167,7 @@ test "whatever is pressed, the form searches the day that the keys lead to, and 
   for _ in 0..300 {
     for press in random_presses(edit rng) {
       (work, was_open) = (state.clerks_work(), state.dialog is not none)
-      if state.apply(press.action) is some(parcel) {
+      if act(edit state, press.action) is some(parcel) {
         expect state.days.shown == week[shown] and lists[shown].has(parcel)
         if shown < 7 { late_labels += 1 }
         state.label_was_written("its file")

@@ -26,9 +26,9 @@ const backdated = Style { color: :yellow, reverse: true, bold: true }
 // This runs several times for each key, so it only changes the app inside a handler. It returns the
 // shipment to write a label for, once, when the clerk confirms it.
 pub fn show(edit state: App, today: Date) -> Shipment? {
-  claim if result is some(parcel) { App.apply returned some(parcel) }
+  claim if result is some(parcel) { App.press returned some(parcel) }
   claim if result is some(parcel) { state.recovery.shipments.has(parcel) }
-  claim before App.apply(_, action) { last keys.action_for returned some(action) }
+  claim before App.press(_, action, _) { last keys.action_for returned action }
 
   // A paste can arrive as keys, so a label takes one that no plain text holds.
   claim if result is not none { keys.action_for(Event.key(:char('y'), :ctrl)) called }

@@ -1,11 +1,11 @@
 // A clerk who fills in the form, for the random conversations in this folder.
 import random { Rng }
-import ../app { App, Field, go_to }
+import ../app { App, Field, act, go_to }
 import ../shipment { Line, Spot }
 
 pub fn paste_into(edit state: App, field: Field, text: Str) {
   go_to(edit state, field)
-  _ = state.apply(:pasted(text))
+  _ = act(edit state, :pasted(text))
 }
 
 // The form with a text in each line and in the weight, and the focus on "Look at".
@@ -22,7 +22,7 @@ pub fn answer_positions(edit state: App, most: Int, keys_for: fn(Spot) -> Text) 
   go_to(edit state, :look_at)
   for _ in 0..most {
     some(:position(spot)) = state.recovery.question else break
-    for key in keys_for(spot).chars { _ = state.apply(:typed(key)) }
+    for key in keys_for(spot).chars { _ = act(edit state, :typed(key)) }
   }
 }
 

@@ -1,6 +1,6 @@
 // Whole conversations about damaged labels, against a slow model of the questions about marks.
 import random { Rng }
-import ../app { Action, App }
+import ../app { Action, App, act }
 import ../day_list
 import ../evidence { Candidate, Evidence, Question, TypedMark }
 import ../lists { Lists }
@@ -179,7 +179,7 @@ test "the form asks about the mark that the model does" {
       check_question(state.recovery)
       if state.recovery.question is some(:smudge(_)) { smudges += 1 }
       if state.recovery.question is some(:suspect(_)) { suspects += 1 }
-      _ = state.apply(random_reply(edit rng).action)
+      _ = act(edit state, random_reply(edit rng).action)
     }
   }
 
@@ -193,13 +193,13 @@ test "undoing any answers puts the form back as it was before each" {
     at_first = copy state.recovery
     for _ in 0..8 {
       (before, reply) = (copy state.recovery, random_reply(edit rng))
-      _ = state.apply(reply.action)
+      _ = act(edit state, reply.action)
       is_answer = state.recovery.evidence.answers.size > before.evidence.answers.size
       if is_answer { before_each.push(before) }
       if reply is :undo { expect state.recovery == (before_each.pop() else at_first) }
     }
 
-    _ = state.apply(:change(:clear))
+    _ = act(edit state, :change(:clear))
     expect state.recovery == at_first
   }
 }
@@ -225,8 +225,8 @@ test "true answers keep the parcel, wherever the marks lie" {
     parcel = parcel_of(scraps, state)
     while state.recovery.question is some(asked) {
       spot = Spot { line: asked.line(), position: position_meant(asked, scraps, parcel) }
-      _ = state.apply(:typed(Char(parcel.character_at(spot))))
-      if rng.below(2) == 0 { _ = state.apply(:typed('~')) }
+      _ = act(edit state, :typed(Char(parcel.character_at(spot))))
+      if rng.below(2) == 0 { _ = act(edit state, :typed('~')) }
       expect state.recovery.candidates.any(found => found.shipment == parcel)
     }
   }
