@@ -189,7 +189,7 @@ pub proof fn undoing_puts_back_the_marks(
 ) {
   spec was = asking.evidence
 
-  require follows(was, asking.question, change, now), 0 <= kept <= untouched(was.answers, change)
+  require follows(was, asking.question(), change, now), 0 <= kept <= untouched(was.answers, change)
 
   claim rewound(now.scraps[Int(line)], line, now.answers, kept)
     == rewound(was.scraps[Int(line)], line, was.answers, kept)

@@ -78,14 +78,14 @@ pub fn App.press(edit self, action: Action?, today: Date) -> Shipment? {
 
   // These are about the form that the clerk saw, whatever the date.
   claim keeps_the_label_rule(old self, action, result, self)
-  claim makes_its_edit(old self, action, old @recovery.question, self)
+  claim makes_its_edit(old self, action, (old @recovery).question(), self)
   claim makes_no_other_edit(old self, action, self)
 
   // The other rules are about the form once it has followed the date, so `apply` claims them.
   claim before App.apply(_, applied, _) { action == applied }
 
   // A new day's list may ask another question, and an answer is for the one that was on the screen.
-  asked = @recovery.question
+  asked = @recovery.question()
   @follow_the_date(today)
   @apply(try action, asked)
 }

@@ -39,6 +39,12 @@ pub fn Question.typed(self) -> TypedMark? {
   }
 }
 
+// What the answer costs a shipment, or none if it rules that out. One about a mark costs nothing.
+pub fn Answer.penalty(self, listed: Shipment) -> Penalty? {
+  :position(spot) = @question else return 0
+  @mark.penalty(listed.character_at(spot))
+}
+
 pub data Candidate { shipment: Shipment, penalty: Penalty }
 
 // Two scales can differ by this many grams, or by this share of the weight if that's more.
@@ -147,10 +153,7 @@ fn Evidence.penalty(self, listed: Shipment) -> Penalty? {
     total += try scrap.penalty(@scraps[Int(line)], listed.printed(line))
   }
 
-  for answer in @answers {
-    :position(spot) = answer.question else continue
-    total += try answer.mark.penalty(listed.character_at(spot))
-  }
+  for answer in @answers { total += try answer.penalty(listed) }
 
   total
 }
@@ -183,30 +186,6 @@ fn Evidence.without_guesses(self) -> Evidence {
   unguessed.answers =
     @answers.map(answer => Answer { ..answer, mark: answer.mark.without_a_guess() })
   unguessed
-}
-
-// The position of the latest answer that a shipment would fit without. It's only for evidence that
-// no shipment fits.
-pub fn Evidence.answer_to_recheck(self, shipments: [Shipment]) -> Spot? {
-  if @answers.is_empty() { return none }
-
-  // The lines are only laid over the shipments once, however many answers there are.
-  fitting_the_lines = Evidence { scraps: @scraps }.candidates(shipments)
-  for at, answer in reverse @answers {
-    :position(spot) = answer.question else continue
-    others = @answers[..at] + @answers[at + 1..]
-    if fitting_the_lines.any(found => others.all(other => other.admits(found.shipment))) {
-      return spot
-    }
-  }
-
-  none
-}
-
-// An answer about a mark only counts in its line.
-fn Answer.admits(self, listed: Shipment) -> Bool {
-  :position(spot) = @question else return true
-  @mark.penalty(listed.character_at(spot)) is not none
 }
 
 // How much heavier the parcel is than listed, or negative if it's lighter, when that's far off.

@@ -1,13 +1,43 @@
-// What to look at next.
+// What "Next" says: the question to ask, or else some advice.
 import ./evidence { Candidate, Evidence, Question, TypedMark }
 import ./places { characters_under, could_have, places_under }
 import ./scrap
 import ./shipment { Line, Shipment, Spot }
-import ./suspects { best_suspect, characters_for, would_fit }
+import ./suspects { answer_to_recheck, best_suspect, characters_for, would_fit }
 
 // Candidates that are further than this behind the best all count the same, so each counts a
 // little.
 const points_that_count = 6
+
+pub type Next =
+  | ask(Question, List<Outcome>)
+  // Nothing fits, and a shipment would without the answer about this position.
+  | recheck_answer(Spot)
+  | nothing_fits
+  | one_fits
+  | nothing_separates
+
+// A character that the clerk may find, and how many shipments could have it.
+pub data Outcome { character: u8, shipments: Int }
+
+pub fn Next.question(self) -> Question? {
+  if self is :ask(asked, _) { asked } else { none }
+}
+
+pub fn next_for(shipments: [Shipment], candidates: [Candidate], known: Evidence) -> Next {
+  claim result.question() == best_question(shipments, candidates, known)
+
+  if best_question(shipments, candidates, known) is some(asked) {
+    return :ask(asked, outcomes(shipments, candidates, known, asked))
+  }
+
+  match candidates.size {
+    0 if answer_to_recheck(shipments, known) is some(spot) => :recheck_answer(spot)
+    0 => :nothing_fits
+    1 => :one_fits
+    else => :nothing_separates
+  }
+}
 
 // The clerk's own smudges come before any position that they'd have to count to.
 pub fn best_question(shipments: [Shipment], candidates: [Candidate], known: Evidence) -> Question? {
@@ -269,14 +299,13 @@ pub fn places_asked(
   }
 }
 
-// What the clerk may find, and how many shipments could have each. The likeliest one's characters
-// are first.
-pub fn outcomes(
+// The likeliest shipment's characters are first.
+fn outcomes(
   shipments: [Shipment],
   candidates: [Candidate],
   known: Evidence,
   question: Question,
-) -> Map<u8, Int> {
+) -> List<Outcome> {
   characters = match question {
     :position(spot) => candidates.map(found => found.shipment.character_at(spot))
     :smudge(typed) => characters_under(known, typed, candidates).join([])
@@ -286,5 +315,5 @@ pub fn outcomes(
   var counts = Map<u8, Int>()
   for printed in characters { counts.increment(printed) }
 
-  counts
+  counts.map((character, count) => Outcome { character, shipments: count })
 }

@@ -13,8 +13,9 @@ const check_digit = Spot { line: :tracking, position: 10 }
 test "the position that tells every candidate apart is the best" {
   expect spot_for(Evidence {}) == last_serial_digit
   shipments = four_shipments()
-  expect outcomes(shipments, Evidence {}.candidates(shipments), Evidence {}, :position(check_digit))
-    == Map.of_pairs([('5', 2), ('7', 1), ('8', 1)])
+  candidates = Evidence {}.candidates(shipments)
+  counts = outcomes(shipments, candidates, Evidence {}, :position(check_digit))
+  expect counts.map(found => (found.character, found.shipments)) == [('5', 2), ('7', 1), ('8', 1)]
 }
 
 test "there's nothing to look for with one candidate, or none" {

@@ -2,7 +2,7 @@
 // that the clerk has picked.
 import ./answers { follows }
 import ./evidence { Candidate, Evidence, Answer, Question, TypedMark, agrees }
-import ./next_look { best_question, mark_hiding }
+import ./next_look { Next, best_question, next_for, mark_hiding }
 import ./places { a_true_mark_fits, can_lie_at }
 import ./readings { Verdict, verdict }
 import ./scrap {
@@ -15,7 +15,7 @@ pub type Recovery {
   pub readonly evidence: Evidence,
   pub readonly candidates: List<Candidate>,
   pub readonly check: Verdict,
-  pub readonly question: Question?,
+  pub readonly next: Next,
   pub readonly picked: Size? = none,
 }
   // The candidates are never stale: they're just the listed shipments that agree with the evidence.
@@ -27,10 +27,11 @@ pub type Recovery {
       any found in @candidates { found.shipment == listed }
     }
   }
-  // Nor are their ranks, the check digit's verdict or the question.
+  // Nor are their ranks, the check digit's verdict or what "Next" says.
   claim @candidates == @evidence.candidates(@shipments)
   claim @check == verdict(@evidence)
-  claim @question == best_question(@shipments, @candidates, @evidence)
+  claim @next == next_for(@shipments, @candidates, @evidence)
+  claim @next.question() == best_question(@shipments, @candidates, @evidence)
   // A shipment that was a candidate twice would look like two, which nothing could separate.
   claim numbers_differ(@shipments)
   claim @candidates.all_distinct(found => found.shipment.tracking)
@@ -44,20 +45,19 @@ pub fn Recovery.new(
   claim result.shipments == shipments and result.evidence == known and result.picked is none
 
   candidates = known.candidates(shipments)
-  question = best_question(shipments, candidates, known)
+  next = next_for(shipments, candidates, known)
   check = verdict(known)
-  Recovery { shipments, evidence: known, candidates, check, question }
+  Recovery { shipments, evidence: known, candidates, check, next }
 }
 
 // New evidence drops the pick, since another shipment may now be in its row.
 pub fn Recovery.revise(edit self, take revised: Evidence) {
   claim @evidence == revised and @picked is none and @shipments == old @shipments
 
-  @candidates = revised.candidates(@shipments)
-  @check = verdict(revised)
-  @question = best_question(@shipments, @candidates, revised)
-  (@evidence, @picked) = (revised, none)
+  self = Recovery(@shipments, revised)
 }
+
+pub fn Recovery.question(self) -> Question? { @next.question() }
 
 pub fn Recovery.pick(edit self, rank: Size?) {
   require if rank is some(row) { row < @candidates.size }
@@ -100,7 +100,7 @@ pub proof fn a_true_answer_keeps_the_parcel(
 
   require answered.shipments.has(parcel), agrees(asking.evidence, parcel)
   require not line.starts_with(" ")
-  require asking.question == :position(spot), mark_hiding(asking.evidence, spot) == highlighted
+  require asking.question() == :position(spot), mark_hiding(asking.evidence, spot) == highlighted
   require if every later in highlighted..marks.size { marks[later] is :gap } {
     at == spot.position
   } else {
@@ -132,9 +132,9 @@ pub proof fn a_true_answer_about_a_mark_keeps_the_parcel(
   spec line = parcel.printed(typed.line)
 
   require answered.shipments.has(parcel), agrees(asking.evidence, parcel)
-  require asking.question?.typed() == typed
+  require asking.question()?.typed() == typed
   require can_lie_at(marks, typed.index, typed.mark, line, at), allows(seen, line[at])
-  require follows(asking.evidence, asking.question, :write(seen), answered.evidence)
+  require follows(asking.evidence, asking.question(), :write(seen), answered.evidence)
 
   claim any found in answered.candidates { found.shipment == parcel }
 
@@ -155,14 +155,14 @@ pub proof fn an_answer_that_adds_nothing_keeps_the_parcel(
 ) {
   require answered.shipments.has(parcel), agrees(asking.evidence, parcel)
   require seen is :unreadable | :gap
-    or (asking.question?.typed() is some(typed)
+    or (asking.question()?.typed() is some(typed)
       and shows_a_blank(typed.mark)
       and shows_a_blank(seen))
-  require follows(asking.evidence, asking.question, :write(seen), answered.evidence)
+  require follows(asking.evidence, asking.question(), :write(seen), answered.evidence)
 
   claim any found in answered.candidates { found.shipment == parcel }
 
-  if asking.question?.typed() is some(typed) {
+  if asking.question()?.typed() is some(typed) {
     marks = asking.evidence.scraps[Int(typed.line)]
     now = answered.evidence.scraps[Int(typed.line)][typed.index]
     if is_looser(marks, typed.index, now) {

@@ -1,9 +1,9 @@
-// When nothing fits: the one character that may have been misread.
+// When nothing fits: the one character that may have been misread, or the one wrong answer.
 import ./evidence { Candidate, Evidence, TypedMark }
 import ./look_alikes
 import ./places { characters_under }
 import ./scrap { Mark }
-import ./shipment { Line, Shipment, longest_line }
+import ./shipment { Line, Shipment, Spot, longest_line }
 
 // Further than any look-alike.
 const unalike = 3
@@ -68,4 +68,24 @@ fn within_reach(marks: [Mark], longest: Size) -> List<Size> {
   last_ink = characters.find_last_where(index => not marks[index].fits_a_margin()) else 0
   if last_ink - first_ink >= longest { return [] }
   copy characters[max(last_ink + 1 - longest, 0)..min(first_ink + longest, characters.size)]
+}
+
+// The position of the latest answer that a shipment would fit without. It's only for evidence that
+// no shipment fits.
+pub fn answer_to_recheck(shipments: [Shipment], known: Evidence) -> Spot? {
+  if known.answers.is_empty() { return none }
+
+  // The lines are only laid over the shipments once, however many answers there are.
+  fitting_the_lines = Evidence { scraps: known.scraps }.candidates(shipments)
+  for at, answer in reverse known.answers {
+    :position(spot) = answer.question else continue
+    others = known.answers[..at] + known.answers[at + 1..]
+    if fitting_the_lines.any(
+      found => others.all(other => other.penalty(found.shipment) is not none)
+    ) {
+      return spot
+    }
+  }
+
+  none
 }

@@ -6,7 +6,7 @@ import ./app { App, Field, fields }
 import ./evidence { Candidate, Question }
 import ./keys
 import ./label
-import ./next_look
+import ./next_look { Next, Outcome }
 import ./readings { Verdict }
 import ./recovery { Recovery }
 import ./scrap { Mark }
@@ -48,7 +48,7 @@ pub fn show(edit state: App, today: Date) -> Shipment? {
   heading(state)
   form(state)
   check_digit_line(state.recovery.check)
-  next_step(state.recovery)
+  next_line(state.recovery.next)
   candidate_list(state)
   status_line(state)
   if state.dialog is some(parcel) { label_dialog(state, parcel) }
@@ -126,7 +126,7 @@ fn mark_cell(mark: Mark) -> Run {
 
 fn scrap_cells(search: Recovery, line: Line) -> List<Run> {
   var cells = search.evidence.scraps[Int(line)].map(mark_cell)
-  if search.question is some(asked)
+  if search.question() is some(asked)
       and asked.line() == line
       and next_look.mark_asked(search.evidence, asked) is some(index) {
     cells[index].style = spotlight
@@ -144,7 +144,7 @@ fn answer_cells(search: Recovery) -> List<Run> {
     cells.append(cells_of("  ", plain))
   }
 
-  if search.question is some(asked) { cells.append(cells_of("{short_name(asked)}: ", plain)) }
+  if search.question() is some(asked) { cells.append(cells_of("{short_name(asked)}: ", plain)) }
   cells
 }
 
@@ -192,38 +192,44 @@ fn check_digit_line(check: Verdict) {
   ui.styled_text([Run { text: " Check digit: ", style: muted }, finding], wraps: false)
 }
 
-fn next_step(search: Recovery) {
-  var runs: List<Run> = [Run { text: " Next: ", style: muted }]
-  if search.question is some(asked) {
-    counts = next_look.outcomes(search.shipments, search.candidates, search.evidence, asked)
-    shown = counts.map((printed, count) => {
-      if printed == ' ' { "blank ×{count}" } else { "{Char(printed)} ×{count}" }
-    })
-
-    (request, within_line) = match asked {
-      :position(spot) => ("look at ", "character {spot.position + 1}")
-      :smudge(typed) => ("look again at ", "mark {typed.index + 1}")
-      :suspect(typed) => ("nothing fits. Recheck ", "mark {typed.index + 1}")
+fn next_line(next: Next) {
+  advice: List<Run> = match next {
+    :ask(question, outcomes) => question_runs(question, outcomes)
+    :recheck_answer(spot) => {
+      answered = "{spot.line.title}, character {spot.position + 1}"
+      [Run { text: "nothing fits. Recheck your answer for {answered}." }]
     }
-
-    runs.push(Run { text: request })
-    runs.push(Run { text: "{asked.line().title}, {within_line}", style: spotlight })
-    runs.push(Run { text: "  {shown.join("  ")}", style: muted })
-  } else if search.candidates.is_empty()
-      and search.evidence.answer_to_recheck(search.shipments) is some(spot) {
-    answered = "{spot.line.title}, character {spot.position + 1}"
-    runs.push(Run { text: "nothing fits. Recheck your answer for {answered}." })
-  } else {
-    runs.push(Run { text: advice_without_a_question(search.candidates.size) })
+    :nothing_fits => [
+      Run { text: "nothing fits. Doubt a character with ~, or check the gaps at the ends." },
+    ]
+    :one_fits => [
+      Run { text: "one shipment fits. Check its weight, then press Enter to label it." },
+    ]
+    :nothing_separates => [
+      Run { text: "nothing you can count to separates them. Type more, or pick one with ↓." },
+    ]
   }
 
-  ui.styled_text(runs, wraps: false)
+  ui.styled_text([Run { text: " Next: ", style: muted }] + advice, wraps: false)
 }
 
-table advice_without_a_question(candidates: Size) -> Str {
-  0    => "nothing fits. Doubt a character with ~, or check the gaps at the ends."
-  1    => "one shipment fits. Check its weight, then press Enter to label it."
-  else => "nothing you can count to separates them. Type more, or pick one with ↓."
+fn question_runs(asked: Question, outcomes: [Outcome]) -> List<Run> {
+  (request, within_line) = match asked {
+    :position(spot) => ("look at ", "character {spot.position + 1}")
+    :smudge(typed) => ("look again at ", "mark {typed.index + 1}")
+    :suspect(typed) => ("nothing fits. Recheck ", "mark {typed.index + 1}")
+  }
+
+  counts = outcomes.map(outcome => {
+    found = if outcome.character == ' ' { "blank" } else { "{Char(outcome.character)}" }
+    "{found} ×{outcome.shipments}"
+  })
+
+  [
+    Run { text: request },
+    Run { text: "{asked.line().title}, {within_line}", style: spotlight },
+    Run { text: "  {counts.join("  ")}", style: muted },
+  ]
 }
 
 // These are in the list's title, and in the status line while the dialog covers that.
@@ -253,7 +259,7 @@ fn candidate_row(found: Candidate, search: Recovery, is_picked: Bool) -> List<Ru
   var runs: List<Run> = [Run { text: if is_picked { "› " } else { "  " } }]
   for line in Line.all {
     var cells = cells_of(found.shipment.printed(line).utf8_lossy().pad_end(line.width + 1), plain)
-    if search.question is some(asked) and asked.line() == line {
+    if search.question() is some(asked) and asked.line() == line {
       for at in next_look.places_asked([found], search.evidence, asked)[0] {
         cells[at].style = spotlight
       }

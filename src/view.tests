@@ -178,7 +178,7 @@ test "a true answer about what's highlighted never loses the parcel" (
   }
 
   search.revise(known)
-  while search.question is some(asked) {
+  while search.question() is some(asked) {
     lit = scrap_cells(search, line).find_where(cell => cell.style == spotlight)
       else panic("nothing is highlighted")
 

@@ -21,7 +21,7 @@ pub fn filled_in(take state: App, lines: [Text], weight: Str = "") -> App {
 pub fn answer_positions(edit state: App, most: Int, keys_for: fn(Spot) -> Text) {
   go_to(edit state, :look_at)
   for _ in 0..most {
-    some(:position(spot)) = state.recovery.question else break
+    some(:position(spot)) = state.recovery.question() else break
     for key in keys_for(spot).chars { _ = act(edit state, :typed(key)) }
   }
 }

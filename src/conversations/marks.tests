@@ -5,7 +5,6 @@ import ../day_list
 import ../evidence { Candidate, Evidence, Question, TypedMark }
 import ../lists { Lists }
 import ../look_alikes
-import ../next_look
 import ../recovery { Recovery }
 import ../samples { slow_places, thursday }
 import ../shipment { Grams, Line, Shipment, Spot, weight_text }
@@ -83,14 +82,16 @@ fn slow_suspect(search: Recovery) -> Expected? {
 fn check_question(search: Recovery) {
   expected = if search.candidates.is_empty() { slow_suspect(search) } else { slow_smudge(search) }
   Expected { question, characters } = expected else {
-    expect search.question?.typed() is none
+    expect search.question()?.typed() is none
     return
   }
 
-  expect search.question == question
-  counts = next_look.outcomes(search.shipments, search.candidates, search.evidence, question)
-  expect counts.keys() == Set.of(characters).keys()
-  expect counts.all((printed, count) => count == characters.count(each => each == printed))
+  :ask(asked, outcomes) = search.next else panic("the form asks nothing")
+  expect asked == question
+  expect outcomes.map(outcome => outcome.character) == Set.of(characters).keys()
+  expect outcomes.all(
+    outcome => outcome.shipments == characters.count(each => each == outcome.character)
+  )
 }
 
 type Reading = read | smudged | doubted | torn | misread
@@ -177,8 +178,8 @@ test "the form asks about the mark that the model does" {
     var state = form_with(random_scraps(edit rng), is_true: false)
     for _ in 0..4 {
       check_question(state.recovery)
-      if state.recovery.question is some(:smudge(_)) { smudges += 1 }
-      if state.recovery.question is some(:suspect(_)) { suspects += 1 }
+      if state.recovery.question() is some(:smudge(_)) { smudges += 1 }
+      if state.recovery.question() is some(:suspect(_)) { suspects += 1 }
       _ = act(edit state, random_reply(edit rng).action)
     }
   }
@@ -223,7 +224,7 @@ test "true answers keep the parcel, wherever the marks lie" {
     scraps = random_scraps(edit rng)
     var state = form_with(scraps, is_true: true)
     parcel = parcel_of(scraps, state)
-    while state.recovery.question is some(asked) {
+    while state.recovery.question() is some(asked) {
       spot = Spot { line: asked.line(), position: position_meant(asked, scraps, parcel) }
       _ = act(edit state, :typed(Char(parcel.character_at(spot))))
       if rng.below(2) == 0 { _ = act(edit state, :typed('~')) }

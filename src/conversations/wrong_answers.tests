@@ -31,7 +31,7 @@ test "however positions are answered, Next names the latest answer that keeps a 
     parcels = List.filled_by(2, _ => shipments[rng.below(shipments.size)])
     var state = answered_about(parcels, edit rng)
     (next, search) = (next_in(send(edit state, "")), state.recovery)
-    if search.question is not none or not search.candidates.is_empty() {
+    if search.question() is not none or not search.candidates.is_empty() {
       expect not next.contains("your answer")
       continue
     }
