@@ -39,6 +39,13 @@ pub type Action =
 
 pub type Notice = done(Text) | refused(Text)
 
+// "Write this label?", with the shipment whose label it shows.
+pub data Dialog {
+  parcel: Shipment,
+  // Counting these searches the list twice more, so it's done on opening, and not at every key.
+  ruled_out_by_guesses: Size,
+}
+
 pub type App {
   pub readonly lists: Lists,
   pub readonly days: Days,
@@ -46,14 +53,16 @@ pub type App {
   pub readonly focus: Field = :scrap(:tracking),
   pub readonly cursor: Size = 0,
   pub readonly typed_weight: Text = "",
-  // While "Write this label?" is open, the shipment whose label it shows.
-  pub readonly dialog: Shipment? = none,
+  pub readonly dialog: Dialog? = none,
   // This lasts until the next action.
   pub readonly notice: Notice? = none,
 }
-  claim if @dialog is some(parcel) { @recovery.shipments.has(parcel) }
+  claim if @dialog is some(open) { @recovery.shipments.has(open.parcel) }
   // The dialog is for the pick or the only candidate, and the form is frozen while it's open.
-  claim if @dialog is some(parcel) { @recovery.choice() == parcel }
+  claim if @dialog is some(open) { @recovery.choice() == open.parcel }
+  claim if @dialog is some(open) {
+    open.ruled_out_by_guesses == @recovery.evidence.ruled_out_by_guesses(@recovery.shipments)
+  }
   claim if @focus is :scrap(line) { @cursor <= @recovery.evidence.scraps[Int(line)].size }
   claim @recovery.evidence.weight == parse_weight(@typed_weight)
   // The list that's searched is the shown day's.
@@ -157,7 +166,7 @@ fn App.show(edit self, days: Days) {
 
 fn App.apply_in_dialog(edit self, action: Action) -> Shipment? {
   match action {
-    :confirm => return @dialog.take()
+    :confirm => return (try @dialog.take()).parcel
     :typed('y' | 'Y') => @refuse("Press Ctrl-Y to write the label.")
     :typed('n' | 'N') | :back => @dialog = none
     else => {}
@@ -177,7 +186,8 @@ fn App.enter(edit self) {
   if not @is_past_the_scraps() { return @move_focus(1) }
 
   if @recovery.choice() is some(parcel) {
-    @dialog = parcel
+    ruled_out_by_guesses = @recovery.evidence.ruled_out_by_guesses(@recovery.shipments)
+    @dialog = Dialog { parcel, ruled_out_by_guesses }
   } else if @recovery.candidates.is_empty() {
     @refuse("No listed shipment fits, so there's no label to write.")
   } else {

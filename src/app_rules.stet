@@ -10,11 +10,12 @@ spec fn keeps_the_dialog_rules(was: App, action: Action, now: App) -> Bool {
   // It opens for the pick or the only candidate, and the form is frozen while it's open.
   only_enter_opens_it = if now.dialog is not none {
     now.recovery == was.recovery
-      and (now.dialog == was.dialog or action is :enter and now.dialog == now.recovery.choice())
+      and (now.dialog == was.dialog
+        or action is :enter and now.dialog?.parcel == now.recovery.choice())
   }
 
   enter_does_open_it = if action is :enter and was.dialog is none and was.is_past_the_scraps() {
-    now.dialog == was.recovery.choice()
+    now.dialog?.parcel == was.recovery.choice()
   }
 
   is_the_same_day = now.days.shown == was.days.shown
@@ -39,7 +40,7 @@ spec fn keeps_the_dialog_rules(was: App, action: Action, now: App) -> Bool {
 
 // A label has to be confirmed, and is the one that the dialog showed, for the same day's list.
 spec fn keeps_the_label_rule(was: App, action: Action?, confirmed: Shipment?, now: App) -> Bool {
-  confirmed == (if action is some(:confirm) { was.dialog } else { none })
+  confirmed == (if action is some(:confirm) { was.dialog?.parcel } else { none })
     and if confirmed is some(parcel) {
       now.days.shown == was.days.shown and now.recovery.shipments.has(parcel) and now.dialog is none
     }

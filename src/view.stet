@@ -2,7 +2,7 @@
 import time { Date }
 import extra/term_ui as ui
 import extra/tui { Event, Frame, Run, Style }
-import ./app { App, Field, fields }
+import ./app { App, Dialog, Field, fields }
 import ./evidence { Candidate, Question }
 import ./keys
 import ./label
@@ -51,7 +51,7 @@ pub fn show(edit state: App, today: Date) -> Shipment? {
   next_line(state.recovery.next)
   candidate_list(state)
   status_line(state)
-  if state.dialog is some(parcel) { label_dialog(state, parcel) }
+  if state.dialog is some(open) { label_dialog(state, open) }
   confirmed
 }
 
@@ -301,9 +301,9 @@ fn key_help(state: App) -> Str {
   }
 }
 
-fn label_dialog(state: App, parcel: Shipment) {
+fn label_dialog(state: App, open: Dialog) {
+  (parcel, ruled_out) = (open.parcel, open.ruled_out_by_guesses)
   others = state.recovery.candidates.size - 1
-  ruled_out = state.recovery.evidence.ruled_out_by_guesses(state.recovery.shipments)
   ui.dialog(
     "confirm",
     "Write this label?",
