@@ -1,8 +1,9 @@
 // What the clerk's answers do to their marks, and how they're undone.
 import ./editor { Edit, with_doubt_toggled }
 import ./evidence { Evidence, Answer, Question, TypedMark }
+import ./mark { Mark }
 import ./recovery { Recovery }
-import ./scrap { Mark, covers_a_character, needs_a_place }
+import ./scrap { covers_a_character, needs_a_place }
 import ./shipment { Line }
 
 // The answers after an edit. A new one is for the question that was asked, and only the last can be

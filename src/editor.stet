@@ -1,5 +1,5 @@
 // Editing the marks of one line.
-import ./scrap { Mark }
+import ./mark { Mark }
 
 pub type Edit = write(Mark) | toggle_doubt | erase_left | erase_right | clear | move(Motion)
 pub type Motion = left | right | home | end

@@ -1,6 +1,7 @@
 // All that the clerk has found out about one parcel, and the shipments that it could be.
 import ./long_scraps
-import ./scrap { Mark, Penalty, allows, can_count_to, fits, mark_over }
+import ./mark { Mark, Penalty, allows }
+import ./scrap { can_count_to, fits, mark_over }
 import ./shipment { Grams, Line, Shipment, Spot, longest_line, numbers_differ }
 
 pub data Evidence {
@@ -70,8 +71,8 @@ pub spec fn Evidence.holds(self, typed: TypedMark) -> Bool {
   @scraps[Int(typed.line)].get(typed.index) == typed.mark
 }
 
-// Whether the clerk can count to this spot, no smudge covers it, and they haven't answered it or
-// given up on its line.
+// Whether the clerk can count to this spot, they've put no `?` or `~` there, and they haven't
+// answered it or given up on its line.
 pub fn Evidence.can_ask_about(self, spot: Spot) -> Bool {
   spec typed = @scraps[Int(spot.line)]
   spec is_open = every answer in @answers {
@@ -80,14 +81,17 @@ pub fn Evidence.can_ask_about(self, spot: Spot) -> Bool {
     }
   }
 
-  spec is_smudged =
+  spec is_marked_unsure =
     mark_over(typed, spot.position) is some(index) and typed[index] is :unreadable | :doubtful(_)
 
-  claim result == (is_open and can_count_to(typed, spot.position) and not is_smudged)
+  claim result == (is_open and can_count_to(typed, spot.position) and not is_marked_unsure)
 
   marks = @scraps[Int(spot.line)]
   if not can_count_to(marks, spot.position) { return false }
-  if mark_over(marks, spot.position) is some(index) and marks[index].is_smudge() { return false }
+
+  // A smudge is asked about as a mark. A doubted blank is no smudge, but there's nothing to learn
+  // from its position either, since every candidate has a blank there.
+  if mark_over(marks, spot.position) is some(index) and marks[index].is_unsure() { return false }
   not (@has_given_up_on(spot.line) or @answers.any(answer => answer.question == :position(spot)))
 }
 

@@ -1,5 +1,6 @@
 // Shortening a scrap to what matters, so that a stray paste isn't laid over every shipment.
-import ./scrap { Mark, fits_to, shows_a_blank, shows_no_ink }
+import ./mark { Mark, shows_a_blank }
+import ./scrap { fits_to, shows_no_ink }
 
 // A scrap that lies over any line of up to `longest` characters just as this one does.
 pub fn condensed(marks: [Mark], longest: Size) -> List<Mark> {

@@ -106,7 +106,7 @@ fn open_smudges(known: Evidence) -> List<TypedMark> {
         smudges.has(typed) == (is_open_smudge(known, typed) and is_passed)
       }
 
-      if mark.is_smudge() and not mark.fits_a_margin() and known.is_open(line, index) {
+      if mark.is_smudge() and known.is_open(line, index) {
         smudges.push(TypedMark { line, index, mark })
       }
     }

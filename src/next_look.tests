@@ -1,8 +1,8 @@
 import time { Date }
 import ./day_list
 import ./evidence { Answer }
+import ./mark { Mark }
 import ./samples { evidence_of, four_shipments, answer_at, thursday }
-import ./scrap { Mark }
 import ./shipment { Grams }
 
 fn spot_for(known: Evidence) -> Spot? { best_spot(known.candidates(four_shipments()), known) }

@@ -1,7 +1,8 @@
 // Where one mark of a scrap may lie. Past a tear, it has a place for each way that the marks fit.
 import ./evidence { Candidate, Evidence, TypedMark }
 import ./long_scraps { condensed, reach_alike, same_marks_reach_alike }
-import ./scrap { Mark, allows, fits, fits_to, penalties_so_far, shows_a_blank }
+import ./mark { Mark, allows, shows_a_blank }
+import ./scrap { fits, fits_to, penalties_so_far }
 
 // Whether some way of fitting the marks to the line, with `mark` as the one at `index`, has it over
 // this position.

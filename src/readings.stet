@@ -1,7 +1,7 @@
 // What the check digit says about the scrap of a tracking number, apart from any list. It tells a
 // misread number from one that's sound and isn't listed today.
 import ./evidence { Evidence, Answer, Question }
-import ./scrap { Mark }
+import ./mark { Mark }
 import ./shipment { Line, Spot }
 import ./tracking {
   Digit, Serial, check_digit, digits_end, digits_start, number_size, printed_digit,

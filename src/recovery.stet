@@ -2,12 +2,11 @@
 // that the clerk has picked.
 import ./answers { follows }
 import ./evidence { Candidate, Evidence, Answer, Question, TypedMark, agrees }
+import ./mark { Mark, allows, shows_a_blank }
 import ./next_look { Next, best_question, next_for, mark_hiding }
 import ./places { a_true_mark_fits, can_lie_at }
 import ./readings { Verdict, verdict }
-import ./scrap {
-  Mark, a_looser_mark_fits, allows, can_lie_over, is_looser, lies_where_counted, shows_a_blank,
-}
+import ./scrap { a_looser_mark_fits, can_lie_over, is_looser, lies_where_counted }
 import ./shipment { Shipment, Spot, numbers_differ }
 
 pub type Recovery {

@@ -1,7 +1,7 @@
 // The day, the parcels and the marks that the tests share.
 import time { Date }
 import ./evidence { Evidence, Answer, Question, TypedMark }
-import ./scrap { Mark }
+import ./mark { Mark }
 import ./shipment { Grams, Line, Shipment, Spot }
 import ./tracking { Digit, Tracking }
 

@@ -1,25 +1,5 @@
 // What survives of one line of a label, and whether a listed line fits it.
-import ./look_alikes
-
-pub type Mark =
-  | certain(u8)
-  | doubtful(u8)
-  // Exactly one character.
-  | unreadable
-  // Any number of characters, or none.
-  | gap
-
-// How unlikely a reading is. It's 0 if nothing speaks against it, and each point makes it about a
-// quarter as likely.
-pub type Penalty = Int where it >= 0
-
-pub spec fn allows(mark: Mark, printed: u8) -> Bool {
-  match mark {
-    :certain(seen) => printed == seen
-    :doubtful(seen) => printed == seen or look_alikes.distance(seen, printed) is not none
-    :unreadable | :gap => true
-  }
-}
+import ./mark { Mark, Penalty, allows, shows_a_blank }
 
 // Whether the marks account for the whole line, from its first character to its last. The label is
 // blank to both sides of a line, so a blank may also lie in one of those margins.
@@ -43,31 +23,6 @@ pub spec fn fits_to(marks: [Mark], line: [u8], used: Int, length: Int) -> Bool {
     and allows(marks[used - 1], line[length - 1])
     and fits_to(marks, line, used - 1, length - 1)
 }
-
-pub spec fn shows_a_blank(mark: Mark) -> Bool { mark is :certain(' ') | :doubtful(' ') }
-
-// The penalty for reading a printed character as this mark, or none if the mark rules it out.
-pub fn Mark.penalty(self, printed: u8) -> Penalty? {
-  claim (result is not none) == allows(self, printed)
-
-  match self {
-    :certain(seen) => if printed == seen { 0 } else { none }
-    :doubtful(seen) => Int(try look_alikes.distance(seen, printed))
-    :unreadable | :gap => 0
-  }
-}
-
-pub fn Mark.is_smudge(self) -> Bool { self is :unreadable | :doubtful(_) }
-
-// What's left of a mark if it's a guess that may be quite wrong. A doubted blank stays a blank.
-pub fn Mark.without_a_guess(self) -> Mark {
-  claim result == if self is :doubtful(_) and not shows_a_blank(self) { :unreadable } else { self }
-
-  if self is :doubtful(seen) and seen != ' ' { :unreadable } else { self }
-}
-
-// Whether the mark may stand for the blank paper beside a line.
-pub fn Mark.fits_a_margin(self) -> Bool { self is :gap | :certain(' ') | :doubtful(' ') }
 
 // The penalty for the best way to lay the marks over the line, or none if there's no way.
 pub fn penalty(marks: [Mark], line: [u8]) -> Penalty? {
@@ -139,7 +94,7 @@ fn left_margin(marks: [Mark]) -> Size {
   claim result <= marks.size and every at in 0..result { shows_a_blank(marks[at]) }
   claim result == marks.size or not shows_a_blank(marks[result])
 
-  marks.find_where(mark => mark is not (:certain(' ') | :doubtful(' '))) else marks.size
+  marks.find_where(mark => not mark.is_blank()) else marks.size
 }
 
 // Which mark lies over a position that the clerk can count to. A closing gap lies over all the rest

@@ -1,4 +1,5 @@
 import ./samples { lists_of, marks_of }
+import ./look_alikes
 
 fn penalty_of(typed: Str, line: Str) -> Penalty? { penalty(marks_of(typed), line) }
 

@@ -1,8 +1,8 @@
 // When nothing fits: the one character that may have been misread, or the one wrong answer.
 import ./evidence { Candidate, Evidence, TypedMark }
 import ./look_alikes
+import ./mark { Mark }
 import ./places { characters_under }
-import ./scrap { Mark }
 import ./shipment { Line, Shipment, Spot, longest_line }
 
 // Further than any look-alike.

@@ -6,10 +6,10 @@ import ./app { App, Dialog, Field, fields }
 import ./evidence { Candidate, Question }
 import ./keys
 import ./label
+import ./mark { Mark }
 import ./next_look { Next, Outcome }
 import ./readings { Verdict }
 import ./recovery { Recovery }
-import ./scrap { Mark }
 import ./shipment { Line, Shipment, weight_text }
 
 const plain = Style {}

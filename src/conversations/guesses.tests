@@ -4,8 +4,8 @@ import ../app { App, full_form }
 import ../day_list
 import ../evidence { Evidence }
 import ../keyboard { down }
+import ../mark { Mark }
 import ../samples { thursday, ways_to_lay }
-import ../scrap { Mark }
 import ../shipment { Line, Shipment }
 import ../view { alarms_in, send }
 import ./clerk { answer_positions, filled_in, reading_of }
