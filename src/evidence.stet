@@ -1,7 +1,8 @@
 // All that the clerk has found out about one parcel, and the shipments that it could be.
+import ./counting { can_count_to, mark_over }
 import ./long_scraps
 import ./mark { Mark, Penalty, allows }
-import ./scrap { can_count_to, fits, mark_over }
+import ./scrap { fits }
 import ./shipment { Grams, Line, Shipment, Spot, longest_line, numbers_differ }
 
 pub data Evidence {

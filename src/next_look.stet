@@ -1,7 +1,7 @@
 // What "Next" says: the question to ask, or else some advice.
+import ./counting { mark_over }
 import ./evidence { Candidate, Evidence, Question, TypedMark }
 import ./places { characters_under, could_have, places_under }
-import ./scrap
 import ./shipment { Line, Shipment, Spot }
 import ./suspects { answer_to_recheck, best_suspect, characters_for, would_fit }
 
@@ -275,7 +275,7 @@ pub fn mark_hiding(known: Evidence, spot: Spot) -> Size? {
   }
 
   marks = known.scraps[Int(spot.line)]
-  index = try scrap.mark_over(marks, spot.position)
+  index = try mark_over(marks, spot.position)
   if marks[index] is :certain(_) { none } else { index }
 }
 

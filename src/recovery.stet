@@ -6,7 +6,7 @@ import ./mark { Mark, allows, shows_a_blank }
 import ./next_look { Next, best_question, next_for, mark_hiding }
 import ./places { a_true_mark_fits, can_lie_at }
 import ./readings { Verdict, verdict }
-import ./scrap { a_looser_mark_fits, can_lie_over, is_looser, lies_where_counted }
+import ./scrap_proofs { a_looser_mark_fits, can_lie_over, is_looser, lies_where_counted }
 import ./shipment { Shipment, Spot, numbers_differ }
 
 pub type Recovery {
