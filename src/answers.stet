@@ -2,7 +2,6 @@
 import ./editor { Edit, with_doubt_toggled }
 import ./evidence { Evidence, Answer, Question, TypedMark }
 import ./mark { Mark }
-import ./recovery { Recovery }
 import ./scrap { covers_a_character, needs_a_place }
 import ./shipment { Line }
 
@@ -40,7 +39,7 @@ spec fn with_mark(marks: [Mark], line: Line, typed: TypedMark, mark: Mark) -> [M
 }
 
 // A line's marks once all but the first `kept` answers are undone.
-spec fn rewound(marks: [Mark], line: Line, answers: [Answer], kept: Int) -> [Mark] {
+pub spec fn rewound(marks: [Mark], line: Line, answers: [Answer], kept: Int) -> [Mark] {
   decreases answers.size
 
   if answers.size <= max(kept, 0) { return marks }
@@ -50,7 +49,7 @@ spec fn rewound(marks: [Mark], line: Line, answers: [Answer], kept: Int) -> [Mar
 }
 
 // How many of the answers an edit leaves as they are.
-spec fn untouched(answers: [Answer], change: Edit) -> Int {
+pub spec fn untouched(answers: [Answer], change: Edit) -> Int {
   match change {
     :toggle_doubt | :erase_left => max(answers.size - 1, 0)
     :clear => 0
@@ -176,22 +175,4 @@ pub fn retype(edit known: Evidence, line: Line, take marks: List<Mark>) {
 
   known.scraps[Int(line)] = marks
   known.answers.retain(answer => answer.question.typed()?.line != line)
-}
-
-// Undoing the answers back to any point gives the same marks after an edit in "Look at" as before
-// it. With nothing left to undo, those are the marks in the form. So undoing always puts back just
-// what the clerk had at that point.
-pub proof fn undoing_puts_back_the_marks(
-  asking: Recovery,
-  change: Edit,
-  now: Evidence,
-  line: Line,
-  kept: Int,
-) {
-  spec was = asking.evidence
-
-  require follows(was, asking.question(), change, now), 0 <= kept <= untouched(was.answers, change)
-
-  claim rewound(now.scraps[Int(line)], line, now.answers, kept)
-    == rewound(was.scraps[Int(line)], line, was.answers, kept)
 }
