@@ -1,6 +1,6 @@
 // What the clerk's answers do to their marks, and how they're undone.
 import ./editor { Edit, with_doubt_toggled }
-import ./evidence { Evidence, Answer, Question, TypedMark }
+import ./evidence { Answer, Evidence, Question, TypedMark }
 import ./mark { Mark }
 import ./scrap { covers_a_character, needs_a_place }
 import ./shipment { Line }

@@ -1,5 +1,5 @@
 import ./editor { edit_for }
-import ./samples { evidence_of, answer_at, marks_of, smudge_in }
+import ./samples { answer_at, evidence_of, marks_of, smudge_in }
 
 fn after_keys(take known: Evidence, question: Question, keys: Str) -> Evidence {
   for key in keys.chars {

@@ -1,6 +1,6 @@
 import time { Date }
 import ./day_list
-import ./samples { Damage, damaged, evidence_of, four_shipments, answer_at, marks_of, thursday }
+import ./samples { Damage, answer_at, damaged, evidence_of, four_shipments, marks_of, thursday }
 
 fn ranked(evidence: Evidence) -> List<Text> {
   evidence.candidates(four_shipments()).map(found => "{found.shipment.name} {found.penalty}")

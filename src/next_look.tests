@@ -2,7 +2,7 @@ import time { Date }
 import ./day_list
 import ./evidence { Answer }
 import ./mark { Mark }
-import ./samples { evidence_of, four_shipments, answer_at, thursday }
+import ./samples { answer_at, evidence_of, four_shipments, thursday }
 import ./shipment { Grams }
 
 fn spot_for(known: Evidence) -> Spot? { best_spot(known.candidates(four_shipments()), known) }

@@ -1,6 +1,6 @@
 // Where one mark of a scrap may lie. Past a tear, it has a place for each way that the marks fit.
 import ./evidence { Candidate, Evidence, TypedMark }
-import ./long_scraps { condensed, reach_alike, same_marks_reach_alike }
+import ./long_scraps { condensed, same_marks_reach_alike }
 import ./mark { Mark, allows, shows_a_blank }
 import ./scrap { fits, fits_to, penalties_so_far }
 

@@ -1,6 +1,6 @@
 // What the check digit says about the scrap of a tracking number, apart from any list. It tells a
 // misread number from one that's sound and isn't listed today.
-import ./evidence { Evidence, Answer, Question }
+import ./evidence { Answer, Evidence, Question }
 import ./mark { Mark }
 import ./shipment { Line, Spot }
 import ./tracking {

@@ -1,4 +1,4 @@
-import ./samples { Damage, damaged, evidence_of, answer_at }
+import ./samples { Damage, answer_at, damaged, evidence_of }
 import ./scrap
 import ./tracking { Letter, Tracking }
 

@@ -1,6 +1,6 @@
 // The day, the parcels and the marks that the tests share.
 import time { Date }
-import ./evidence { Evidence, Answer, Question, TypedMark }
+import ./evidence { Answer, Evidence, Question, TypedMark }
 import ./mark { Mark }
 import ./shipment { Grams, Line, Shipment, Spot }
 import ./tracking { Digit, Tracking }

@@ -1,4 +1,4 @@
-import ./samples { evidence_of, four_shipments, answer_at }
+import ./samples { answer_at, evidence_of, four_shipments }
 
 fn suspect_in(known: Evidence) -> (Line, Size)? {
   expect known.candidates(four_shipments()).is_empty()

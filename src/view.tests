@@ -5,7 +5,7 @@ import ./app { full_form, short_form }
 import ./day_list
 import ./evidence { Evidence }
 import ./keyboard { down, pasted }
-import ./samples { Damage, damaged, answer_at, marks_of, thursday }
+import ./samples { Damage, answer_at, damaged, marks_of, thursday }
 import ./shipment { Spot }
 
 // Runs the view on these keys, and gives its last frame and whether it confirmed a label.
